@@ -1,0 +1,173 @@
+// Finds a word's vowels, syllables and stress by the rules of Spanish spelling. It knows nothing of
+// verse, so neither a poet's marks nor a license can move a word's stress.
+import unicode
+
+// The five vowel sounds, and how far the mouth opens for each.
+pub table Sound | openness: Int {
+  a             | 3
+  e             | 2
+  i             | 1
+  o             | 2
+  u             | 1
+}
+
+pub fn Sound.is_closed(self) -> Bool { self is :i | :u }
+
+// How a vowel stands to what comes before it in its word. A silent h is never in the way.
+pub type Onset =
+  | consonant  // a consonant comes first: ca·sa
+  | glide      // it's an i or a u that is said like a consonant: hue·so, vi·hue·la
+  | hiatus     // it begins the word, or a new syllable after a vowel: po·e·ta
+  | diphthong  // it shares a syllable with the vowel before it: cie·lo
+
+pub data Vowel {
+  at: Size,  // its place among the word's letters
+  sound: Sound,
+  onset: Onset,
+}
+
+pub type Word {
+  pub readonly letters: List<Char>,  // in lower case
+  pub readonly vowels: List<Vowel>,
+  pub readonly stress: Size,  // the place of the stressed vowel among `vowels`
+} where stress < vowels.size
+
+pub fn is_letter(c: Char) -> Bool {
+  unicode.lower_char(c) is 'a'..='z' | 'á' | 'é' | 'í' | 'ó' | 'ú' | 'ï' | 'ü' | 'ñ'
+}
+
+// Returns none if there's no vowel to say, as in "Sr".
+pub fn read(written: [Char]) -> Word? {
+  letters = written.map(c => unicode.lower_char(c))
+  var vowels = List<Vowel>()
+  for at in 0..letters.size {
+    sound = vowel_sound(letters, at) else continue
+    vowels.push(Vowel { at, sound, onset: onset_of(letters, at, sound, vowels.last()) })
+  }
+
+  if vowels.is_empty() { return none }
+  stress = find_stress(letters, vowels)
+  Word { letters, vowels, stress }
+}
+
+fn plain_sound(letter: Char?) -> Sound? {
+  match try letter {
+    'a' | 'á' => :a
+    'e' | 'é' => :e
+    'i' | 'í' | 'ï' => :i
+    'o' | 'ó' => :o
+    'u' | 'ú' | 'ü' => :u
+    else => none
+  }
+}
+
+fn has_accent(letter: Char) -> Bool { letter is 'á' | 'é' | 'í' | 'ó' | 'ú' }
+
+// An apostrophe stands for a sound that's left out, as in "pa'l".
+pub fn is_silent(letter: Char) -> Bool { letter is 'h' | '\'' | '’' }
+
+// Is the next letter an e or an i? That changes the sound of c, g, gu and qu.
+pub fn is_before_front_vowel(letters: [Char], at: Size) -> Bool {
+  plain_sound(letters.get(at + 1)) is some(:e | :i)
+}
+
+fn follows_g_or_q(letters: [Char], at: Size) -> Bool { letters.get(at - 1) is some('g' | 'q') }
+
+// The u of que, qui, gue and gui.
+pub fn is_silent_u(letters: [Char], at: Size) -> Bool {
+  letters[at] == 'u' and follows_g_or_q(letters, at) and is_before_front_vowel(letters, at)
+}
+
+// Returns none for a consonant or a silent letter. A y is a vowel unless a vowel follows it.
+pub fn vowel_sound(letters: [Char], at: Size) -> Sound? {
+  if is_silent_u(letters, at) { return none }
+  if letters[at] == 'y' and plain_sound(letters.get(at + 1)) is none { return :i }
+  plain_sound(letters[at])
+}
+
+fn onset_of(letters: [Char], at: Size, sound: Sound, previous: Vowel?) -> Onset {
+  between = letters[if previous is some(vowel) { vowel.at + 1 } else { 0 }..at]
+  if not between.all(letter => is_silent(letter)) { return :consonant }
+
+  is_weak = sound.is_closed() and not has_accent(letters[at])
+  if is_weak and at > 0 and plain_sound(letters.get(at + 1)) is not none { return :glide }
+
+  before = previous else return :hiatus
+  is_diphthong = if before.sound.is_closed() and sound.is_closed() {
+    before.sound != sound
+  } else {
+    is_weak or before.sound.is_closed() and not has_accent(letters[before.at])
+  }
+
+  if is_diphthong { :diphthong } else { :hiatus }
+}
+
+// Returns the place among `vowels` of each syllable's main vowel. That's the most open one, or the
+// second of two closed ones (cuida), unless that is a y (muy).
+fn main_vowels(letters: [Char], vowels: [Vowel]) -> List<Size> {
+  var found = List<Size>()
+  for index, vowel in vowels {
+    if vowel.onset is not :diphthong {
+      found.push(index)
+      continue
+    }
+
+    edit best = found[found.size - 1]
+    if vowel.sound.openness >= vowels[best].sound.openness and letters[vowel.at] != 'y' {
+      best = index
+    }
+  }
+
+  found
+}
+
+fn find_stress(letters: [Char], vowels: [Vowel]) -> Size {
+  // An adverb keeps its adjective's accent, but ends on the stress of "mente": únicamente. An
+  // accent right before that ending belongs to a verb with a pronoun: aclámente.
+  ends_in_mente = letters.last_items(5) == ['m', 'e', 'n', 't', 'e']
+  if vowels.find_last_where(vowel => has_accent(letters[vowel.at])) is some(accented) {
+    is_adverb = ends_in_mente and vowels[accented].at != letters.size - 6
+    if not is_adverb { return accented }
+  }
+
+  syllables = main_vowels(letters, vowels)
+  from_end = if syllables.size > 1 and has_soft_ending(letters) { 2 } else { 1 }
+  syllables[syllables.size - from_end]
+}
+
+// Without a written accent, these endings put the stress on the second from last syllable.
+fn has_soft_ending(letters: [Char]) -> Bool {
+  last = letters.size - 1
+  follows_vowel = plain_sound(letters.get(last - 1)) is not none
+  match letters[last] {
+    'n' | 's' => follows_vowel
+    'y' => not follows_vowel
+    else => plain_sound(letters[last]) is not none
+  }
+}
+
+// Do these two consonants always begin a syllable together?
+fn are_inseparable(first: Char, second: Char) -> Bool {
+  match second {
+    'h' => first == 'c'
+    'l' => first is 'b' | 'c' | 'f' | 'g' | 'k' | 'l' | 'p'
+    'r' => first is 'b' | 'c' | 'd' | 'f' | 'g' | 'k' | 'p' | 'r' | 't'
+    else => false
+  }
+}
+
+// Returns the letter at which a syllable begins, if this vowel is the first one in it.
+pub fn Word.syllable_start(self, vowel: Size) -> Size {
+  require 1 <= vowel < @vowels.size
+
+  at = @vowels[vowel].at
+  if at == @vowels[vowel - 1].at + 1 { return at }
+  is_pair = is_silent_u(@letters, at - 1) or are_inseparable(@letters[at - 2], @letters[at - 1])
+  if is_pair { at - 2 } else { at - 1 }
+}
+
+pub fn Word.has_one_syllable(self) -> Bool { @vowels[1..].all(vowel => vowel.onset is :diphthong) }
+
+pub fn Word.ends_in_vowel(self) -> Bool {
+  @letters[@vowels[@vowels.size - 1].at + 1..].all(letter => is_silent(letter))
+}
