@@ -1,5 +1,6 @@
 // Counts a line's syllables, and finds its least forced reading. A line is only the gaps between
 // its vowels here: every gap that isn't joined begins a new syllable.
+part proofs/meter
 
 pub type Mark = join | split
 
@@ -54,7 +55,47 @@ fn splits(choices: [Choice]) -> Int { choices.count(choice => not choice.is_join
 pub fn Reading.syllables(self) -> Int { splits(@choices) + 1 }
 
 // The length of the line as verse, which always runs to one syllable after the last stress.
-pub fn Reading.length(self) -> Int { splits(@choices[..@stress]) + 2 }
+pub fn Reading.length(self) -> Int {
+  spec after_stress = @choices[@stress..].count(choice => not choice.is_joined)
+  claim if after_stress == 0 { result == @syllables() + 1 }
+  claim if after_stress == 1 { result == @syllables() }
+  claim if after_stress == 2 { result == @syllables() - 1 }
+
+  splits(@choices[..@stress]) + 2
+}
+
+spec fn is_allowed(choice: Choice) -> Bool {
+  match choice.gap {
+    :marked(:join) => choice.is_joined
+    :marked(:split) | :wall => not choice.is_joined
+    :free(_) => true
+  }
+}
+
+spec fn are_choices_for(choices: [Choice], gaps: [Gap]) -> Bool {
+  choices.size == gaps.size
+    and every at in 0..gaps.size { choices[at].gap == gaps[at] and is_allowed(choices[at]) }
+}
+
+pub spec fn is_reading_of(reading: Reading, line: Line) -> Bool {
+  reading.stress == line.stress and are_choices_for(reading.choices, line.gaps)
+}
+
+spec fn force_of(choice: Choice) -> Int {
+  if choice.gap is :free(license) and license.joins == choice.is_joined { license.force } else { 0 }
+}
+
+spec fn total_force(choices: [Choice]) -> Int { choices.sum(choice => force_of(choice)) }
+
+spec fn split_count(choices: [Choice]) -> Int { choices.count(choice => not choice.is_joined) }
+
+spec fn distance(a: Int, b: Int) -> Int { max(a - b, b - a) }
+
+// `other` is no nearer to the wanted count, and if it has the same count it's no less forced.
+spec fn is_no_better(other: [Choice], best: [Choice], wanted: Int) -> Bool {
+  distance(split_count(best), wanted) <= distance(split_count(other), wanted)
+    and if split_count(other) == split_count(best) { total_force(best) <= total_force(other) }
+}
 
 fn natural_choices(gaps: [Gap]) -> List<Choice> {
   gaps.map(gap => Choice { gap, is_joined: gap.is_naturally_joined() })
@@ -69,20 +110,73 @@ pub type Length = Int where it >= 1
 // Returns the least forced reading of that length. If there's none, it returns one that comes as
 // near as any can.
 pub fn Line.best_reading(self, length: Length) -> Reading {
+  claim is_reading_of(result, self)
+
+  // The poet's marks are obeyed, whatever length is asked for.
+  claim every at, gap in @gaps {
+    if gap is :marked(mark) { result.choices[at].is_joined == (mark is :join) }
+  }
+
+  // No reading is nearer to the length, so the line fits if it can.
+  claim every other: Reading {
+    if is_reading_of(other, self) {
+      distance(result.length(), length) <= distance(other.length(), length)
+    }
+  }
+
+  // No reading that's as long is less forced.
+  claim every other: Reading {
+    if is_reading_of(other, self) and other.length() == result.length() {
+      total_force(result.choices) <= total_force(other.choices)
+    }
+  }
+
   // A license after the last stress wouldn't change the length.
   counted = choose(@gaps[..@stress], length - 2)
-  Reading { choices: counted + natural_choices(@gaps[@stress..]), stress: @stress }
+  spec chosen = counted
+  best = Reading { choices: counted + natural_choices(@gaps[@stress..]), stress: @stress }
+  prove best.choices[..@stress] == chosen
+  prove total_force(best.choices) == total_force(chosen)
+  prove every other: Reading {
+    if is_reading_of(other, self) {
+      is_no_better(other.choices[..@stress], chosen, length - 2)
+        and total_force(other.choices[..@stress]) <= total_force(other.choices)
+    }
+  } by {
+    prove are_choices_for(other.choices[..@stress], @gaps[..@stress])
+  }
+
+  best
 }
 
 // Each license changes the count by one, whatever is done at the other gaps, so the best plan takes
 // the mildest first. Of equal ones it takes the earliest.
 fn choose(gaps: [Gap], wanted_splits: Int) -> List<Choice> {
+  claim are_choices_for(result, gaps)
+  claim every other: List<Choice> {
+    if are_choices_for(other, gaps) { is_no_better(other, result, wanted_splits) }
+  }
+
   var choices = natural_choices(gaps)
   var count = splits(choices)
   must_join = count > wanted_splits
   for force in 1..greatest_force + 1 {
+    invariant are_choices_for(choices, gaps) and count == split_count(choices)
+    invariant if must_join { count >= wanted_splits } else { count <= wanted_splits }
+    invariant every choice in choices { is_taken_below(choice, must_join, force) }
+
     for at, gap in gaps {
-      if count == wanted_splits { return choices }
+      invariant are_choices_for(choices, gaps) and count == split_count(choices)
+      invariant if must_join { count >= wanted_splits } else { count <= wanted_splits }
+      invariant every index in 0..gaps.size {
+        is_taken_below(choices[index], must_join, if index < at { force + 1 } else { force })
+      }
+
+      if count == wanted_splits {
+        proof mildest_first_is_best(choices, gaps, must_join, force, wanted_splits)
+        return choices
+      }
+
       if gap is :free(license) and license.joins == must_join and license.force == force {
         choices[at].is_joined = must_join
         count += if must_join { -1 } else { 1 }
@@ -90,5 +184,6 @@ fn choose(gaps: [Gap], wanted_splits: Int) -> List<Choice> {
     }
   }
 
+  proof mildest_first_is_best(choices, gaps, must_join, greatest_force + 1, wanted_splits)
   choices
 }
