@@ -166,6 +166,13 @@ pub fn Word.syllable_start(self, vowel: Size) -> Size {
   if is_pair { at - 2 } else { at - 1 }
 }
 
+// The ü of güe and güi is ordinary spelling, and only says that the u is heard.
+pub fn Word.has_diaeresis(self, vowel: Size) -> Bool {
+  at = @vowels[vowel].at
+  is_ordinary = follows_g_or_q(@letters, at) and is_before_front_vowel(@letters, at)
+  @letters[at] == 'ï' or @letters[at] == 'ü' and not is_ordinary
+}
+
 pub fn Word.has_one_syllable(self) -> Bool { @vowels[1..].all(vowel => vowel.onset is :diphthong) }
 
 pub fn Word.ends_in_vowel(self) -> Bool {

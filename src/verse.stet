@@ -1,0 +1,199 @@
+// Works out what may happen at each gap between a line's vowels, from its spelling and its marks.
+import ./meter { Gap, License, Mark }
+import ./spelling { Onset, Sound }
+import ./words { Problem }
+
+// Where a gap lies in the written line, and what spelling alone says of it.
+pub data Seam {
+  word: Size,    // the word of the vowel after the gap
+  letter: Size,  // where a syllable would begin in that word
+  onset: Onset,
+}
+
+pub fn Seam.is_between_words(self) -> Bool { @letter == 0 }
+
+pub data Verse {
+  written: words.Words,
+  last_word: spelling.Word,
+  line: meter.Line,
+  seams: List<Seam>,  // one for each of the line's gaps
+}
+
+pub fn read(text: Str) -> Verse {
+  written = words.split(text)
+  spelled = spell(written)
+  var gaps = List<Gap>(), seams = List<Seam>()
+  for index, word in written.words {
+    inner = inner_marks(word, spelled[index])
+    if index > 0 {
+      onset = onset_across(spelled[index - 1], spelled[index], inner)
+      is_last = index == spelled.size - 1
+      license = license_across(spelled[index - 1], word.space_before, spelled[index], is_last)
+      seams.push(Seam { word: index, letter: 0, onset })
+      gaps.push(gap_for(word.space_before.mark, onset, license, word.text))
+    }
+
+    for vowel in 1..spelled[index].vowels.size {
+      onset = spelled[index].vowels[vowel].onset
+      letter = inner[vowel]?.before_letter else spelled[index].syllable_start(vowel)
+      seams.push(Seam { word: index, letter, onset })
+      gaps.push(
+        gap_for(inner[vowel]?.mark, onset, license_inside(spelled[index], vowel), word.text)
+      )
+    }
+  }
+
+  wall_off_dips(edit gaps, seams, spelled.flat_map(word => word.vowels.map(vowel => vowel.sound)))
+  last_word = spelled[spelled.size - 1]
+  stress = gaps.size - (last_word.vowels.size - 1 - last_word.stress)
+  Verse { written, last_word, line: meter.Line { gaps, stress }, seams }
+}
+
+// Spells out each word, and refuses a line that has none or has a join at either end.
+fn spell(written: words.Words) -> List<spelling.Word> {
+  first = written.words.first() else fail Problem.no_words
+  if first.space_before.mark is some(:join) { fail Problem.nothing_to_join(first.text) }
+  if written.ending.mark is some(:join) {
+    fail Problem.nothing_to_join(written.words[written.words.size - 1].text)
+  }
+
+  var spelled = List<spelling.Word>()
+  for word in written.words {
+    spelled.push(spelling.read(word.letters) else fail Problem.no_vowel(word.text))
+  }
+
+  spelled
+}
+
+// Returns the mark, if any, between each vowel of a word and the vowel before it. A diaeresis
+// separates its vowel from those on both sides.
+fn inner_marks(word: words.Word, spelled: spelling.Word) -> List<words.InnerMark?> {
+  var found: List<words.InnerMark?> = List.filled(spelled.vowels.size, none)
+  for inner in word.marks {
+    next = spelled.vowels.find_where(vowel => vowel.at >= inner.before_letter)
+    vowel = if next is some(index) and index > 0 {
+      index
+    } else {
+      fail match inner.mark {
+        :join => Problem.nothing_to_join(word.text)
+        :split => Problem.nothing_to_separate(word.text)
+      }
+    }
+
+    if found[vowel] is not none { fail Problem.two_marks(word.text) }
+    found[vowel] = inner
+  }
+
+  for vowel in 1..spelled.vowels.size {
+    if not spelled.has_diaeresis(vowel - 1) and not spelled.has_diaeresis(vowel) { continue }
+    if found[vowel]?.mark is some(:join) { fail Problem.two_marks(word.text) }
+    if found[vowel] is none {
+      found[vowel] = words.InnerMark { before_letter: spelled.syllable_start(vowel), mark: :split }
+    }
+  }
+
+  found
+}
+
+// Fails if the poet joins two vowels that have a consonant between them.
+fn gap_for(mark: Mark?, onset: Onset, license: License, place: Str) -> Gap {
+  claim if succeeds and mark is some(given) { result == :marked(given) }
+  claim fails == (mark is some(:join) and onset is :consonant)
+
+  if mark is some(:join) and onset is :consonant { fail Problem.nothing_to_join(place) }
+  if mark is some(given) { return :marked(given) }
+  match onset {
+    :consonant => :wall
+    :glide => :free(:glide_join)
+    :hiatus | :diphthong => :free(license)
+  }
+}
+
+fn onset_across(left: spelling.Word, right: spelling.Word, inner: [words.InnerMark?]) -> Onset {
+  if not left.ends_in_vowel() { return :consonant }
+
+  // A glide that's separated from the next vowel is a vowel again: la hüida.
+  onset = right.vowels[0].onset
+  if onset is :glide and inner[1]?.mark is some(:split) { :hiatus } else { onset }
+}
+
+// Articles, pronouns and other small words that lean on their neighbors. A word is only listed if
+// spelling would stress a vowel at one of its ends, where it could meet another word's.
+const unstressed_words = """
+  a al ante aunque de e el en entre hacia hasta la le lo me mi ni o os que se si su te tu u y
+  """.words()
+  .list()
+
+fn is_stressed(word: spelling.Word, vowel: Size) -> Bool {
+  vowel == word.stress and not unstressed_words.has(words.text_of(word.letters))
+}
+
+// The license that would keep two words apart. A line's last word is always stressed.
+fn license_across(
+  left: spelling.Word,
+  space: words.Space,
+  right: spelling.Word,
+  is_last: Bool,
+) -> License {
+  if is_last and right.stress == 0 { return :hiatus_before_last_stress }
+  if space.has_punctuation() { return :hiatus_at_punctuation }
+  if is_stressed(left, left.vowels.size - 1) or is_stressed(right, 0) {
+    return :hiatus_beside_stress
+  }
+
+  :unstressed_hiatus
+}
+
+// The license that would reverse what spelling does between a vowel and the one before it.
+fn license_inside(word: spelling.Word, vowel: Size) -> License {
+  first = word.vowels[vowel - 1].sound
+  second = word.vowels[vowel].sound
+  if word.vowels[vowel].onset is :diphthong {
+    // Poets often write su·a·ve and glo·ri·o·so, but hardly ever ci·e·lo, a·i·re or Di·os.
+    is_usual = word.stress == vowel and second is not :e and not word.has_one_syllable()
+    return if is_usual { :usual_diaeresis } else { :harsh_diaeresis }
+  }
+
+  if word.stress != vowel and word.stress != vowel - 1 { return :unstressed_synaeresis }
+  stressed = if word.stress == vowel { second } else { first }
+  if stressed.is_closed() { :harsh_synaeresis } else { :stressed_synaeresis }
+}
+
+// The mouth can't close and open again within one syllable, so "piedra y agua" has to part on one
+// side of its y. Each such dip gets a wall.
+fn wall_off_dips(edit gaps: List<Gap>, seams: [Seam], sounds: [Sound]) {
+  claim gaps.size == (old gaps).size
+  claim every at, gap in old gaps {
+    if gap is :marked(_) { gaps[at] == gap }
+  }
+
+  var last_fall: Size? = none
+  for at in 0..gaps.size {
+    step = sounds[at + 1].openness - sounds[at].openness
+    if gaps[at] is :wall | :marked(:split) {
+      last_fall = none
+    } else if step < 0 {
+      last_fall = at
+    } else if step > 0 and last_fall.take() is some(fall) {
+      if weakest_gap(gaps[fall..at + 1], seams[fall..at + 1]) is some(offset) {
+        gaps[fall + offset] = :wall
+      }
+    }
+  }
+}
+
+// Prefers a gap where the vowels are apart anyway, and then one between words. Returns none if the
+// poet has joined all of those.
+fn weakest_gap(gaps: [Gap], seams: [Seam]) -> Size? {
+  claim if result is some(at) { at < gaps.size and gaps[at] is :free(_) }
+
+  for at, gap in gaps {
+    if gap is :free(license) and license.joins { return at }
+  }
+
+  for at, gap in gaps {
+    if gap is :free(_) and seams[at].is_between_words() { return at }
+  }
+
+  none
+}

@@ -1,0 +1,87 @@
+fn natural_length(text: Str) -> Int { read(text).line.natural_reading().length() }
+
+// The gaps at which two vowels meet.
+fn meetings(text: Str) -> List<Gap> {
+  verse = read(text)
+  var found = List<Gap>()
+  for at, seam in verse.seams {
+    if seam.onset is not :consonant { found.push(verse.line.gaps[at]) }
+  }
+
+  found
+}
+
+test "the last word's stress changes the count" {
+  expect natural_length("la Virgen del Carmen") == 6
+  expect natural_length("la Virgen del Pilar") == 7
+  expect natural_length("la Virgen de Fátima") == 6
+  expect natural_length("Señor, entrégamelo") == 5
+  expect natural_length("y no sé de") == 5
+  expect natural_length("te quiero únicamente") == 7
+}
+
+test "vowels join across words, punctuation and a silent h" {
+  expect natural_length(each("mi alma", "mi, ¡alma!", "oh alma", "la hora", "y ella")) == 2
+  expect natural_length("volvió a Europa") == 4
+  expect natural_length(each("mi yugo", "el alma", "mi hueso", "la hiedra")) == 3
+}
+
+test "a closed vowel between more open ones can't join both" {
+  expect meetings("blanca y alta") == [:wall, :free(:hiatus_before_last_stress)]
+  expect meetings("blanca o azul") == [:wall, :free(:unstressed_hiatus)]
+  expect meetings("rey amado") == [:free(:harsh_diaeresis), :wall]
+  expect meetings("hoy y ayer") == [:free(:harsh_diaeresis), :wall, :free(:unstressed_hiatus)]
+  expect meetings("veía") == [:wall, :free(:harsh_synaeresis)]
+  expect meetings("la hiedra") == [:wall, :free(:harsh_diaeresis)]
+}
+
+test "the poet's marks move that wall, or remove it" {
+  expect meetings("blanca_y azul") == [:marked(:join), :wall]
+  expect meetings("blanca y | azul") == [:free(:unstressed_hiatus), :marked(:split)]
+  expect meetings("blanca_y_azul") == [:marked(:join), :marked(:join)]
+  expect natural_length("la_hiedra") == 2
+}
+
+test "a hiatus is milder beside a stress or a pause" {
+  expect meetings("mi alma") == [:free(:hiatus_before_last_stress)]
+  expect meetings("dulce, amable") == [:free(:hiatus_at_punctuation)]
+  expect meetings(each("mi alma pura", "está aquí")) == [:free(:hiatus_beside_stress)]
+  expect meetings(each("mi amor", "sube a la mar", "que en paz")) == [:free(:unstressed_hiatus)]
+}
+
+test "a license inside a word depends on its vowels and its stress" {
+  expect meetings(each("suave", "ruido", "glorioso")) == [:free(:usual_diaeresis)]
+  expect meetings(each("cielo", "aire", "Dios", "gloria")) == [:free(:harsh_diaeresis)]
+  expect meetings("leopardo") == [:free(:unstressed_synaeresis)]
+  expect meetings(each("poeta", "ahora", "caos")) == [:free(:stressed_synaeresis)]
+  expect meetings(each("día", "país")) == [:free(:harsh_synaeresis)]
+  expect meetings("mi hueso")[0] == :free(:glide_join)
+}
+
+test "a diaeresis is a mark, except in güe and güi" {
+  expect meetings(each("süave", "su·ave", "sü·ave", "ruïdo", "RÜIDO")) == [:marked(:split)]
+  expect meetings("agüero") == [:free(:harsh_diaeresis)]
+  expect meetings("la hüida") == [:free(:unstressed_hiatus), :marked(:split)]
+}
+
+test "a mark never moves the stress" {
+  expect natural_length("Sïon") == 3
+  expect natural_length("glo·ri·a") == 2
+  expect natural_length("po~eta") == 2
+}
+
+test "a mark that can't be obeyed is refused" {
+  expect read("el_alma") fails Problem.nothing_to_join("alma")
+  expect read("mi_casa") fails Problem.nothing_to_join("casa")
+  expect read("_alma mía") fails Problem.nothing_to_join("alma")
+  expect read("alma mía_") fails Problem.nothing_to_join("mía")
+  expect read("ca~sa") fails Problem.nothing_to_join("ca~sa")
+  expect read("qu~e") fails Problem.nothing_to_join("qu~e")
+  expect read("so·l") fails Problem.nothing_to_separate("so·l")
+  expect read("s·ol") fails Problem.nothing_to_separate("s·ol")
+  expect read("po~·eta") fails Problem.two_marks("po~·eta")
+  expect read("sü~ave") fails Problem.two_marks("sü~ave")
+}
+
+expect read("el Sr. cura") fails Problem.no_vowel("Sr")
+expect read("|") fails Problem.no_words
