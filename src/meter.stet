@@ -9,17 +9,18 @@ pub type Mark = join | split
 pub table License           | joins: Bool | force: Force | title: Str {
   hiatus_before_last_stress | false       | 1            | "hiatus"
   hiatus_at_punctuation     | false       | 2            | "hiatus"
-  hiatus_beside_stress      | false       | 3            | "hiatus"
+  hiatus_before_stress      | false       | 3            | "hiatus"
   usual_diaeresis           | false       | 4            | "diaeresis"
-  unstressed_hiatus         | false       | 5            | "hiatus"
-  harsh_diaeresis           | false       | 6            | "diaeresis"
+  hiatus_after_stress       | false       | 5            | "hiatus"
+  unstressed_hiatus         | false       | 6            | "hiatus"
+  harsh_diaeresis           | false       | 7            | "diaeresis"
   unstressed_synaeresis     | true        | 1            | "synaeresis"
   stressed_synaeresis       | true        | 2            | "synaeresis"
   harsh_synaeresis          | true        | 3            | "synaeresis"
   glide_join                | true        | 4            | "forced join"
 }
 
-const greatest_force = 6
+const greatest_force = 7
 
 type Force = Int where 1 <= it <= greatest_force
 

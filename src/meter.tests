@@ -12,8 +12,8 @@ test "the last stress adds a syllable, or takes one or two away" {
 test "the mildest license goes first, and the earlier of two equal ones" {
   gaps: List<Gap> = [
     :free(:unstressed_hiatus),
-    :free(:hiatus_beside_stress),
-    :free(:hiatus_beside_stress),
+    :free(:hiatus_before_stress),
+    :free(:hiatus_before_stress),
   ]
   line = Line { gaps, stress: 3 }
   expect joins(line.best_reading(2)) == [true, true, true]

@@ -137,10 +137,8 @@ fn license_across(
 ) -> License {
   if is_last and right.stress == 0 { return :hiatus_before_last_stress }
   if space.has_punctuation() { return :hiatus_at_punctuation }
-  if is_stressed(left, left.vowels.size - 1) or is_stressed(right, 0) {
-    return :hiatus_beside_stress
-  }
-
+  if is_stressed(right, 0) { return :hiatus_before_stress }
+  if is_stressed(left, left.vowels.size - 1) { return :hiatus_after_stress }
   :unstressed_hiatus
 }
 

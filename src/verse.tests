@@ -45,7 +45,8 @@ test "the poet's marks move that wall, or remove it" {
 test "a hiatus is milder beside a stress or a pause" {
   expect meetings("mi alma") == [:free(:hiatus_before_last_stress)]
   expect meetings("dulce, amable") == [:free(:hiatus_at_punctuation)]
-  expect meetings(each("mi alma pura", "está aquí")) == [:free(:hiatus_beside_stress)]
+  expect meetings("mi alma pura") == [:free(:hiatus_before_stress)]
+  expect meetings("está aquí") == [:free(:hiatus_after_stress)]
   expect meetings(each("mi amor", "sube a la mar", "que en paz")) == [:free(:unstressed_hiatus)]
 }
 

@@ -1,0 +1,105 @@
+import ./meter
+import ./spelling
+
+fn scanned(text: Str, length: meter.Length) -> Text {
+  line = verse.read(text)
+  reading = line.line.best_reading(length)
+  expect reading.length() == length
+  ([show(line, reading)] + licenses(line, reading)).join("; ")
+}
+
+test "well-known lines scan as the textbooks have them" {
+  expect scanned("No me mueve, mi Dios, para quererte", 11)
+    == "No me mue·ve, mi Dios, pa·ra que·rer·te"
+  expect scanned("Volverán las oscuras golondrinas", 11)
+    == "Vol·ve·rán las os·cu·ras go·lon·dri·nas"
+  expect scanned("en tierra, en humo, en polvo, en sombra, en nada.", 11)
+    == "en tie·rra,‿en hu·mo,‿en pol·vo,‿en som·bra,‿en na·da."
+  expect scanned("Estos, Fabio, ¡ay dolor!, que ves ahora", 11)
+    == "Es·tos, Fa·bio,‿¡ay do·lor!, que ves a·ho·ra"
+  expect scanned("y tan alta vida espero", 8) == "y tan al·ta vi·da‿es·pe·ro"
+  expect scanned("Era del año la estación florida", 11) == "E·ra del a·ño la‿es·ta·ción flo·ri·da"
+}
+
+test "well-known lines that need a license get the usual one" {
+  expect scanned("la del que huye el mundanal ruido", 11)
+    == "la del que | hu·ye‿el mun·da·nal ru·i·do; hiatus: que | huye; diaeresis: ru·ido"
+  expect scanned("con su cantar suave no aprendido", 11)
+    == "con su can·tar su·a·ve no‿a·pren·di·do; diaeresis: su·ave"
+  expect scanned("En una noche oscura", 7) == "En u·na no·che‿os·cu·ra"
+  expect scanned("porque allí llego sediento", 8) == "por·que‿a·llí lle·go se·dien·to"
+  expect scanned("que habían de ver con largo apartamiento", 11)
+    == "que‿ha·bí~an de ver con lar·go‿a·par·ta·mien·to; synaeresis: habí~an"
+}
+
+test "a mark holds where the program would have chosen otherwise" {
+  expect scanned("te adora mi alma", 6) == "te‿a·do·ra mi | al·ma; hiatus: mi | alma"
+  expect scanned("te adora mi_alma", 6) == "te | a·do·ra mi‿al·ma; hiatus: te | adora"
+  expect scanned("te | adora mi alma", 6) == "te | a·do·ra mi‿al·ma"
+  expect scanned("ahora el poeta", 5) == "a~ho·ra‿el po·e·ta; synaeresis: a~hora"
+  expect scanned("a·hora el poeta", 5) == "a·ho·ra‿el po~e·ta; synaeresis: po~eta"
+}
+
+test "every mark is shown, even where it changes nothing" {
+  expect scanned("| sub·rayar, | ¡ci~elo! |", 5) == "| sub·ra·yar, | ¡ci~e·lo! |"
+}
+
+expect scanned("mi hueso", 2) == "mi‿hue·so; forced join: mi‿hueso"
+expect scanned("piedra y agua", 4) == "pie·dra | y‿a·gua"
+
+const vocabulary = """
+  a y o e oh hoy rey mi la que el sol alma aire día veía poeta héroe aéreo suave süave hueso
+  hiedra huida ahora agüero gloria Dios Europa aleluia po~eta cru·el dulcemente pa'lante ¡ay! tú,
+  """.words()
+  .list()
+
+table Between | text: Str {
+  space       | " "
+  comma       | ", "
+  hyphen      | "-"
+  join        | "_"
+  split       | " | "
+}
+
+type Phrase = List<(u8, Between)> where it.size <= 8
+type SmallChange = Int where -2 <= it <= 3
+
+fn letters_of(text: Str) -> List<Char> { text.char_list().filter(c => spelling.is_letter(c)) }
+
+// Returns what stands before each letter, and after the last.
+fn signs_of(text: Str) -> List<Text> {
+  var signs: List<Text> = [""]
+  for c in text.chars {
+    if spelling.is_letter(c) { signs.push("") } else { signs[signs.size - 1].push_char(c) }
+  }
+
+  signs
+}
+
+test "a reading keeps the letters and marks, and reads back as itself" (
+  first: u8,
+  phrase: Phrase,
+  change: SmallChange,
+) {
+  var text: Text = vocabulary[Int(first) % vocabulary.size]
+  for (pick, between) in phrase {
+    text += "{between.text}{vocabulary[Int(pick) % vocabulary.size]}"
+  }
+
+  line = verse.read(text) catch :nothing_to_join(_) { return }
+  reading = line.line.best_reading(max(line.line.natural_reading().length() + change, 1))
+  shown = show(line, reading)
+
+  expect letters_of(shown) == letters_of(text)
+  printed_signs = signs_of(shown)
+  for at, signs in signs_of(text) {
+    for (mark, printed) in [("_", "‿"), ("~", "~"), ("|", "|"), ("·", "·")] {
+      if signs.contains(mark) { expect printed_signs[at].contains(printed) }
+    }
+  }
+
+  again = verse.read(shown)
+  plain = again.line.natural_reading()
+  expect plain.length() == reading.length() and plain.syllables() == reading.syllables()
+  expect show(again, plain) == shown
+}
