@@ -90,11 +90,14 @@ spec fn total_force(choices: [Choice]) -> Int { choices.sum(choice => force_of(c
 
 spec fn split_count(choices: [Choice]) -> Int { choices.count(choice => not choice.is_joined) }
 
-spec fn distance(a: Int, b: Int) -> Int { max(a - b, b - a) }
+// If `best` misses what's wanted, `other` misses it on the same side, and by at least as much.
+spec fn is_no_nearer(other: Int, best: Int, wanted: Int) -> Bool {
+  (best >= wanted or other <= best) and (best <= wanted or other >= best)
+}
 
 // `other` is no nearer to the wanted count, and if it has the same count it's no less forced.
 spec fn is_no_better(other: [Choice], best: [Choice], wanted: Int) -> Bool {
-  distance(split_count(best), wanted) <= distance(split_count(other), wanted)
+  is_no_nearer(split_count(other), split_count(best), wanted)
     and if split_count(other) == split_count(best) { total_force(best) <= total_force(other) }
 }
 
@@ -121,7 +124,7 @@ pub fn Line.best_reading(self, length: Length) -> Reading {
   // No reading is nearer to the length, so the line fits if it can.
   claim every other: Reading {
     if is_reading_of(other, self) {
-      distance(result.length(), length) <= distance(other.length(), length)
+      is_no_nearer(other.length(), result.length(), length)
     }
   }
 

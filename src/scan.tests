@@ -1,0 +1,42 @@
+test "a line that fits comes with its reading and its licenses" {
+  expect check("mi alma, Señor", 6)
+    == Finding { verdict: :fits(6, 5), text: "mi | al·ma, Se·ñor", notes: ["hiatus: mi | alma"] }
+}
+
+test "a line that doesn't fit is left as it was written, with how near it can come" {
+  expect check("  mi alma,  Señor ", 8) == Finding {
+    verdict: :too_short(6),
+    text: "  mi alma,  Señor ",
+    notes: ["too short for 8: it counts 5, and at most 6 if forced"],
+  }
+
+  expect check("el poeta | ama", 4) == Finding {
+    verdict: :too_long(5),
+    text: "el poeta | ama",
+    notes: ["too long for 4: it counts 6, and at least 5 if forced"],
+  }
+}
+
+test "a line that would only fit against its marks doesn't fit" {
+  expect check("mi alma", 3).verdict == :fits(3, 3)
+  expect check("mi_alma", 3).verdict == :too_short(2)
+  expect check("mi|alma", 2).verdict == :too_long(3)
+  expect check("süave", 2).verdict == :too_long(3)
+}
+
+test "a line that can't be counted says why" {
+  expect check("el_alma", 3) == Finding {
+    verdict: :unreadable,
+    text: "el_alma",
+    notes: ["can't be counted: the join at \"alma\" isn't between two vowels"],
+  }
+}
+
+const pieces = "aeiouyíüïhgqnsl _|~·,'7\u{301}".char_list()
+
+test "any jumble gets a verdict" (picks: List<u8>, length: Length) {
+  var text = ""
+  for pick in picks { text.push_char(pieces[Int(pick) % pieces.size]) }
+  finding = check(text, length)
+  expect finding.verdict is :fits(_, _) or finding.notes.size == 1
+}
