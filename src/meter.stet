@@ -123,9 +123,7 @@ pub fn Line.best_reading(self, length: Length) -> Reading {
 
   // No reading is nearer to the length, so the line fits if it can.
   claim every other: Reading {
-    if is_reading_of(other, self) {
-      is_no_nearer(other.length(), result.length(), length)
-    }
+    if is_reading_of(other, self) { is_no_nearer(other.length(), result.length(), length) }
   }
 
   // No reading that's as long is less forced.
