@@ -173,6 +173,13 @@ pub fn Word.has_diaeresis(self, vowel: Size) -> Bool {
   @letters[at] == 'ï' or @letters[at] == 'ü' and not is_ordinary
 }
 
+// Returns the main vowel of the last syllable, or none if that's the stressed syllable.
+pub fn Word.sound_after_stress(self) -> Sound? {
+  if @vowels[@stress + 1..].all(vowel => vowel.onset is :diphthong) { return none }
+  syllables = main_vowels(@letters, @vowels)
+  @vowels[syllables[syllables.size - 1]].sound
+}
+
 pub fn Word.has_one_syllable(self) -> Bool { @vowels[1..].all(vowel => vowel.onset is :diphthong) }
 
 pub fn Word.ends_in_vowel(self) -> Bool {

@@ -1,0 +1,52 @@
+fn word(text: Str) -> Word { spelling.read(text.char_list()) else panic("no vowel") }
+
+// Words between two commas have to have the same sound, and no others may have it.
+fn expect_families(families: Str, sound_of: fn(Word) -> Text) {
+  var seen = Set<Text>()
+  for family in families.split(',') {
+    sounds = Set.of(family.words().map(text => sound_of(word(text))))
+    expect sounds.size == 1 and not seen.has_any(sounds)
+    seen.add_all(sounds)
+  }
+}
+
+test "full rhyme goes by sound from the stressed vowel, and not by spelling" {
+  expect_families(
+    """
+      cielo suelo velo, sabe suave AVE, teje protege, calle ensaye, dice rice, día había,
+      roque choque, roce, noche coche, búho dúo, rey ley, caro, carro, cana, caña, sigue ligue,
+      lágrima, rima, sexo plexo, cruz luz, Jesús, amor, amar, únicamente fuente
+      """,
+    w => full_sound(w, :castilian),
+  )
+}
+
+test "with seseo, z and a soft c rhyme with s" {
+  expect_families("cruz Jesús, casa plaza, dice quise, saca", w => full_sound(w, :seseo))
+}
+
+test "assonance takes the stressed vowel and the last one" {
+  expect_families(
+    """
+      gloria rosa Córdoba, aire madre cáliz ángel, día vida cuida purísima, rey fe él, amor Dios voy,
+      espíritu Cristo río, héroe verde, muy cruz, mar amáis, agua lágrima alma
+      """,
+    w => assonance(w),
+  )
+}
+
+fn pattern(endings: [Text?], length: Int) -> Text {
+  roles(endings).map(role => role.label(length)).join("")
+}
+
+test "rhymes are lettered as they appear, and a line without one uses no letter" {
+  endings: List<Text?> = ["x", "or", none, "al", "al", none, "or"]
+  expect pattern(endings, 8) == "-a?bb?a"
+  expect pattern(endings, 9) == "-A?BB?A"
+  expect pattern([], 8) == ""
+}
+
+test "a long poem never runs out of labels" {
+  expect [25, 26, 51, 52].map(number => Role.rhyme(number).label(8)) == ["z", "a2", "z2", "a3"]
+  expect Set.of(List.filled_by(2000, number => Role.rhyme(number).label(11))).size == 2000
+}
