@@ -5,11 +5,13 @@ import ./meter
 import ./poem
 import ./report
 
-// Counts the syllables of a Spanish poem, and prints each line's least forced reading.
+// Counts the syllables of a Spanish poem, and prints each line's least forced reading and the
+// rhymes.
 //
 // Between words, _ joins and | breaks. Inside a word, ~ joins, and · or a diaeresis separates.
 data Options {
   length: meter.Length,   // the syllables that each line should have
+  seseo: Bool,            // rhyme z and soft c with s, as in cruz and Jesús
   file: cli.FileOrDash?,  // the poem, in UTF-8, or else it's read from standard input
 }
 
@@ -22,7 +24,7 @@ fn main() -> u8 {
   }
 
   text = bytes.utf8() else return io.report(2, "verso: the poem has to be saved as UTF-8 text")
-  checked = poem.check(text, options.length)
+  checked = poem.check(text, options.length, if options.seseo { :seseo } else { :castilian })
   if checked.line_count() == 0 { return io.report(2, "verso: there are no lines of verse") }
 
   io.with_stdout(add => add(report.write(checked))) catch e {

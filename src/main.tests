@@ -15,12 +15,13 @@ fn with_tool(scene: fn()) {
 
 test "a poem that fits, from a file or from standard input" with scenarios {
   stdout = """
-    line  count      reading
-       2  8 (7+1)    ¡Oh, la sa·e·ta,‿el can·tar
-       3  8          al Cris·to de los gi·ta·nos,
-       4  8          siem·pre con san·gre‿en las ma·nos,
-       5  8 (7+1)    siem·pre por de·sen·cla·var!
+    line  count      rhyme  reading
+       2  8 (7+1)    a      ¡Oh, la sa·e·ta,‿el can·tar
+       3  8          b      al Cris·to de los gi·ta·nos,
+       4  8          b      siem·pre con san·gre‿en las ma·nos,
+       5  8 (7+1)    a      siem·pre por de·sen·cla·var!
 
+    Rhyme: abba
     Lines that fit: 4 of 4
 
     """
@@ -33,22 +34,83 @@ test "a poem that fits, from a file or from standard input" with scenarios {
 test "lines that don't fit are shown as written, and the others are still counted" with scenarios {
   input = "Virgen purísima\nreza por mi alma\n\nMadre  mía\nMadre de los Dolores\nlos 7 dolores\n"
   stdout = """
-    line  count      reading
-       1  5 (6-1)    Vir·gen pu·rí·si·ma
-       2  5          re·za por mi‿al·ma
+    line  count      rhyme  reading
+       1  5 (6-1)    -      Vir·gen pu·rí·si·ma
+       2  5          -      re·za por mi‿al·ma
 
-       4  TOO SHORT  Madre  mía
-                       too short for 5: it counts 4, and at most 4 if forced
-       5  TOO LONG   Madre de los Dolores
-                       too long for 5: it counts 7, and at least 7 if forced
-       6  UNCOUNTED  los 7 dolores
-                       can't be counted: write the number in words
+       4  TOO SHORT  -      Madre  mía
+                              too short for 5: it counts 4, and at most 4 if forced
+       5  TOO LONG   -      Madre de los Dolores
+                              too long for 5: it counts 7, and at least 7 if forced
+       6  UNCOUNTED  ?      los 7 dolores
+                              can't be counted: write the number in words
 
+    Rhyme: -- --?
+    Assonance: a- a-?
     Lines that fit: 2 of 5
 
     """
   with_tool(() => {
     expect run_command("-n 5", input: input) == CommandResult { exit_code: 1, stdout }
+  })
+}
+
+const sonnet = """
+  No me mueve, mi Dios, para quererte
+  el cielo que me tienes prometido,
+  ni me mueve el infierno tan temido
+  para dejar por eso de ofenderte.
+
+  Tú me mueves, Señor, muéveme el verte
+  clavado en una cruz y escarnecido,
+  muéveme ver tu cuerpo tan herido,
+  muévenme tus afrentas y tu muerte.
+
+  Muéveme, en fin, tu amor, y en tal manera,
+  que aunque no hubiera cielo, yo te amara,
+  y aunque no hubiera infierno, te temiera.
+
+  No me tienes que dar porque te quiera,
+  pues aunque lo que espero no esperara,
+  lo mismo que te quiero te quisiera.
+  """
+
+const ballad = """
+  Que por mayo era, por mayo,
+  cuando hace la calor,
+  cuando los trigos encañan
+  y están los campos en flor,
+  cuando canta la calandria
+  y responde el ruiseñor,
+  cuando los enamorados
+  van a servir al amor;
+  sino yo, triste, cuitado,
+  que vivo en esta prisión;
+  """
+
+test "a sonnet needs no license, and its rhymes carry across stanzas" with scenarios {
+  with_tool(() => {
+    output = run_command("-n 11", input: sonnet).stdout
+    expect output.ends_with("\nRhyme: ABBA ABBA CDC CDC\nLines that fit: 14 of 14\n")
+    expect not output.contains("hiatus") and not output.contains("aeresis")
+  })
+}
+
+test "a ballad's assonance is shown beside its full rhymes" with scenarios {
+  with_tool(() => {
+    output = run_command("-n 8", input: ballad).stdout
+    expect output.contains("cuan·do | ha·ce la ca·lor,\n")
+    expect output.ends_with(
+      "\nRhyme: -a-a-a-a--\nAssonance: abcbcbabab\nLines that fit: 10 of 10\n"
+    )
+  })
+}
+
+test "cruz rhymes fully with Jesús only with --seseo" with scenarios {
+  with_tool(() => {
+    expect run_command("-n 3", input: "la cruz\nJesús").stdout
+      .contains("Rhyme: --\nAssonance: aa\n")
+    expect run_command("-n 3 --seseo", input: "la cruz\nJesús").stdout.contains("Rhyme: aa\nLines")
   })
 }
 

@@ -1,5 +1,5 @@
 fn numbers(text: Str) -> List<List<Int>> {
-  check(text, 2).stanzas.map(stanza => stanza.map(line => line.number))
+  check(text, 2, :castilian).stanzas.map(stanza => stanza.map(line => line.number))
 }
 
 test "blank lines, ornaments and remarks part the stanzas, and lines keep their numbers" {

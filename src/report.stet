@@ -1,24 +1,36 @@
 // Lays out a checked poem for the editor to read.
-import ./poem { Poem }
+import ./poem { Line, Poem }
+import ./rhyme { Role }
 import ./scan { Verdict }
 
 pub fn write(checked: Poem) -> Text {
-  var report = row("line", "count", "reading")
+  var report = row("line", "count", "rhyme", "reading")
   for stanza in checked.stanzas {
     for line in stanza {
-      report.add(row("{line.number}", count_cell(line.finding.verdict), line.finding.text))
-      for note in line.finding.notes { report.add(row("", "", "  {note}")) }
+      count = count_cell(line.finding.verdict)
+      report.add(row("{line.number}", count, line.rhyme.label(line.length), line.finding.text))
+      for note in line.finding.notes { report.add(row("", "", "", "  {note}")) }
     }
 
     report.add("\n")
   }
 
+  rhymes = pattern(checked, line => line.rhyme)
+  assonances = pattern(checked, line => line.assonance)
+  report.add("Rhyme: {rhymes}\n")
+  if assonances != rhymes { report.add("Assonance: {assonances}\n") }
   report.add("Lines that fit: {checked.fit_count()} of {checked.line_count()}\n")
   report
 }
 
-fn row(number: Str, count: Str, text: Str) -> Text {
-  "{number.pad_start(4)}  {count.pad_end(9)}  {safe_to_print(text)}\n"
+fn pattern(checked: Poem, role_of: fn(Line) -> Role) -> Text {
+  checked.stanzas
+    .map(stanza => stanza.map(line => role_of(line).label(line.length)).join(""))
+    .join(" ")
+}
+
+fn row(number: Str, count: Str, label: Str, text: Str) -> Text {
+  "{number.pad_start(4)}  {count.pad_end(9)}  {label.pad_end(5)}  {safe_to_print(text)}\n"
 }
 
 fn count_cell(verdict: Verdict) -> Text {

@@ -1,6 +1,7 @@
 // Checks one line against the length that it should have.
 import ./meter { Length, Reading }
 import ./notation
+import ./spelling
 import ./verse
 
 pub type Verdict =
@@ -13,6 +14,7 @@ pub data Finding {
   verdict: Verdict,
   text: Text,  // the reading if the line fits, or else the line itself
   notes: List<Text>,
+  last_word: spelling.Word? = none,  // none if the line is unreadable
 }
 
 pub fn check(text: Str, length: Length) -> Finding {
@@ -44,15 +46,16 @@ pub fn check(text: Str, length: Length) -> Finding {
       verdict: :fits(found, reading.syllables()),
       text: notation.show(line, reading),
       notes: notation.licenses(line, reading),
+      last_word: line.last_word,
     }
   }
 
   natural = line.line.natural_reading().length()
   if found < length {
     note = "too short for {length}: it counts {natural}, and at most {found} if forced"
-    Finding { verdict: :too_short(found), text, notes: [note] }
+    Finding { verdict: :too_short(found), text, notes: [note], last_word: line.last_word }
   } else {
     note = "too long for {length}: it counts {natural}, and at least {found} if forced"
-    Finding { verdict: :too_long(found), text, notes: [note] }
+    Finding { verdict: :too_long(found), text, notes: [note], last_word: line.last_word }
   }
 }

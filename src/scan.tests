@@ -1,6 +1,10 @@
 test "a line that fits comes with its reading and its licenses" {
-  expect check("mi alma, Señor", 6)
-    == Finding { verdict: :fits(6, 5), text: "mi | al·ma, Se·ñor", notes: ["hiatus: mi | alma"] }
+  expect check("mi alma, Señor", 6) == Finding {
+    verdict: :fits(6, 5),
+    text: "mi | al·ma, Se·ñor",
+    notes: ["hiatus: mi | alma"],
+    last_word: spelling.read("Señor".char_list()),
+  }
 }
 
 test "a line that doesn't fit is left as it was written, with how near it can come" {
@@ -8,12 +12,14 @@ test "a line that doesn't fit is left as it was written, with how near it can co
     verdict: :too_short(6),
     text: "  mi alma,  Señor ",
     notes: ["too short for 8: it counts 5, and at most 6 if forced"],
+    last_word: spelling.read("Señor".char_list()),
   }
 
   expect check("el poeta | ama", 4) == Finding {
     verdict: :too_long(5),
     text: "el poeta | ama",
     notes: ["too long for 4: it counts 6, and at least 5 if forced"],
+    last_word: spelling.read("ama".char_list()),
   }
 }
 
