@@ -1,7 +1,7 @@
 // The command: reads a poem, prints the report, and says by its exit code whether every line fits.
 import cli
 import io
-import ./meter
+import ./lengths { Lengths }
 import ./poem
 import ./report
 
@@ -10,8 +10,8 @@ import ./report
 //
 // Between words, _ joins and | breaks. Inside a word, ~ joins, and · or a diaeresis separates.
 data Options {
-  length: meter.Length,   // the syllables that each line should have
-  seseo: Bool,            // rhyme z and soft c with s, as in cruz and Jesús
+  length: Lengths,  // the syllables in a line, such as 8, or in each line of a stanza, such as 7,5
+  seseo: Bool,  // rhyme z and soft c with s, as in cruz and Jesús
   file: cli.FileOrDash?,  // the poem, in UTF-8, or else it's read from standard input
 }
 

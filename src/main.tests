@@ -106,6 +106,21 @@ test "a ballad's assonance is shown beside its full rhymes" with scenarios {
   })
 }
 
+test "a lira has lines of two lengths, and the long ones get capitals" with scenarios {
+  input = """
+    ¡Qué descansada vida
+    la del que huye el mundanal rüido,
+    y sigue la escondida
+    senda por donde han ido
+    los pocos sabios que en el mundo han sido!
+    """
+  with_tool(() => {
+    output = run_command("-n 7,11,7,7,11", input: input).stdout
+    expect output.contains("la del que | hu·ye‿el mun·da·nal rü·i·do,\n")
+    expect output.ends_with("\nRhyme: aBabB\nLines that fit: 5 of 5\n")
+  })
+}
+
 test "cruz rhymes fully with Jesús only with --seseo" with scenarios {
   with_tool(() => {
     expect run_command("-n 3", input: "la cruz\nJesús").stdout

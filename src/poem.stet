@@ -1,5 +1,6 @@
 // Checks a whole poem, stanza by stanza.
 import unicode
+import ./lengths { Lengths }
 import ./meter { Length }
 import ./rhyme { Accent, Role }
 import ./scan
@@ -26,7 +27,7 @@ fn is_verse(line: Str) -> Bool {
   not unicode.trim(line).starts_with("#") and not words.is_blank(line)
 }
 
-pub fn check(text: Str, length: Length, accent: Accent) -> Poem {
+pub fn check(text: Str, wanted: Lengths, accent: Accent) -> Poem {
   var stanzas = List<List<Line>>(), is_in_stanza = false
   for index, line in text.lines() {
     if not is_verse(line) {
@@ -37,6 +38,7 @@ pub fn check(text: Str, length: Length, accent: Accent) -> Poem {
     if not is_in_stanza { stanzas.push([]) }
     is_in_stanza = true
     edit stanza = stanzas[stanzas.size - 1]
+    length = wanted.at(stanza.size)
     stanza.push(Line { number: index + 1, length, finding: scan.check(line, length) })
   }
 

@@ -1,9 +1,18 @@
+fn checked(text: Str, wanted: Str) -> Poem {
+  check(text, lengths.parse(wanted) else panic("not a list of lengths"), :castilian)
+}
+
 fn numbers(text: Str) -> List<List<Int>> {
-  check(text, 2, :castilian).stanzas.map(stanza => stanza.map(line => line.number))
+  checked(text, "2").stanzas.map(stanza => stanza.map(line => line.number))
 }
 
 test "blank lines, ornaments and remarks part the stanzas, and lines keep their numbers" {
   expect numbers("\u{feff}# Título 1\n\nsol\r\nluz\n \n\nmar\n* * *\npaz\n  # fin\nfe")
     == [[3, 4], [7], [9], [11]]
   expect numbers("").is_empty()
+}
+
+test "a list of lengths goes round, and starts again in each stanza" {
+  stanzas = checked("sol\n7\nmar\n\nluz\npaz", "7,5").stanzas
+  expect stanzas.map(stanza => stanza.map(line => line.length)) == [[7, 5, 7], [7, 5]]
 }
