@@ -26,7 +26,7 @@ pub fn read(text: Str) -> Verse {
   for index, word in written.words {
     inner = inner_marks(word, spelled[index])
     if index > 0 {
-      onset = onset_across(spelled[index - 1], spelled[index], inner)
+      onset = onset_across(written.words, spelled, index, inner)
       is_last = index == spelled.size - 1
       license = license_across(spelled[index - 1], word.space_before, spelled[index], is_last)
       seams.push(Seam { word: index, letter: 0, onset })
@@ -109,12 +109,29 @@ fn gap_for(mark: Mark?, onset: Onset, license: License, place: Str) -> Gap {
   }
 }
 
-fn onset_across(left: spelling.Word, right: spelling.Word, inner: [words.InnerMark?]) -> Onset {
-  if not left.ends_in_vowel() { return :consonant }
+// How the word at `index`, whose marks are `inner`, begins after the word before it.
+fn onset_across(
+  written: [words.Word],
+  spelled: [spelling.Word],
+  index: Size,
+  inner: [words.InnerMark?],
+) -> Onset {
+  left = spelled[index - 1]
+  onset = spelled[index].vowels[0].onset
+  if not left.ends_in_vowel() or onset is :consonant { return :consonant }
 
   // A glide that's separated from the next vowel is a vowel again: la hüida.
-  onset = right.vowels[0].onset
-  if onset is :glide and inner[1]?.mark is some(:split) { :hiatus } else { onset }
+  if onset is :glide and inner[1]?.mark is not some(:split) { return :glide }
+
+  // A y between two vowels is said as a consonant: "muy alto", "tú y él".
+  if left.letters.last() is some('y') and left.vowels.last()?.onset is some(:diphthong) {
+    return :glide
+  }
+
+  leans_on_next = spelled.get(index + 1) is some(next)
+    and next.vowels[0].onset is :hiatus
+    and written[index + 1].space_before.mark is not some(:split)
+  if spelled[index].letters == ['y'] and leans_on_next { :glide } else { :hiatus }
 }
 
 // Articles, pronouns and other small words that lean on their neighbors. A word is only listed if

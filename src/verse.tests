@@ -35,6 +35,14 @@ test "a closed vowel between more open ones can't join both" {
   expect meetings("la hiedra") == [:wall, :free(:harsh_diaeresis)]
 }
 
+test "a y between vowels is a consonant, even beside a closed one" {
+  expect natural_length(each("muy alto", "soy uno", "tú y ella", "mí y algo")) == 3
+  expect natural_length("soy un fue, y un será, y un es cansado") == 11
+  expect natural_length("En el hoy y mañana y ayer, junto") == 11
+  expect natural_length(each("agua y hielo", "agua y sombra")) == 4
+  expect natural_length("muy_alto") == 2
+}
+
 test "the poet's marks move that wall, or remove it" {
   expect meetings("blanca_y azul") == [:marked(:join), :wall]
   expect meetings("blanca y | azul") == [:free(:unstressed_hiatus), :marked(:split)]
