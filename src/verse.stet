@@ -70,10 +70,8 @@ fn spell(written: words.Words) -> List<spelling.Word> {
 fn inner_marks(word: words.Word, spelled: spelling.Word) -> List<words.InnerMark?> {
   var found: List<words.InnerMark?> = List.filled(spelled.vowels.size, none)
   for inner in word.marks {
-    next = spelled.vowels.find_where(vowel => vowel.at >= inner.before_letter)
-    vowel = if next is some(index) and index > 0 {
-      index
-    } else {
+    vowel = spelled.vowels.partition_point(each => each.at < inner.before_letter)
+    if vowel == 0 or vowel == spelled.vowels.size {
       fail match inner.mark {
         :join => Problem.nothing_to_join(word.text)
         :split => Problem.nothing_to_separate(word.text)

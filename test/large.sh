@@ -1,0 +1,20 @@
+#!/bin/sh
+# Runs the built program, $PROGRAM, on far more than a bulletin holds. It runs in an empty folder.
+set -eu
+
+repeat() { awk -v count="$1" -v text="$2" 'BEGIN { for (i = 0; i < count; i++) printf "%s", text }'; }
+
+# A poem of 100,000 lines.
+repeat 50000 'siempre con sangre en las manos,\nsiempre por desenclavar!\n' > long_poem
+"$PROGRAM" -n 8 long_poem > out
+tail -n 1 out | grep -qx 'Lines that fit: 100000 of 100000'
+
+# One line with 100,000 places to choose, of which half have to be parted.
+repeat 100001 'ala ' > long_line
+"$PROGRAM" -n 150002 long_line > out
+[ "$(grep -c 'hiatus: ala | ala' out)" = 50000 ]
+
+# One word with 100,000 marks.
+{ repeat 100000 'la·'; echo la; } > long_word
+"$PROGRAM" -n 100001 long_word > out
+tail -n 1 out | grep -qx 'Lines that fit: 1 of 1'
