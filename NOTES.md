@@ -24,3 +24,29 @@
 4. A line is said not to fit only if no reading fits, and then it's shown as I wrote it.
 5. A reading has all my letters, in my order, divided by the rules of Spanish spelling.
 6. Two lines get the same rhyme letter only if they rhyme, and always if they do.
+
+## Other rules
+
+- From mildest to most forced, a line is lengthened by: a hiatus before its last stress, at
+  punctuation, or before another stress; a usual diaeresis (su·a·ve); a hiatus after a stress, or
+  between unstressed vowels; and any other diaeresis (ci·e·lo, Di·os).
+- It's shortened by a synaeresis of unstressed vowels (leo·par·do), with a stressed open vowel
+  (poe·ta) or with a stressed closed one (día), and last by joining to a glide (mi‿hue·so).
+- Of equally forced licenses, the earliest in the line is taken. Any number may be taken, and the
+  line's inner rhythm isn't weighed.
+- A y between vowels, and the i or u of hie-, hue- and hui-, are glides: the vowel before doesn't
+  normally join them.
+- A closed vowel between more open ones never joins both (blanca | o‿azul), unless the poet says
+  so. They part at the first place where they're apart anyway, or else between the words.
+- The last word is always stressed, even if it's "de". An adverb in -mente is stressed on "men".
+- A mark never moves a word's stress or changes its rhyme. The ü of güe and güi isn't a mark.
+- A line can't be counted if it has a digit, a letter or sign that isn't Spanish, a word with no
+  vowel (Sr.), a join across a consonant or at its edge, or clashing marks in one place. The other
+  lines are still counted.
+- Roman numerals and abbreviations that have a vowel (XII, Ntra.) are read as they're spelled.
+- A hyphen parts two words. An apostrophe inside a word is silent.
+- A line of punctuation alone, such as `* * *`, parts stanzas, and so does a `#` line.
+- The whole input is one poem, so rhyme letters carry across stanzas. Lines that don't fit still
+  get theirs. Capitals are for lines that should have nine syllables or more, and after z comes a2.
+- In full rhyme, b and v sound alike, and so do ll and y, j and a soft g, and z and a soft c.
+- A line is printed as written except for control characters, which become �.
