@@ -144,8 +144,6 @@ pub fn Line.best_reading(self, length: Length) -> Reading {
       is_no_better(other.choices[..@stress], chosen, length - 2)
         and total_force(other.choices[..@stress]) <= total_force(other.choices)
     }
-  } by {
-    prove are_choices_for(other.choices[..@stress], @gaps[..@stress])
   }
 
   best
@@ -169,7 +167,8 @@ fn choose(gaps: [Gap], wanted_splits: Int) -> List<Choice> {
 
     for at, gap in gaps {
       invariant are_choices_for(choices, gaps) and count == split_count(choices)
-      invariant if must_join { count >= wanted_splits } else { count <= wanted_splits }
+
+      // All the milder licenses are taken, and so are those of this force that come before `at`.
       invariant every index in 0..gaps.size {
         is_taken_below(choices[index], must_join, if index < at { force + 1 } else { force })
       }

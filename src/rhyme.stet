@@ -95,12 +95,7 @@ fn number_rhymes(endings: [Text?]) -> Map<Text, Size> {
 
   repeated = repeated_sounds(endings)
   var numbers = Map<Text, Size>()
-  for at, ending in endings {
-    invariant are_distinct(numbers)
-    invariant every a in 0..at {
-      if endings[a] is some(sound) and repeated.has(sound) { numbers.has(sound) }
-    }
-
+  for ending in endings {
     sound = ending else continue
     if repeated.has(sound) and not numbers.has(sound) { numbers[sound] = numbers.size }
   }
@@ -117,10 +112,6 @@ fn repeated_sounds(endings: [Text?]) -> Set<Text> {
   for at, ending in endings {
     invariant every a in 0..at {
       if endings[a] is some(sound) { seen.has(sound) }
-    }
-
-    invariant every a in 0..at {
-      if endings[a] is some(sound) and endings[..a].has(endings[a]) { repeated.has(sound) }
     }
 
     sound = ending else continue
