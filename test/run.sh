@@ -29,5 +29,22 @@ expect_text out 'Vivo sin vivir en mí'
 expect_exit 2 "$PROGRAM" -n 8 missing
 expect_text err 'no such file or folder'
 
+# A report that's lost gives 3, whether the poem fits or not, and whether it's short or long.
+with_closed_output() { "$@" >&-; }
+with_full_disk() { "$@" > /dev/full; }
+
+awk 'BEGIN { for (i = 0; i < 20000; i++) print "Vivo sin vivir en mí" }' > long_poem
+for input in poem long_poem; do
+  for length in 8 11; do
+    expect_exit 3 with_closed_output "$PROGRAM" -n "$length" "$input"
+    expect_text err 'verso: the output is incomplete'
+
+    if [ -c /dev/full ]; then
+      expect_exit 3 with_full_disk "$PROGRAM" -n "$length" "$input"
+      expect_text err 'the disk is full'
+    fi
+  done
+done
+
 expect_exit 0 "$PROGRAM" --help
 expect_text out usage
