@@ -37,7 +37,9 @@
 - A y between vowels, and the i or u of hie-, hue- and hui-, are glides: the vowel before doesn't
   normally join them.
 - A closed vowel between more open ones never joins both (blanca | o‿azul), unless the poet says
-  so. They part at the first place where they're apart anyway, or else between the words.
+  so. They part after the last stress if they can (ca~í·a). Or else they part where they're apart
+  anyway and a join would be most forced, or failing that between the words, and of equal places at
+  the first. That parting needs no license.
 - The last word is always stressed, even if it's "de". An adverb in -mente is stressed on "men".
 - A mark never moves a word's stress or changes its rhyme. The ü of güe and güi isn't a mark.
 - A line can't be counted if it has a digit, a letter or sign that isn't Spanish, a word with no

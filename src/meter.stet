@@ -20,7 +20,9 @@ pub table License           | joins: Bool | force: Force | title: Str {
   glide_join                | true        | 4            | "forced join"
 }
 
-const greatest_force = 7
+pub fn License.is_diaeresis(self) -> Bool { self is :usual_diaeresis | :harsh_diaeresis }
+
+pub const greatest_force = 7
 
 type Force = Int where 1 <= it <= greatest_force
 

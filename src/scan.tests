@@ -30,6 +30,23 @@ test "a line that would only fit against its marks doesn't fit" {
   expect check("süave", 2).verdict == :too_long(3)
 }
 
+test "a line fits if its last word's dip can part after the stress" {
+  finding = check("cuando la tarde ya caía", 8)
+  expect finding.verdict == :fits(8, 8)
+  expect finding.text == "cuan·do la tar·de ya ca~í·a" and finding.notes == ["synaeresis: ca~ía"]
+  expect check("cuando la tarde ya caía", 7).verdict == :too_long(8)
+}
+
+test "a line that fits with a synaeresis marked also fits without the mark" {
+  marked = each("ve~ía", "o~ía", "ba~hía", "cre~íais", "ve~ía más", "veí~a más", "ha ca~ído")
+  length = verse.read(marked).line.natural_reading().length()
+  expect check(marked.replace("~", ""), length).verdict is :fits(_, _)
+}
+
+test "a dip leaves its milder join free" {
+  expect check("caí y amé", 4).notes == ["synaeresis: ca~í"]
+}
+
 test "a line that can't be counted says why" {
   expect check("el_alma", 3) == Finding {
     verdict: :unreadable,

@@ -1,6 +1,7 @@
 // Works out what may happen at each gap between a line's vowels, from its spelling and its marks.
+import ./dips
 import ./meter { Gap, License, Mark }
-import ./spelling { Onset, Sound }
+import ./spelling { Onset }
 import ./words { Problem }
 
 // Where a gap lies in the written line, and what spelling alone says of it.
@@ -43,10 +44,11 @@ pub fn read(text: Str) -> Verse {
     }
   }
 
-  wall_off_dips(edit gaps, seams, spelled.flat_map(word => word.vowels.map(vowel => vowel.sound)))
   last_word = spelled[spelled.size - 1]
   stress = gaps.size - (last_word.vowels.size - 1 - last_word.stress)
-  Verse { written, last_word, line: meter.Line { gaps, stress }, seams }
+  openness = spelled.flat_map(word => word.vowels.map(vowel => vowel.sound.openness))
+  open = dips.OpenLine { line: meter.Line { gaps, stress }, openness }
+  Verse { written, last_word, line: open.walled(), seams }
 }
 
 // Spells out each word, and refuses a line that has none or has a join at either end.
@@ -170,43 +172,4 @@ fn license_inside(word: spelling.Word, vowel: Size) -> License {
   if word.stress != vowel and word.stress != vowel - 1 { return :unstressed_synaeresis }
   stressed = if word.stress == vowel { second } else { first }
   if stressed.is_closed() { :harsh_synaeresis } else { :stressed_synaeresis }
-}
-
-// The mouth can't close and open again within one syllable, so "piedra y agua" has to part on one
-// side of its y. Each such dip gets a wall.
-fn wall_off_dips(edit gaps: List<Gap>, seams: [Seam], sounds: [Sound]) {
-  claim gaps.size == (old gaps).size
-  claim every at, gap in old gaps {
-    if gap is :marked(_) { gaps[at] == gap }
-  }
-
-  var last_fall: Size? = none
-  for at in 0..gaps.size {
-    step = sounds[at + 1].openness - sounds[at].openness
-    if gaps[at] is :wall | :marked(:split) {
-      last_fall = none
-    } else if step < 0 {
-      last_fall = at
-    } else if step > 0 and last_fall.take() is some(fall) {
-      if weakest_gap(gaps[fall..at + 1], seams[fall..at + 1]) is some(offset) {
-        gaps[fall + offset] = :wall
-      }
-    }
-  }
-}
-
-// Prefers a gap where the vowels are apart anyway, and then one between words. Returns none if the
-// poet has joined all of those.
-fn weakest_gap(gaps: [Gap], seams: [Seam]) -> Size? {
-  claim if result is some(at) { at < gaps.size and gaps[at] is :free(_) }
-
-  for at, gap in gaps {
-    if gap is :free(license) and license.joins { return at }
-  }
-
-  for at, gap in gaps {
-    if gap is :free(_) and seams[at].is_between_words() { return at }
-  }
-
-  none
 }

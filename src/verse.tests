@@ -31,7 +31,8 @@ test "a closed vowel between more open ones can't join both" {
   expect meetings("blanca o azul") == [:wall, :free(:unstressed_hiatus)]
   expect meetings("rey amado") == [:free(:harsh_diaeresis), :wall]
   expect meetings("hoy y ayer") == [:free(:harsh_diaeresis), :wall, :free(:unstressed_hiatus)]
-  expect meetings("veía") == [:wall, :free(:harsh_synaeresis)]
+  expect meetings("veía") == [:free(:harsh_synaeresis), :wall]
+  expect meetings("veía más") == [:wall, :free(:harsh_synaeresis)]
   expect meetings("la hiedra") == [:wall, :free(:harsh_diaeresis)]
 }
 
