@@ -1,6 +1,8 @@
 // The mouth can't close and open again within one syllable, so "piedra y agua" has to part on one
 // side of its y. This module chooses the side, and puts a wall there.
-import ./meter { Gap, Line }
+part proofs/dips
+
+import ./meter { Choice, Gap, Line, Reading }
 
 // A line whose dips have no walls yet, and how far the mouth opens for each of its vowels.
 pub data OpenLine { line: Line, openness: List<Int> } where openness.size == line.gaps.size + 1
@@ -8,9 +10,74 @@ pub data OpenLine { line: Line, openness: List<Int> } where openness.size == lin
 // The mouth closes across the gap `fall`, and stays as it is until it opens across the gap `rise`.
 data Dip { fall: Size, rise: Size }
 
+spec fn is_dip(dip: Dip, openness: [Int]) -> Bool {
+  dip.fall < dip.rise < openness.size - 1
+    and openness[dip.fall] > openness[dip.fall + 1]
+    and openness[dip.rise] < openness[dip.rise + 1]
+    and every at in dip.fall + 1..dip.rise { openness[at] == openness[at + 1] }
+}
+
+// A dip may stay whole only if each of its gaps is a diphthong or the poet's join.
+spec fn must_part(dip: Dip, gaps: [Gap]) -> Bool {
+  any at in dip.fall..dip.rise + 1 {
+    gaps.get(at) is some(:free(license)) and not license.is_diaeresis()
+  }
+}
+
+spec fn is_parted(dip: Dip, choices: [Choice]) -> Bool {
+  any at in dip.fall..dip.rise + 1 { at < choices.size and not choices[at].is_joined }
+}
+
+pub spec fn parts_every_dip(choices: [Choice], open: OpenLine) -> Bool {
+  every dip: Dip {
+    if is_dip(dip, open.openness) and must_part(dip, open.line.gaps) { is_parted(dip, choices) }
+  }
+}
+
+// The reading obeys the marks and parts each dip, but anywhere that it likes. It may use a wall,
+// since parting there needs no license, or else ignore it.
+pub spec fn is_way_to_say(reading: Reading, open: OpenLine, walled: Line) -> Bool {
+  reading.stress == open.line.stress
+    and reading.choices.size == open.line.gaps.size == walled.gaps.size
+    and parts_every_dip(reading.choices, open)
+    and every at, choice in reading.choices {
+      meter.is_allowed(choice)
+        and (choice.gap == open.line.gaps[at] or choice.gap == walled.gaps[at])
+    }
+}
+
+// Some reading that keeps to the walls is just as long as `other`, and no more forced.
+pub spec fn is_matched(other: Reading, walled: Line) -> Bool {
+  any kept: Reading {
+    meter.is_reading_of(kept, walled)
+      and kept.length() == other.length()
+      and meter.total_force(kept.choices) <= meter.total_force(other.choices)
+  }
+}
+
 fn find_dips(openness: [Int]) -> List<Dip> {
+  claim every dip in result { is_dip(dip, openness) }
+  claim every dip: Dip {
+    if is_dip(dip, openness) { result.has(dip) }
+  }
+
   var dips = List<Dip>(), last_fall: Size? = none
   for at in 0..openness.size - 1 {
+    invariant every dip in dips { is_dip(dip, openness) }
+    invariant every dip: Dip {
+      if is_dip(dip, openness) and dip.rise < at { dips.has(dip) }
+    }
+
+    invariant every dip: Dip {
+      if is_dip(dip, openness) and dip.fall < at <= dip.rise { last_fall == some(dip.fall) }
+    }
+
+    invariant if last_fall is some(fall) {
+      fall < at
+        and openness[fall] > openness[fall + 1]
+        and every level in fall + 1..at { openness[level] == openness[level + 1] }
+    }
+
     if openness[at + 1] < openness[at] {
       last_fall = at
     } else if openness[at + 1] > openness[at] and last_fall.take() is some(fall) {
@@ -37,8 +104,21 @@ fn suitability(gap: Gap, is_after_stress: Bool) -> Int {
 // Returns the first of the most suitable gaps. Returns none if the dip is parted already, or if the
 // poet has joined every gap in it that isn't a diphthong.
 fn place_for_wall(line: Line, dip: Dip) -> Size? {
+  require dip.fall < dip.rise < line.gaps.size
+  claim if result is some(at) { is_best_place(at, dip, line) and line.gaps[at] is :free(_) }
+  claim if result is none and must_part(dip, line.gaps) { is_closed(dip, line.gaps) }
+
   var best: Size? = none, best_score = 0
   for at in dip.fall..dip.rise + 1 {
+    invariant every earlier in dip.fall..at { score_at(earlier, line) <= best_score }
+    invariant if best is some(place) {
+      dip.fall <= place < at
+        and score_at(place, line) == best_score > 0
+        and every earlier in dip.fall..place { score_at(earlier, line) < best_score }
+    } else {
+      best_score == 0
+    }
+
     score = suitability(line.gaps[at], at >= line.stress)
     if score > best_score {
       best = at
@@ -50,15 +130,39 @@ fn place_for_wall(line: Line, dip: Dip) -> Size? {
 }
 
 pub fn OpenLine.walled(self) -> Line {
-  claim result.gaps.size == @line.gaps.size
+  // Nothing changes, except that some free gaps become walls.
+  claim result.stress == @line.stress and result.gaps.size == @line.gaps.size
   claim every at, gap in @line.gaps {
-    if gap is :marked(_) { result.gaps[at] == gap }
+    result.gaps[at] == gap or gap is :free(_) and result.gaps[at] is :wall
+  }
+
+  // The walls part every dip.
+  claim every reading: Reading {
+    if meter.is_reading_of(reading, result) { is_way_to_say(reading, self, result) }
+  }
+
+  // They lose no length that the line could have, and make none more forced.
+  claim every other: Reading {
+    if is_way_to_say(other, self, result) { is_matched(other, result) }
   }
 
   var gaps = @line.gaps
-  for dip in find_dips(@openness) {
+  dips = find_dips(@openness)
+  for index, dip in dips {
+    invariant has_only_best_walls(gaps, self)
+    invariant every done in dips[..index] {
+      if must_part(done, @line.gaps) { is_closed(done, gaps) }
+    }
+
     if place_for_wall(@line, dip) is some(at) { gaps[at] = :wall }
   }
 
-  Line { gaps, stress: @line.stress }
+  walled = Line { gaps, stress: @line.stress }
+  prove every other: Reading {
+    if is_way_to_say(other, self, walled) { is_matched(other, walled) }
+  } by {
+    move_to_walls(other, self, walled, 0)
+  }
+
+  walled
 }

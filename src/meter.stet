@@ -67,7 +67,7 @@ pub fn Reading.length(self) -> Int {
   splits(@choices[..@stress]) + 2
 }
 
-spec fn is_allowed(choice: Choice) -> Bool {
+pub spec fn is_allowed(choice: Choice) -> Bool {
   match choice.gap {
     :marked(:join) => choice.is_joined
     :marked(:split) | :wall => not choice.is_joined
@@ -84,11 +84,11 @@ pub spec fn is_reading_of(reading: Reading, line: Line) -> Bool {
   reading.stress == line.stress and are_choices_for(reading.choices, line.gaps)
 }
 
-spec fn force_of(choice: Choice) -> Int {
+pub spec fn force_of(choice: Choice) -> Int {
   if choice.gap is :free(license) and license.joins == choice.is_joined { license.force } else { 0 }
 }
 
-spec fn total_force(choices: [Choice]) -> Int { choices.sum(choice => force_of(choice)) }
+pub spec fn total_force(choices: [Choice]) -> Int { choices.sum(choice => force_of(choice)) }
 
 spec fn split_count(choices: [Choice]) -> Int { choices.count(choice => not choice.is_joined) }
 

@@ -1,0 +1,183 @@
+// Why the walls lose no reading: one that joins across a wall parts its dip somewhere else, and
+// swapping the two places keeps its length and doesn't add to its force.
+part of dips
+
+// No reading can join the whole dip.
+spec fn is_closed(dip: Dip, gaps: [Gap]) -> Bool {
+  any at in dip.fall..dip.rise + 1 { gaps.get(at) is some(:wall | :marked(:split)) }
+}
+
+spec fn score_at(at: Int, line: Line) -> Int {
+  if 0 <= at < line.gaps.size { suitability(line.gaps[at], at >= line.stress) } else { 0 }
+}
+
+spec fn is_best_place(at: Int, dip: Dip, line: Line) -> Bool {
+  dip.fall <= at <= dip.rise and score_at(at, line) > 0 and every other in dip.fall..dip.rise + 1 {
+    score_at(other, line) <= score_at(at, line)
+      and if other < at { score_at(other, line) < score_at(at, line) }
+  }
+}
+
+spec fn is_place_for_wall(at: Int, open: OpenLine) -> Bool {
+  any dip: Dip {
+    is_dip(dip, open.openness) and is_best_place(at, dip, open.line)
+  }
+}
+
+spec fn has_only_best_walls(gaps: [Gap], open: OpenLine) -> Bool {
+  gaps.size == open.line.gaps.size and every at, gap in open.line.gaps {
+    gaps[at] == gap or gaps[at] is :wall and gap is :free(_) and is_place_for_wall(at, open)
+  }
+}
+
+proof fn dips_never_overlap(a: Dip, b: Dip, openness: [Int]) {
+  require is_dip(a, openness) and is_dip(b, openness)
+  claim a == b or a.rise < b.fall or b.rise < a.fall
+}
+
+spec fn with_choice(reading: Reading, at: Int, gap: Gap, is_joined: Bool) -> Reading {
+  require 0 <= at < reading.choices.size
+
+  Reading { ..reading, choices: reading.choices.with_item_at(at, Choice { gap, is_joined }) }
+}
+
+proof fn change_one_choice(reading: Reading, at: Int, gap: Gap, is_joined: Bool) {
+  require 0 <= at < reading.choices.size
+
+  spec changed = with_choice(reading, at, gap, is_joined)
+  claim changed.length()
+    == reading.length()
+      + if at < reading.stress { Int(reading.choices[at].is_joined) - Int(is_joined) } else { 0 }
+  claim meter.total_force(changed.choices)
+    == meter.total_force(reading.choices)
+      - meter.force_of(reading.choices[at])
+      + meter.force_of(changed.choices[at])
+
+  prove changed.choices[..reading.stress]
+    == if at < reading.stress {
+      reading.choices[..reading.stress].with_item_at(at, Choice { gap, is_joined })
+    } else {
+      reading.choices[..reading.stress]
+    }
+}
+
+// `moved` is as good as `other`, and keeps to the walls as far as the gap `at`.
+spec fn is_step(moved: Reading, other: Reading, open: OpenLine, walled: Line, at: Int) -> Bool {
+  is_way_to_say(moved, open, walled)
+    and keeps_walls_before(at + 1, moved, walled)
+    and moved.length() == other.length()
+    and meter.total_force(moved.choices) <= meter.total_force(other.choices)
+}
+
+spec fn keeps_walls_before(end: Int, reading: Reading, walled: Line) -> Bool {
+  end <= reading.choices.size == walled.gaps.size
+    and every at in 0..end { reading.choices[at].gap == walled.gaps[at] }
+}
+
+// The reading is parted at the wall already, or else the wall comes after the last stress.
+proof fn take_wall(other: Reading, open: OpenLine, walled: Line, at: Int) {
+  require is_way_to_say(other, open, walled) and keeps_walls_before(at, other, walled)
+  require 0 <= at < walled.gaps.size and walled.gaps[at] is :wall
+  require at >= other.stress or not other.choices[at].is_joined
+
+  spec moved = with_choice(other, at, :wall, false)
+  claim is_step(moved, other, open, walled, at)
+
+  change_one_choice(other, at, :wall, false)
+  prove every dip: Dip {
+    if is_parted(dip, other.choices) { is_parted(dip, moved.choices) }
+  }
+}
+
+// The reading joins across the wall at `at`, and parts the dip at `parted` instead.
+proof fn swap_with_wall(
+  other: Reading,
+  open: OpenLine,
+  walled: Line,
+  dip: Dip,
+  at: Int,
+  parted: Int,
+) {
+  require has_only_best_walls(walled.gaps, open)
+  require is_way_to_say(other, open, walled) and keeps_walls_before(at, other, walled)
+  require is_dip(dip, open.openness) and is_best_place(at, dip, open.line)
+  require walled.gaps[at] is :wall and at < other.stress and other.choices[at].is_joined
+  require dip.fall <= parted <= dip.rise and not other.choices[parted].is_joined
+
+  spec half = with_choice(other, at, :wall, false)
+  spec moved = with_choice(half, parted, open.line.gaps[parted], true)
+  claim is_step(moved, other, open, walled, at)
+
+  prove score_at(parted, open.line) <= score_at(at, open.line)
+  prove open.line.gaps[at] is :free(_)
+  prove open.line.gaps[parted] is :free(_) and parted < other.stress
+  prove every second: Dip {
+    if is_dip(second, open.openness) {
+      second == dip or second.rise < dip.fall or dip.rise < second.fall
+    }
+  } by {
+    dips_never_overlap(second, dip, open.openness)
+  }
+
+  prove not is_place_for_wall(parted, open)
+  prove walled.gaps[parted] == open.line.gaps[parted]
+  change_one_choice(other, at, :wall, false)
+  change_one_choice(half, parted, open.line.gaps[parted], true)
+  prove meter.force_of(moved.choices[parted]) <= meter.force_of(other.choices[at])
+  prove not moved.choices[at].is_joined
+  prove is_parted(dip, moved.choices)
+  prove every second: Dip {
+    if is_dip(second, open.openness) and is_parted(second, other.choices) {
+      is_parted(second, moved.choices)
+    }
+  }
+
+  prove parts_every_dip(moved.choices, open)
+}
+
+proof fn move_to_one_wall(other: Reading, open: OpenLine, walled: Line, at: Int) {
+  require has_only_best_walls(walled.gaps, open) and 0 <= at < walled.gaps.size
+  require is_way_to_say(other, open, walled) and keeps_walls_before(at, other, walled)
+  claim any moved: Reading { is_step(moved, other, open, walled, at) }
+
+  if other.choices[at].gap == walled.gaps[at] {
+    prove is_step(other, other, open, walled, at)
+  } else if at >= other.stress or not other.choices[at].is_joined {
+    take_wall(other, open, walled, at)
+  } else {
+    prove is_place_for_wall(at, open)
+    prove every dip: Dip {
+      if is_dip(dip, open.openness) and is_best_place(at, dip, open.line) {
+        any moved: Reading { is_step(moved, other, open, walled, at) }
+      }
+    } by {
+      prove must_part(dip, open.line.gaps)
+      prove is_parted(dip, other.choices)
+      prove every parted in dip.fall..dip.rise + 1 {
+        if not other.choices[parted].is_joined {
+          any moved: Reading { is_step(moved, other, open, walled, at) }
+        }
+      } by {
+        swap_with_wall(other, open, walled, dip, at, parted)
+      }
+    }
+  }
+}
+
+proof fn move_to_walls(other: Reading, open: OpenLine, walled: Line, at: Int) {
+  require has_only_best_walls(walled.gaps, open) and walled.stress == open.line.stress and at >= 0
+  require is_way_to_say(other, open, walled) and keeps_walls_before(at, other, walled)
+  decreases walled.gaps.size - at
+  claim is_matched(other, walled)
+
+  if at == walled.gaps.size {
+    prove meter.is_reading_of(other, walled)
+  } else {
+    move_to_one_wall(other, open, walled, at)
+    prove every moved: Reading {
+      if is_step(moved, other, open, walled, at) { is_matched(other, walled) }
+    } by {
+      move_to_walls(moved, open, walled, at + 1)
+    }
+  }
+}
