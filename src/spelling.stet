@@ -31,6 +31,42 @@ pub type Word {
   pub readonly vowels: List<Vowel>,
   pub readonly stress: Size,  // the place of the stressed vowel among `vowels`
 } where stress < vowels.size
+  claim are_in_order(@vowels, @letters.size) and are_vowels_of(@vowels, @letters, @letters.size)
+  claim is_stressed_by_rule(@letters, @vowels, @stress)
+
+pub spec fn are_in_order(vowels: [Vowel], end: Int) -> Bool {
+  every index, vowel in vowels {
+    vowel.at < end and every earlier in 0..index { vowels[earlier].at < vowel.at }
+  }
+}
+
+// They're all the vowels among the letters before `end`, and nothing else.
+spec fn are_vowels_of(vowels: [Vowel], letters: [Char], end: Int) -> Bool {
+  require 0 <= end <= letters.size and are_in_order(vowels, end)
+
+  vowels.all(vowel => vowel_sound(letters, vowel.at) == some(vowel.sound)) and every at in 0..end {
+    vowel_sound(letters, at) is none or any vowel in vowels { vowel.at == at }
+  }
+}
+
+// How many syllables begin after the vowel at `index`.
+spec fn syllables_after(vowels: [Vowel], index: Int) -> Int {
+  require 0 <= index < vowels.size
+
+  vowels[index + 1..].count(vowel => vowel.onset is not :diphthong)
+}
+
+// A written accent takes the stress, unless the word may be an adverb. With no accent, it's on the
+// second from last syllable after a vowel, an n or an s, and otherwise on the last.
+spec fn is_stressed_by_rule(letters: [Char], vowels: [Vowel], stress: Int) -> Bool {
+  require 0 <= stress < vowels.size and are_in_order(vowels, letters.size)
+
+  is_soft = syllables_after(vowels, 0) > 0 and has_soft_ending(letters)
+  follows_ending = syllables_after(vowels, stress) == if is_soft { 1 } else { 0 }
+  if not vowels.any(vowel => has_accent(letters[vowel.at])) { return follows_ending }
+  has_accent(letters[vowels[stress].at])
+    or follows_ending and letters.last_items(5) == ['m', 'e', 'n', 't', 'e']
+}
 
 pub fn is_letter(c: Char) -> Bool {
   unicode.lower_char(c) is 'a'..='z' | 'á' | 'é' | 'í' | 'ó' | 'ú' | 'ï' | 'ü' | 'ñ'
@@ -38,9 +74,14 @@ pub fn is_letter(c: Char) -> Bool {
 
 // Returns none if there's no vowel to say, as in "Sr".
 pub fn read(written: [Char]) -> Word? {
+  claim if result is some(word) { word.letters == written.map(c => unicode.lower_char(c)) }
+
   letters = written.map(c => unicode.lower_char(c))
   var vowels = List<Vowel>()
   for at in 0..letters.size {
+    invariant are_in_order(vowels, at) and are_vowels_of(vowels, letters, at)
+    invariant vowels.is_empty() or vowels[0].onset is not :diphthong
+
     sound = vowel_sound(letters, at) else continue
     vowels.push(Vowel { at, sound, onset: onset_of(letters, at, sound, vowels.last()) })
   }
@@ -105,8 +146,18 @@ fn onset_of(letters: [Char], at: Size, sound: Sound, previous: Vowel?) -> Onset 
 // Returns the place among `vowels` of each syllable's main vowel. That's the most open one, or the
 // second of two closed ones (cuida), unless that is a y (muy).
 fn main_vowels(letters: [Char], vowels: [Vowel]) -> List<Size> {
+  claim if vowels.size > 0 { result.size == syllables_after(vowels, 0) + 1 }
+  claim every syllable, main in result {
+    main < vowels.size and syllables_after(vowels, main) == result.size - 1 - syllable
+  }
+
   var found = List<Size>()
   for index, vowel in vowels {
+    invariant found.size == if index == 0 { 0 } else { syllables_after(vowels[..index], 0) + 1 }
+    invariant every syllable, main in found {
+      main < index and syllables_after(vowels[..index], main) == found.size - 1 - syllable
+    }
+
     if vowel.onset is not :diphthong {
       found.push(index)
       continue
@@ -122,6 +173,9 @@ fn main_vowels(letters: [Char], vowels: [Vowel]) -> List<Size> {
 }
 
 fn find_stress(letters: [Char], vowels: [Vowel]) -> Size {
+  proved require vowels.size > 0 and are_in_order(vowels, letters.size)
+  claim result < vowels.size and is_stressed_by_rule(letters, vowels, result)
+
   // An adverb keeps its adjective's accent, but ends on the stress of "mente": únicamente. An
   // accent right before that ending belongs to a verb with a pronoun: aclámente.
   ends_in_mente = letters.last_items(5) == ['m', 'e', 'n', 't', 'e']
@@ -159,6 +213,7 @@ fn are_inseparable(first: Char, second: Char) -> Bool {
 // Returns the letter at which a syllable begins, if this vowel is the first one in it.
 pub fn Word.syllable_start(self, vowel: Size) -> Size {
   require 1 <= vowel < @vowels.size
+  claim @vowels[vowel - 1].at < result <= @vowels[vowel].at
 
   at = @vowels[vowel].at
   if at == @vowels[vowel - 1].at + 1 { return at }
