@@ -46,16 +46,16 @@ pub fn check(text: Str, length: Length) -> Finding {
       verdict: :fits(found, reading.syllables()),
       text: notation.show(line, reading),
       notes: notation.licenses(line, reading),
-      last_word: line.last_word,
+      last_word: line.last_word(),
     }
   }
 
   natural = line.line.natural_reading().length()
   if found < length {
     note = "too short for {length}: it counts {natural}, and at most {found} if forced"
-    Finding { verdict: :too_short(found), text, notes: [note], last_word: line.last_word }
+    Finding { verdict: :too_short(found), text, notes: [note], last_word: line.last_word() }
   } else {
     note = "too long for {length}: it counts {natural}, and at least {found} if forced"
-    Finding { verdict: :too_long(found), text, notes: [note], last_word: line.last_word }
+    Finding { verdict: :too_long(found), text, notes: [note], last_word: line.last_word() }
   }
 }

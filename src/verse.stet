@@ -1,4 +1,5 @@
 // Works out what may happen at each gap between a line's vowels, from its spelling and its marks.
+import unicode
 import ./dips
 import ./meter { Gap, License, Mark }
 import ./spelling { Onset }
@@ -15,44 +16,95 @@ pub fn Seam.is_between_words(self) -> Bool { @letter == 0 }
 
 pub data Verse {
   written: words.Words,
-  last_word: spelling.Word,
-  line: meter.Line,
+  spelled: List<spelling.Word>,  // one for each written word
+  open: dips.OpenLine,
+  line: meter.Line,   // `open`, with its dips walled off
   seams: List<Seam>,  // one for each of the line's gaps
+} where spelled.size == written.words.size > 0
+
+pub fn Verse.last_word(self) -> spelling.Word { @spelled[@spelled.size - 1] }
+
+// The line's vowels are numbered from 0, and the gap before the vowel n is the gap n - 1.
+spec fn vowel_count(spelled: [spelling.Word]) -> Int { spelled.sum(word => word.vowels.size) }
+
+spec fn are_spellings_of(spelled: [spelling.Word], written: [words.Word]) -> Bool {
+  spelled.size == written.size and every index, word in written {
+    spelled[index].letters == word.letters.map(c => unicode.lower_char(c))
+  }
 }
 
 pub fn read(text: Str) -> Verse {
+  claim if succeeds {
+    result.written == words.split(text) and are_spellings_of(result.spelled, result.written.words)
+  }
+
+  // There's a gap between each vowel and the next, and the stress is at the last word's.
+  claim if succeeds {
+    result.line.gaps.size == result.seams.size == vowel_count(result.spelled) - 1
+      and result.line.stress
+        == vowel_count(result.spelled[..result.spelled.size - 1]) + result.last_word().stress
+  }
+
+  // The dips are those of the line's own vowels, and their walls lose no reading.
+  claim if succeeds {
+    result.open.openness
+        == result.spelled.flat_map(word => word.vowels.map(vowel => vowel.sound.openness))
+      and result.line == result.open.walled()
+  }
+
   written = words.split(text)
   spelled = spell(written)
   var gaps = List<Gap>(), seams = List<Seam>()
-  for index, word in written.words {
-    inner = inner_marks(word, spelled[index])
-    if index > 0 {
-      onset = onset_across(written.words, spelled, index, inner)
-      is_last = index == spelled.size - 1
-      license = license_across(spelled[index - 1], word.space_before, spelled[index], is_last)
-      seams.push(Seam { word: index, letter: 0, onset })
-      gaps.push(gap_for(word.space_before.mark, onset, license, word.text))
-    }
+  for index in 0..spelled.size {
+    invariant gaps.size == seams.size == max(vowel_count(spelled[..index]) - 1, 0)
+    invariant vowel_count(spelled[..index]) >= index
 
-    for vowel in 1..spelled[index].vowels.size {
-      onset = spelled[index].vowels[vowel].onset
-      letter = inner[vowel]?.before_letter else spelled[index].syllable_start(vowel)
-      seams.push(Seam { word: index, letter, onset })
-      gaps.push(
-        gap_for(inner[vowel]?.mark, onset, license_inside(spelled[index], vowel), word.text)
-      )
-    }
+    add_gaps(edit gaps, edit seams, written.words, spelled, index)
   }
 
   last_word = spelled[spelled.size - 1]
   stress = gaps.size - (last_word.vowels.size - 1 - last_word.stress)
   openness = spelled.flat_map(word => word.vowels.map(vowel => vowel.sound.openness))
   open = dips.OpenLine { line: meter.Line { gaps, stress }, openness }
-  Verse { written, last_word, line: open.walled(), seams }
+  line = open.walled()
+  Verse { written, spelled, open, line, seams }
+}
+
+// Adds the gap before each vowel of the word at `index`. The line's first vowel has none.
+fn add_gaps(
+  edit gaps: List<Gap>,
+  edit seams: List<Seam>,
+  written: [words.Word],
+  spelled: [spelling.Word],
+  index: Size,
+) {
+  require index < written.size == spelled.size and gaps.size == seams.size
+  claim if succeeds {
+    gaps.size == seams.size == (old gaps).size + spelled[index].vowels.size - Int(index == 0)
+  }
+
+  word = written[index]
+  inner = inner_marks(word, spelled[index])
+  if index > 0 {
+    onset = onset_across(written, spelled, index, inner)
+    is_last = index == spelled.size - 1
+    license = license_across(spelled[index - 1], word.space_before, spelled[index], is_last)
+    seams.push(Seam { word: index, letter: 0, onset })
+    gaps.push(gap_for(word.space_before.mark, onset, license, word.text))
+  }
+
+  for vowel in 1..spelled[index].vowels.size {
+    onset = spelled[index].vowels[vowel].onset
+    letter = inner[vowel]?.before_letter else spelled[index].syllable_start(vowel)
+    seams.push(Seam { word: index, letter, onset })
+    gaps.push(gap_for(inner[vowel]?.mark, onset, license_inside(spelled[index], vowel), word.text))
+  }
 }
 
 // Spells out each word, and refuses a line that has none or has a join at either end.
 fn spell(written: words.Words) -> List<spelling.Word> {
+  claim if succeeds { result.size > 0 and are_spellings_of(result, written.words) }
+
   first = written.words.first() else fail Problem.no_words
   if first.space_before.mark is some(:join) { fail Problem.nothing_to_join(first.text) }
   if written.ending.mark is some(:join) {
