@@ -1,4 +1,6 @@
 // Works out what may happen at each gap between a line's vowels, from its spelling and its marks.
+part proofs/verse
+
 import unicode
 import ./dips
 import ./meter { Gap, License, Mark }
@@ -33,6 +35,53 @@ spec fn are_spellings_of(spelled: [spelling.Word], written: [words.Word]) -> Boo
   }
 }
 
+spec fn is_just_before(letter: Int, spelled: spelling.Word, vowel: Int) -> Bool {
+  1 <= vowel < spelled.vowels.size
+    and spelled.vowels[vowel - 1].at < letter <= spelled.vowels[vowel].at
+}
+
+// Did the poet put this mark between the word's vowel and the vowel before it in the line?
+spec fn is_marked(word: words.Word, spelled: spelling.Word, vowel: Int, mark: Mark) -> Bool {
+  require 0 <= vowel < spelled.vowels.size
+
+  if vowel == 0 { return word.space_before.mark == some(mark) }
+  if mark is :split and (spelled.has_diaeresis(vowel - 1) or spelled.has_diaeresis(vowel)) {
+    return true
+  }
+
+  any inner in word.marks {
+    inner.mark == mark and is_just_before(inner.before_letter, spelled, vowel)
+  }
+}
+
+spec fn has_place_for_each_mark(word: words.Word, spelled: spelling.Word) -> Bool {
+  every inner in word.marks {
+    any vowel in 1..spelled.vowels.size { is_just_before(inner.before_letter, spelled, vowel) }
+  }
+}
+
+// The gap has a mark just if the poet put that mark before the vowel.
+spec fn is_gap_before(gap: Gap, word: words.Word, spelled: spelling.Word, vowel: Int) -> Bool {
+  require 0 <= vowel < spelled.vowels.size
+
+  (gap is :marked(:join)) == is_marked(word, spelled, vowel, :join)
+    and (gap is :marked(:split)) == is_marked(word, spelled, vowel, :split)
+}
+
+// `first` is the number of the word's first vowel.
+spec fn has_marks_of(gaps: [Gap], first: Int, word: words.Word, spelled: spelling.Word) -> Bool {
+  0 <= first
+    and first + spelled.vowels.size <= gaps.size + 1
+    and has_place_for_each_mark(word, spelled)
+    and every vowel in 0..spelled.vowels.size {
+      first + vowel == 0 or is_gap_before(gaps[first + vowel - 1], word, spelled, vowel)
+    }
+}
+
+spec fn has_join_at_an_end(written: words.Words) -> Bool {
+  written.words.first()?.space_before.mark is some(:join) or written.ending.mark is some(:join)
+}
+
 pub fn read(text: Str) -> Verse {
   claim if succeeds {
     result.written == words.split(text) and are_spellings_of(result.spelled, result.written.words)
@@ -44,6 +93,20 @@ pub fn read(text: Str) -> Verse {
       and result.line.stress
         == vowel_count(result.spelled[..result.spelled.size - 1]) + result.last_word().stress
   }
+
+  // Each mark is at its own gap, and no other gap is marked. A join at an end has none, and fails.
+  claim if succeeds {
+    every index, word in result.written.words {
+      has_marks_of(
+        result.line.gaps,
+        vowel_count(result.spelled[..index]),
+        word,
+        result.spelled[index],
+      )
+    }
+  }
+
+  claim if succeeds { not has_join_at_an_end(result.written) }
 
   // The dips are those of the line's own vowels, and their walls lose no reading.
   claim if succeeds {
@@ -58,6 +121,9 @@ pub fn read(text: Str) -> Verse {
   for index in 0..spelled.size {
     invariant gaps.size == seams.size == max(vowel_count(spelled[..index]) - 1, 0)
     invariant vowel_count(spelled[..index]) >= index
+    invariant every done in 0..index {
+      has_marks_of(gaps, vowel_count(spelled[..done]), written.words[done], spelled[done])
+    }
 
     add_gaps(edit gaps, edit seams, written.words, spelled, index)
   }
@@ -79,8 +145,11 @@ fn add_gaps(
   index: Size,
 ) {
   require index < written.size == spelled.size and gaps.size == seams.size
+  require index > 0 or gaps.is_empty()
   claim if succeeds {
     gaps.size == seams.size == (old gaps).size + spelled[index].vowels.size - Int(index == 0)
+      and (old gaps).is_prefix_of(gaps)
+      and has_marks_of(gaps, (old gaps).size + Int(index > 0), written[index], spelled[index])
   }
 
   word = written[index]
@@ -94,6 +163,12 @@ fn add_gaps(
   }
 
   for vowel in 1..spelled[index].vowels.size {
+    invariant gaps.size == seams.size == (old gaps).size + vowel - Int(index == 0)
+    invariant (old gaps).is_prefix_of(gaps)
+    invariant every done in Int(index == 0)..vowel {
+      is_gap_before(gaps[(old gaps).size + done - Int(index == 0)], word, spelled[index], done)
+    }
+
     onset = spelled[index].vowels[vowel].onset
     letter = inner[vowel]?.before_letter else spelled[index].syllable_start(vowel)
     seams.push(Seam { word: index, letter, onset })
@@ -104,6 +179,7 @@ fn add_gaps(
 // Spells out each word, and refuses a line that has none or has a join at either end.
 fn spell(written: words.Words) -> List<spelling.Word> {
   claim if succeeds { result.size > 0 and are_spellings_of(result, written.words) }
+  claim if succeeds { not has_join_at_an_end(written) }
 
   first = written.words.first() else fail Problem.no_words
   if first.space_before.mark is some(:join) { fail Problem.nothing_to_join(first.text) }
@@ -122,8 +198,18 @@ fn spell(written: words.Words) -> List<spelling.Word> {
 // Returns the mark, if any, between each vowel of a word and the vowel before it. A diaeresis
 // separates its vowel from those on both sides.
 fn inner_marks(word: words.Word, spelled: spelling.Word) -> List<words.InnerMark?> {
+  claim if succeeds {
+    result.size == spelled.vowels.size and has_place_for_each_mark(word, spelled)
+  }
+
+  claim if succeeds {
+    every vowel in 1..result.size { is_mark_before(result[vowel], word, spelled, vowel) }
+  }
+
   var found: List<words.InnerMark?> = List.filled(spelled.vowels.size, none)
-  for inner in word.marks {
+  for index, inner in word.marks {
+    invariant has_just(found, word.marks[..index], spelled)
+
     vowel = spelled.vowels.partition_point(each => each.at < inner.before_letter)
     if vowel == 0 or vowel == spelled.vowels.size {
       fail match inner.mark {
@@ -136,7 +222,12 @@ fn inner_marks(word: words.Word, spelled: spelling.Word) -> List<words.InnerMark
     found[vowel] = inner
   }
 
+  spec placed = found
   for vowel in 1..spelled.vowels.size {
+    invariant found.size == placed.size
+    invariant every done in 1..vowel { is_mark_before(found[done], word, spelled, done) }
+    invariant every later in vowel..found.size { found[later] == placed[later] }
+
     if not spelled.has_diaeresis(vowel - 1) and not spelled.has_diaeresis(vowel) { continue }
     if found[vowel]?.mark is some(:join) { fail Problem.two_marks(word.text) }
     if found[vowel] is none {
@@ -150,6 +241,10 @@ fn inner_marks(word: words.Word, spelled: spelling.Word) -> List<words.InnerMark
 // Fails if the poet joins two vowels that have a consonant between them.
 fn gap_for(mark: Mark?, onset: Onset, license: License, place: Str) -> Gap {
   claim if succeeds and mark is some(given) { result == :marked(given) }
+  claim if succeeds and mark is none {
+    result is not :marked(_) and (result is :wall) == (onset is :consonant)
+  }
+
   claim fails == (mark is some(:join) and onset is :consonant)
 
   if mark is some(:join) and onset is :consonant { fail Problem.nothing_to_join(place) }
