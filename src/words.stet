@@ -28,6 +28,7 @@ pub fn Problem.message(self) -> Text {
 pub data Space {
   text: Text,  // the punctuation, with a single space for each run of blanks and marks
   mark: Mark?,
+  source: ProofOnly<List<Char>> = proof_only([]),  // the characters that it was read from
 }
 
 pub fn Space.has_punctuation(self) -> Bool { not @text.is_blank() }
@@ -39,6 +40,7 @@ pub data Word {
   text: Text,           // as written, with its marks
   letters: List<Char>,  // as written, without them
   marks: List<InnerMark>,
+  source: ProofOnly<List<Char>>,  // the characters that it was read from
 }
 
 pub data Words { words: List<Word>, ending: Space }
@@ -64,13 +66,87 @@ pub fn is_blank(line: Str) -> Bool {
   visible_chars(line).all(c => c.is_space() or punctuation.has(c))
 }
 
+// The space hides no letter, and has a mark just if one is written in it.
+spec fn is_read_space(space: Space) -> Bool {
+  not space.source.any(c => spelling.is_letter(c)) and every mark: Mark {
+    (space.mark == some(mark)) == space.source.any(c => mark_of(c) == some(mark))
+  }
+}
+
+spec fn letters_in(chars: [Char]) -> [Char] { chars.filter(c => mark_of(c) is none) }
+
+spec fn is_mark_at(at: Int, chars: [Char], inner: InnerMark) -> Bool {
+  0 <= at < chars.size
+    and mark_of(chars[at]) == some(inner.mark)
+    and inner.before_letter == letters_in(chars[..at]).size
+}
+
+// They're all the marks among the characters, each with the letter that it stands before.
+spec fn are_marks_in(marks: [InnerMark], chars: [Char]) -> Bool {
+  (every inner in marks {
+    any at in 0..chars.size { is_mark_at(at, chars, inner) }
+  })
+    and every at, c in chars {
+      mark_of(c) is none or any inner in marks { is_mark_at(at, chars, inner) }
+    }
+}
+
+spec fn is_read_word(word: Word) -> Bool {
+  is_read_space(word.space_before)
+    and word.letters == letters_in(word.source)
+    and are_marks_in(word.marks, word.source)
+}
+
+spec fn source_of(words: [Word]) -> [Char] {
+  words.flat_map(word => word.space_before.source + word.source)
+}
+
 pub fn split(line: Str) -> Words {
+  // Every character is in a word or a space, in order, and so is every letter and every mark.
+  claim if succeeds {
+    source_of(result.words) + result.ending.source == visible_chars(line)
+      and is_read_space(result.ending)
+      and every word in result.words { is_read_word(word) }
+  }
+
+  // Words are parted just where there's a character that can't be inside one.
+  claim if succeeds {
+    every index, word in result.words {
+      word.source.all(c => may_be_inside_word(c))
+        and (index == 0 or word.space_before.source.any(c => not may_be_inside_word(c)))
+    }
+  }
+
   chars = visible_chars(line)
   var words = List<Word>(), rest = chars[..]
   while rest.find_where(c => spelling.is_letter(c)) is some(start) {
+    invariant source_of(words) + rest == chars
+    invariant every word in words { is_read_word(word) }
+    invariant every index, word in words {
+      word.source.all(c => may_be_inside_word(c))
+        and (index == 0 or word.space_before.source.any(c => not may_be_inside_word(c)))
+    }
+
+    invariant words.is_empty() or every at, c in rest {
+      if spelling.is_letter(c) {
+        any before in 0..at { not may_be_inside_word(rest[before]) }
+      }
+    }
+
     var end = start + 1
-    while end < rest.size and may_be_inside_word(rest[end]) { end += 1 }
-    while not spelling.is_letter(rest[end - 1]) { end -= 1 }
+    while end < rest.size and may_be_inside_word(rest[end]) {
+      invariant start < end <= rest.size and every at in start..end { may_be_inside_word(rest[at]) }
+
+      end += 1
+    }
+
+    spec stop = end
+    while not spelling.is_letter(rest[end - 1]) {
+      invariant start < end <= stop and every at in end..stop { not spelling.is_letter(rest[at]) }
+
+      end -= 1
+    }
+
     words.push(read_word(rest[..start], rest[start..end]))
     rest = rest[end..]
   }
@@ -86,8 +162,16 @@ pub fn text_of(chars: [Char]) -> Text {
 }
 
 fn read_space(chars: [Char], place: Str) -> Space {
-  var space = Space { text: "", mark: none }
-  for c in chars {
+  proved require not chars.any(c => spelling.is_letter(c))
+  claim if succeeds { result.source == chars and is_read_space(result) }
+
+  var space = Space { text: "", mark: none, source: proof_only(chars) }
+  for at, c in chars {
+    invariant space.source == chars
+    invariant every mark: Mark {
+      (space.mark == some(mark)) == chars[..at].any(done => mark_of(done) == some(mark))
+    }
+
     if punctuation.has(c) {
       space.text.push_char(c)
       continue
@@ -107,9 +191,24 @@ fn read_space(chars: [Char], place: Str) -> Space {
 }
 
 fn read_word(before: [Char], chars: [Char]) -> Word {
+  proved require not before.any(c => spelling.is_letter(c))
+  claim if succeeds {
+    result.space_before.source == before and result.source == chars and is_read_word(result)
+  }
+
   text = text_of(chars)
-  var word = Word { space_before: read_space(before, text), text, letters: [], marks: [] }
-  for c in chars {
+  space_before = read_space(before, text)
+  var word = Word { space_before, text, letters: [], marks: [], source: proof_only(chars) }
+  for at, c in chars {
+    invariant word.letters == letters_in(chars[..at])
+    invariant every inner in word.marks {
+      any done in 0..at { is_mark_at(done, chars, inner) }
+    }
+
+    invariant every done in 0..at {
+      mark_of(chars[done]) is none or any inner in word.marks { is_mark_at(done, chars, inner) }
+    }
+
     if mark_of(c) is some(mark) {
       word.marks.push(InnerMark { before_letter: word.letters.size, mark })
     } else {

@@ -19,7 +19,7 @@ test "a mark between words may have blanks and punctuation around it" {
 test "punctuation is kept, and blanks and marks become one space" {
   line = split("«ay,_  ¡alma!» |")
   expect line.words.map(word => word.space_before.text) == ["«", ", ¡"]
-  expect line.ending == Space { text: "!» ", mark: :split }
+  expect line.ending.text == "!» " and line.ending.mark == some(:split)
 }
 
 test "a mark inside a word is kept by its place" {
