@@ -47,6 +47,8 @@ pub data Choice { gap: Gap, is_joined: Bool }
 
 // Returns none if the choice is what ordinary speech or the poet asks for.
 pub fn Choice.license(self) -> License? {
+  claim (result?.force else 0) == force_of(self)
+
   if @gap is :free(license) and license.joins == @is_joined { license } else { none }
 }
 

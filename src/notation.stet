@@ -42,10 +42,20 @@ fn with_sign(space: Space, sign: Str) -> Text {
   "{closing}{sign}{(opening else "").trim()}"
 }
 
+spec fn are_notes_for(notes: [Text], taken: [meter.License]) -> Bool {
+  notes.size == taken.size
+    and every at, license in taken { license.title.bytes.is_prefix_of(notes[at].bytes) }
+}
+
 // Names each license that the reading takes, as in "hiatus: mi | alma".
 pub fn licenses(verse: Verse, reading: Reading) -> List<Text> {
+  spec taken = reading.choices.filter_map(choice => choice.license())
+  claim are_notes_for(result, taken)
+
   var notes = List<Text>()
   for at, choice in reading.choices {
+    invariant are_notes_for(notes, reading.choices[..at].filter_map(done => done.license()))
+
     license = choice.license() else continue
     seam = verse.seams[at]
     letters = verse.written.words[seam.word].letters

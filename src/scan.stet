@@ -17,22 +17,50 @@ pub data Finding {
   last_word: spelling.Word? = none,  // none if the line is unreadable
 }
 
+spec fn is_least_forced(best: Reading, read: verse.Verse) -> Bool {
+  read.can_be_said_as(best) and every other: Reading {
+    if read.can_be_said_as(other) and other.length() == best.length() {
+      meter.total_force(best.choices) <= meter.total_force(other.choices)
+    }
+  }
+}
+
 pub fn check(text: Str, length: Length) -> Finding {
   // A line that doesn't fit is never rewritten.
   claim if result.verdict is not :fits(_, _) { result.text == text }
 
-  // The verdict is true of all the readings that the line has.
+  // A line goes uncounted only if it can't be read, and otherwise it rhymes by its own last word.
+  claim (result.verdict is :unreadable) == (verse.read(text) fails _)
+  claim if result.verdict is :unreadable { result.last_word is none }
+  claim if verse.read(text) returns read { result.last_word == some(read.last_word()) }
+
+  // The verdict is true of every way to say the line, wherever its dips are parted.
   claim if verse.read(text) returns read {
     match result.verdict {
       :fits(found, _) => found == length and read.line.best_reading(length).length() == length
       :too_short(most) => most < length and every other: Reading {
-        if meter.is_reading_of(other, read.line) { other.length() <= most }
+        if read.can_be_said_as(other) { other.length() <= most }
       }
       :too_long(least) => least > length and every other: Reading {
-        if meter.is_reading_of(other, read.line) { other.length() >= least }
+        if read.can_be_said_as(other) { other.length() >= least }
       }
       :unreadable => false
     }
+  }
+
+  // "At most" and "at least" name a length that the line can really have.
+  claim if verse.read(text) returns read
+      and result.verdict is :too_short(nearest) | :too_long(nearest) {
+    read.line.best_reading(length).length() == nearest
+  }
+
+  // The text, the licenses and the count are all those of one reading, and none is less forced.
+  claim if verse.read(text) returns read and result.verdict is :fits(_, syllables) {
+    spec best = read.line.best_reading(length)
+    result.text == notation.show(read, best)
+      and result.notes == notation.licenses(read, best)
+      and syllables == best.syllables()
+      and is_least_forced(best, read)
   }
 
   line = verse.read(text) catch problem {

@@ -26,6 +26,10 @@ pub data Verse {
 
 pub fn Verse.last_word(self) -> spelling.Word { @spelled[@spelled.size - 1] }
 
+pub spec fn Verse.can_be_said_as(self, reading: meter.Reading) -> Bool {
+  dips.is_way_to_say(reading, @open, @line)
+}
+
 // The line's vowels are numbered from 0, and the gap before the vowel n is the gap n - 1.
 spec fn vowel_count(spelled: [spelling.Word]) -> Int { spelled.sum(word => word.vowels.size) }
 
