@@ -1,27 +1,105 @@
 // Writes a reading out in the poets' own marks, so that it can be pasted back into a poem.
 import ./meter { Choice, Reading }
-import ./verse { Seam, Verse }
-import ./words { Space, text_of }
+import ./verse { Seam, Verse, are_in_order, comes_before }
+import ./words { Space, Word, text_of }
 
 pub fn show(verse: Verse, reading: Reading) -> Text {
-  written = verse.written.words
-  var shown = show_edge(written[0].space_before), next = 0
+  proved require are_in_order(verse.seams, verse.written.words)
+
+  // It's all the line's letters, in order, with the sign for each choice at that choice's seam.
+  spec written = verse.written.words
+  spec opening = show_edge(written[0].space_before).bytes
+  spec middle = spelled_out(written, written.size, verse.seams, seam_signs(verse, reading))
+  claim result.bytes == (opening + middle + show_edge(verse.written.ending).bytes).trim()
+
+  var shown = show_edge(verse.written.words[0].space_before)
+  add_letters(edit shown, verse.written.words, verse.seams, seam_signs(verse, reading))
+  shown.add(show_edge(verse.written.ending))
+  shown.trim()
+}
+
+// The letters of the first `count` words, in order, each after the sign of the seam that's at it.
+spec fn spelled_out(written: [Word], count: Int, seams: [Seam], signs: [Text]) -> [u8] {
+  require 0 <= count <= written.size and seams.size == signs.size
+
+  if count == 0 { return [] }
+  spelled_out(written, count - 1, seams, signs)
+    + letters_out(written[count - 1].letters, count - 1, seams, signs)
+}
+
+// The same for the first letters of one word.
+spec fn letters_out(letters: [Char], word: Int, seams: [Seam], signs: [Text]) -> [u8] {
+  require seams.size == signs.size
+
+  last = letters.last() else return []
+  at = letters.size - 1
+  sign = if seams.find_where(seam => seam.word == word and seam.letter == at) is some(found) {
+    signs[found].bytes
+  } else {
+    []
+  }
+
+  letters_out(letters[..at], word, seams, signs) + sign + "{last}".bytes
+}
+
+fn add_letters(edit shown: Text, written: [Word], seams: [Seam], signs: [Text]) {
+  proved require are_in_order(seams, written) and seams.size == signs.size
+  claim shown.bytes == (old shown).bytes + spelled_out(written, written.size, seams, signs)
+
+  var next = 0
   for index, word in written {
+    invariant shown.bytes == (old shown).bytes + spelled_out(written, index, seams, signs)
+    invariant is_next(next, seams, index, 0)
+
+    spec before = shown.bytes
     for at, letter in word.letters {
-      if verse.seams.get(next) is some(seam) and seam.word == index and seam.letter == at {
-        shown.add(show_seam(seam, reading.choices[next], word.space_before))
+      invariant shown.bytes == before + letters_out(word.letters[..at], index, seams, signs)
+      invariant is_next(next, seams, index, at)
+
+      if seams.get(next) is some(seam) and seam.word == index and seam.letter == at {
+        shown.add(signs[next])
         next += 1
       }
 
       shown.push_char(letter)
     }
   }
+}
 
-  shown.add(show_edge(verse.written.ending))
-  shown.trim()
+// Just `next` seams come before that letter.
+spec fn is_next(next: Int, seams: [Seam], word: Int, letter: Int) -> Bool {
+  0 <= next <= seams.size
+    and every at, seam in seams { comes_before(seam, word, letter) == (at < next) }
+}
+
+// Only a plain diphthong, or a space beside a consonant, may go without a sign.
+spec fn is_sign_for(sign: Text, seam: Seam, choice: Choice) -> Bool {
+  if seam.is_between_words() {
+    if choice.is_joined {
+      sign.contains("‿")
+    } else {
+      sign.contains(" | ") or seam.onset is :consonant
+    }
+  } else if choice.is_joined {
+    sign == "~" or sign == "" and seam.onset is :diphthong and choice.gap is not :marked(_)
+  } else {
+    sign == "·"
+  }
+}
+
+fn seam_signs(verse: Verse, reading: Reading) -> List<Text> {
+  claim result.size == verse.seams.size
+  claim every at, seam in verse.seams { is_sign_for(result[at], seam, reading.choices[at]) }
+
+  List.filled_by(verse.seams.size, at => {
+    seam = verse.seams[at]
+    show_seam(seam, reading.choices[at], verse.written.words[seam.word].space_before)
+  })
 }
 
 fn show_seam(seam: Seam, choice: Choice, space: Space) -> Text {
+  claim is_sign_for(result, seam, choice)
+
   if seam.is_between_words() {
     if choice.is_joined { return with_sign(space, "‿") }
     is_plain = seam.onset is :consonant and space.mark is none
@@ -38,6 +116,8 @@ fn show_edge(space: Space) -> Text {
 
 // Puts a sign after the punctuation that closes one word, and before any that opens the next.
 fn with_sign(space: Space, sign: Str) -> Text {
+  claim result.contains(sign)
+
   (closing, opening) = space.text.cut(' ')
   "{closing}{sign}{(opening else "").trim()}"
 }

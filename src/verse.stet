@@ -82,6 +82,33 @@ spec fn has_marks_of(gaps: [Gap], first: Int, word: words.Word, spelled: spellin
     }
 }
 
+// Each of the word's seams is after one vowel and no later than the next, or else at its start.
+spec fn has_seams_of(seams: [Seam], first: Int, index: Int, spelled: spelling.Word) -> Bool {
+  0 <= first
+    and first + spelled.vowels.size <= seams.size + 1
+    and every vowel in 0..spelled.vowels.size {
+      first + vowel == 0 or is_seam_before(seams[first + vowel - 1], index, spelled, vowel)
+    }
+}
+
+spec fn is_seam_before(seam: Seam, index: Int, spelled: spelling.Word, vowel: Int) -> Bool {
+  seam.word == index
+    and if vowel == 0 { seam.letter == 0 } else { is_just_before(seam.letter, spelled, vowel) }
+}
+
+pub spec fn comes_before(seam: Seam, word: Int, letter: Int) -> Bool {
+  seam.word < word or seam.word == word and seam.letter < letter
+}
+
+// Each seam is at a letter, and comes after those before it.
+pub spec fn are_in_order(seams: [Seam], written: [words.Word]) -> Bool {
+  every at, seam in seams {
+    seam.word < written.size
+      and seam.letter < written[seam.word].letters.size
+      and every earlier in 0..at { comes_before(seams[earlier], seam.word, seam.letter) }
+  }
+}
+
 spec fn has_join_at_an_end(written: words.Words) -> Bool {
   written.words.first()?.space_before.mark is some(:join) or written.ending.mark is some(:join)
 }
@@ -112,6 +139,13 @@ pub fn read(text: Str) -> Verse {
 
   claim if succeeds { not has_join_at_an_end(result.written) }
 
+  // Each gap's seam is between the gap's own two vowels.
+  claim if succeeds {
+    are_in_order(result.seams, result.written.words) and every index, word in result.spelled {
+      has_seams_of(result.seams, vowel_count(result.spelled[..index]), index, word)
+    }
+  }
+
   // The dips are those of the line's own vowels, and their walls lose no reading.
   claim if succeeds {
     result.open.openness
@@ -127,6 +161,11 @@ pub fn read(text: Str) -> Verse {
     invariant vowel_count(spelled[..index]) >= index
     invariant every done in 0..index {
       has_marks_of(gaps, vowel_count(spelled[..done]), written.words[done], spelled[done])
+    }
+
+    invariant are_in_order(seams, written.words) and every seam in seams { seam.word < index }
+    invariant every done in 0..index {
+      has_seams_of(seams, vowel_count(spelled[..done]), done, spelled[done])
     }
 
     add_gaps(edit gaps, edit seams, written.words, spelled, index)
@@ -156,6 +195,15 @@ fn add_gaps(
       and has_marks_of(gaps, (old gaps).size + Int(index > 0), written[index], spelled[index])
   }
 
+  proved require spelled[index].letters.size == written[index].letters.size
+  proved require are_in_order(seams, written) and every seam in seams { seam.word < index }
+  claim if succeeds {
+    (old seams).is_prefix_of(seams)
+      and has_seams_of(seams, (old seams).size + Int(index > 0), index, spelled[index])
+      and are_in_order(seams, written)
+      and every seam in seams { seam.word <= index }
+  }
+
   word = written[index]
   inner = inner_marks(word, spelled[index])
   if index > 0 {
@@ -171,6 +219,15 @@ fn add_gaps(
     invariant (old gaps).is_prefix_of(gaps)
     invariant every done in Int(index == 0)..vowel {
       is_gap_before(gaps[(old gaps).size + done - Int(index == 0)], word, spelled[index], done)
+    }
+
+    invariant (old seams).is_prefix_of(seams) and are_in_order(seams, written)
+    invariant every seam in seams {
+      comes_before(seam, index, spelled[index].vowels[vowel - 1].at + 1)
+    }
+
+    invariant every done in Int(index == 0)..vowel {
+      is_seam_before(seams[(old seams).size + done - Int(index == 0)], index, spelled[index], done)
     }
 
     onset = spelled[index].vowels[vowel].onset
