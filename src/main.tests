@@ -163,3 +163,57 @@ test "a reader that goes away ends the tool with 141" with scenarios {
     expect process.wait_for_exit(1m) == 141
   })
 }
+
+// Lines of two syllables, with the rhyme and the assonance that each belongs to.
+table Sample | text: Str      | full: Str | vowels: Str | fits: Bool {
+  cielo      | "cielo"        | "elo"     | "eo"        | true
+  suelo      | "por el suelo" | "elo"     | "eo"        | false
+  beso       | "beso"         | "eso"     | "eo"        | true
+  sabe       | "sabe"         | "abe"     | "ae"        | true
+  ave        | "¡Ave!"        | "abe"     | "ae"        | true
+  sol        | "sol"          | "ol"      | "o"         | true
+  uncounted  | "7 cielo"      | ""        | ""          | false
+}
+
+type Stanza = List<Sample> where 1 <= it.size <= 4
+type Stanzas = List<Stanza> where 1 <= it.size <= 3
+
+// Letters the sounds that come more than once, in the order that they first come.
+fn letter_for(sound: Str, sounds: [Text]) -> Text {
+  if sound == "" { return "?" }
+  var shared = List<Text>()
+  for other in sounds {
+    if other != "" and sounds.count(same => same == other) > 1 { shared.push_unique(other) }
+  }
+
+  at = shared.find_where(other => other == sound) else return "-"
+  "abcdefgh"[at..at + 1]
+}
+
+fn pattern_for(stanzas: Stanzas, sound_of: fn(Sample) -> Text) -> Text {
+  sounds = stanzas.flat_map(stanza => stanza.map(sample => sound_of(sample)))
+  stanzas
+    .map(stanza => stanza.map(sample => letter_for(sound_of(sample), sounds)).join(""))
+    .join(" ")
+}
+
+test "the report's letters, total and exit code agree with a plain model" (stanzas: Stanzas)
+    with scenarios {
+  samples = stanzas.flat_map(stanza => stanza)
+  input = stanzas.map(stanza => stanza.map(sample => "{sample.text}\n").join("")).join("\n")
+  rhymes = pattern_for(stanzas, sample => sample.full)
+  assonances = pattern_for(stanzas, sample => sample.vowels)
+  fitting = samples.count(sample => sample.fits)
+  var summary = "\n\nRhyme: {rhymes}\n"
+  if assonances != rhymes { summary.add("Assonance: {assonances}\n") }
+  summary.add("Lines that fit: {fitting} of {samples.size}\n")
+
+  with_tool(() => {
+    outcome = run_command("-n 2", input: input)
+    expect outcome.stdout.ends_with(summary)
+    expect outcome.exit_code == if fitting == samples.size { 0 } else { 1 }
+
+    rows = outcome.stdout.lines().filter(row => row.first_bytes(4).trim().to_int() is not none)
+    expect rows.map(row => row[17..22].trim()).join("") == rhymes.replace(" ", "")
+  })
+}

@@ -1,9 +1,12 @@
 // Checks a whole poem, stanza by stanza.
+part proofs/poem
+
 import unicode
 import ./lengths { Lengths }
 import ./meter { Length }
 import ./rhyme { Accent, Role }
 import ./scan
+import ./spelling { Word }
 import ./words
 
 pub data Line {
@@ -27,7 +30,28 @@ fn is_verse(line: Str) -> Bool {
   not unicode.trim(line).starts_with("#") and not words.is_blank(line)
 }
 
+spec fn all_lines(stanzas: [List<Line>]) -> [Line] { stanzas.flat_map(stanza => stanza) }
+
+fn full_sound(word: Word?, accent: Accent) -> Text? { rhyme.full_sound(try word, accent) }
+
+fn assonance(word: Word?) -> Text? { rhyme.assonance(try word) }
+
+// Over the whole poem, each line has the roles that its own last word gives it.
+spec fn has_rhymes(lines: [Line], accent: Accent) -> Bool {
+  last_words = lines.map(line => line.finding.last_word)
+  rhyme.are_roles_for(
+    lines.map(line => line.rhyme),
+    last_words.map(word => full_sound(word, accent)),
+  )
+    and rhyme.are_roles_for(
+      lines.map(line => line.assonance),
+      last_words.map(word => assonance(word)),
+    )
+}
+
 pub fn check(text: Str, wanted: Lengths, accent: Accent) -> Poem {
+  claim has_rhymes(all_lines(result.stanzas), accent)
+
   var stanzas = List<List<Line>>(), is_in_stanza = false
   for index, line in text.lines() {
     if not is_verse(line) {
@@ -48,15 +72,41 @@ pub fn check(text: Str, wanted: Lengths, accent: Accent) -> Poem {
 
 // Rhymes carry across stanzas, as they do in a sonnet.
 fn find_rhymes(edit stanzas: List<List<Line>>, accent: Accent) {
+  claim has_rhymes(all_lines(stanzas), accent)
+
   last_words = stanzas.flat_map(stanza => stanza.map(line => line.finding.last_word))
-  rhymes = rhyme.roles(last_words.map(word => word.map(known => rhyme.full_sound(known, accent))))
-  assonances = rhyme.roles(last_words.map(word => word.map(known => rhyme.assonance(known))))
-  var at = 0
-  for edit stanza in stanzas {
-    for edit line in stanza {
-      line.rhyme = rhymes[at]
-      line.assonance = assonances[at]
-      at += 1
-    }
+  proof last_words_in_order(stanzas)
+  rhymes = rhyme.roles(last_words.map(word => full_sound(word, accent)))
+  assonances = rhyme.roles(last_words.map(word => assonance(word)))
+  var first = 0
+  for index in 0..stanzas.size {
+    invariant stanzas.size == (old stanzas).size
+      and identical(stanzas[index..], (old stanzas)[index..])
+    invariant first == all_lines(stanzas[..index]).size
+    invariant have_roles(
+      all_lines(stanzas[..index]),
+      all_lines((old stanzas)[..index]),
+      rhymes,
+      assonances,
+    )
+
+    end = first + stanzas[index].size
+    give_roles(edit stanzas[index], rhymes[first..end], assonances[first..end])
+    first = end
+  }
+
+  spec given = all_lines(stanzas)
+  prove given.map(line => line.rhyme) == rhymes
+  prove given.map(line => line.assonance) == assonances
+  prove given.map(line => line.finding.last_word) == last_words
+}
+
+fn give_roles(edit stanza: List<Line>, rhymes: [Role], assonances: [Role]) {
+  require stanza.size == rhymes.size == assonances.size
+  claim have_roles(stanza, old stanza, rhymes, assonances)
+
+  for at, edit line in stanza {
+    line.rhyme = rhymes[at]
+    line.assonance = assonances[at]
   }
 }

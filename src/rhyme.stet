@@ -59,17 +59,19 @@ pub type Role =
   | unrhymed
   | unknown  // the line couldn't be read
 
-// Takes the sound that each line ends in.
-pub fn roles(endings: [Text?]) -> List<Role> {
-  claim result.size == endings.size
-
-  // Two lines share a rhyme just if they end in the same sound.
-  claim every a in 0..endings.size {
-    every b in 0..a {
-      (result[a] is :rhyme(_) and result[a] == result[b])
+// Two lines share a rhyme just if they end in the same sound.
+pub spec fn are_roles_for(found: [Role], endings: [Text?]) -> Bool {
+  found.size == endings.size and every a in 0..endings.size {
+    (found[a] is :unknown) == (endings[a] is none) and every b in 0..a {
+      (found[a] is :rhyme(_) and found[a] == found[b])
         == (endings[a] is not none and endings[a] == endings[b])
     }
   }
+}
+
+// Takes the sound that each line ends in.
+pub fn roles(endings: [Text?]) -> List<Role> {
+  claim are_roles_for(result, endings)
 
   numbers = number_rhymes(endings)
   endings.map(ending => role_of(ending, numbers))
@@ -124,8 +126,23 @@ fn repeated_sounds(endings: [Text?]) -> Set<Text> {
 // By custom, lines of up to eight syllables get small letters, and longer ones get capitals.
 const longest_short_line = 8
 
+// Reads a label back, whether its letter is small or a capital. Since that gives the role that the
+// label was made from, no two roles look alike.
+spec fn is_label_of(label: [u8], role: Role) -> Bool {
+  first = label.first() else return false
+  letter = Int(first) - if first >= 'a' { Int('a') } else { Int('A') }
+  round = if label.size == 1 { 1 } else { parsed_int(label[1..]) else 0 }
+  match role {
+    :unknown => label == "?"
+    :unrhymed => label == "-"
+    :rhyme(number) => 0 <= letter < 26 and number == (round - 1) * 26 + letter
+  }
+}
+
 // After z come a2 to z2, then a3, and so on.
 pub fn Role.label(self, length: Int) -> Text {
+  claim is_label_of(result.bytes, self)
+
   match self {
     :unknown => "?"
     :unrhymed => "-"
@@ -135,4 +152,10 @@ pub fn Role.label(self, length: Int) -> Text {
       if number < 26 { "{letter}" } else { "{letter}{number / 26 + 1}" }
     }
   }
+}
+
+// Whatever their lines' lengths, two labels differ in more than their case unless the role is the
+// same.
+pub proof fn labels_tell_roles_apart(a: Role, a_length: Int, b: Role, b_length: Int) {
+  claim (a.label(a_length).lower_ascii() == b.label(b_length).lower_ascii()) == (a == b)
 }

@@ -1,0 +1,16 @@
+// Why each line gets the roles that were found for it, whichever stanza it's in.
+part of poem
+
+// `given` is `lines`, with nothing changed but their roles.
+spec fn have_roles(given: [Line], lines: [Line], rhymes: [Role], assonances: [Role]) -> Bool {
+  given.size == lines.size <= min(rhymes.size, assonances.size) and every at, line in lines {
+    identical(given[at], Line { ..line, rhyme: rhymes[at], assonance: assonances[at] })
+  }
+}
+
+proof fn last_words_in_order(stanzas: [List<Line>]) {
+  claim stanzas.flat_map(stanza => stanza.map(line => line.finding.last_word))
+    == all_lines(stanzas).map(line => line.finding.last_word)
+
+  if stanzas.size > 0 { last_words_in_order(stanzas[..stanzas.size - 1]) }
+}
