@@ -49,21 +49,55 @@ spec fn has_rhymes(lines: [Line], accent: Accent) -> Bool {
     )
 }
 
+// The finding is that of the text which the line's number names.
+spec fn is_checked(line: Line, texts: [Str]) -> Bool {
+  1 <= line.number <= texts.size and line.finding == scan.check(texts[line.number - 1], line.length)
+}
+
+// They're the lines of verse among the first `count` texts, each once and in order.
+spec fn are_verses_of(lines: [Line], texts: [Str], count: Int) -> Bool {
+  count <= texts.size
+    and every at, line in lines {
+      line.number <= count
+        and is_checked(line, texts)
+        and is_verse(texts[line.number - 1])
+        and (at == 0 or lines[at - 1].number < line.number)
+    }
+    and every index in 0..count {
+      not is_verse(texts[index]) or any line in lines { line.number == index + 1 }
+    }
+}
+
+spec fn have_lengths(stanzas: [List<Line>], wanted: Lengths) -> Bool {
+  every stanza in stanzas {
+    every position, line in stanza { line.length == wanted.at(position) }
+  }
+}
+
 pub fn check(text: Str, wanted: Lengths, accent: Accent) -> Poem {
+  claim are_verses_of(all_lines(result.stanzas), text.lines(), text.lines().size)
+  claim have_lengths(result.stanzas, wanted)
   claim has_rhymes(all_lines(result.stanzas), accent)
 
   var stanzas = List<List<Line>>(), is_in_stanza = false
-  for index, line in text.lines() {
+  texts = text.lines()
+  for index, line in texts {
+    invariant are_verses_of(all_lines(stanzas), texts, index) and have_lengths(stanzas, wanted)
+
     if not is_verse(line) {
       is_in_stanza = false
       continue
     }
 
+    spec before = all_lines(stanzas)
     if not is_in_stanza { stanzas.push([]) }
     is_in_stanza = true
     edit stanza = stanzas[stanzas.size - 1]
     length = wanted.at(stanza.size)
-    stanza.push(Line { number: index + 1, length, finding: scan.check(line, length) })
+    checked = Line { number: index + 1, length, finding: scan.check(line, length) }
+    spec added = checked
+    stanza.push(checked)
+    prove all_lines(stanzas) == before + [added]
   }
 
   find_rhymes(edit stanzas, accent)
@@ -73,6 +107,9 @@ pub fn check(text: Str, wanted: Lengths, accent: Accent) -> Poem {
 // Rhymes carry across stanzas, as they do in a sonnet.
 fn find_rhymes(edit stanzas: List<List<Line>>, accent: Accent) {
   claim has_rhymes(all_lines(stanzas), accent)
+  claim differ_only_in_roles(all_lines(stanzas), all_lines(old stanzas))
+  claim stanzas.size == (old stanzas).size
+    and every index, stanza in stanzas { differ_only_in_roles(stanza, (old stanzas)[index]) }
 
   last_words = stanzas.flat_map(stanza => stanza.map(line => line.finding.last_word))
   proof last_words_in_order(stanzas)
@@ -89,6 +126,7 @@ fn find_rhymes(edit stanzas: List<List<Line>>, accent: Accent) {
       rhymes,
       assonances,
     )
+    invariant every done in 0..index { differ_only_in_roles(stanzas[done], (old stanzas)[done]) }
 
     end = first + stanzas[index].size
     give_roles(edit stanzas[index], rhymes[first..end], assonances[first..end])

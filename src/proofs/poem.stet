@@ -14,3 +14,9 @@ proof fn last_words_in_order(stanzas: [List<Line>]) {
 
   if stanzas.size > 0 { last_words_in_order(stanzas[..stanzas.size - 1]) }
 }
+
+spec fn differ_only_in_roles(given: [Line], lines: [Line]) -> Bool {
+  given.size == lines.size and every at, line in lines {
+    identical(given[at], Line { ..line, rhyme: given[at].rhyme, assonance: given[at].assonance })
+  }
+}
