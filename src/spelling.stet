@@ -32,6 +32,7 @@ pub type Word {
   pub readonly stress: Size,  // the place of the stressed vowel among `vowels`
 } where stress < vowels.size
   claim are_in_order(@vowels, @letters.size) and are_vowels_of(@vowels, @letters, @letters.size)
+  claim are_consonants_found(@vowels, @letters)
   claim is_stressed_by_rule(@letters, @vowels, @stress)
 
 pub spec fn are_in_order(vowels: [Vowel], end: Int) -> Bool {
@@ -46,6 +47,16 @@ spec fn are_vowels_of(vowels: [Vowel], letters: [Char], end: Int) -> Bool {
 
   vowels.all(vowel => vowel_sound(letters, vowel.at) == some(vowel.sound)) and every at in 0..end {
     vowel_sound(letters, at) is none or any vowel in vowels { vowel.at == at }
+  }
+}
+
+// A vowel follows a consonant just if some letter since the vowel before it isn't silent.
+spec fn are_consonants_found(vowels: [Vowel], letters: [Char]) -> Bool {
+  require are_in_order(vowels, letters.size)
+
+  every index, vowel in vowels {
+    from = if index == 0 { 0 } else { vowels[index - 1].at + 1 }
+    (vowel.onset is :consonant) == any at in from..vowel.at { not is_silent(letters[at]) }
   }
 }
 
@@ -72,14 +83,20 @@ pub fn is_letter(c: Char) -> Bool {
   unicode.lower_char(c) is 'a'..='z' | 'á' | 'é' | 'í' | 'ó' | 'ú' | 'ï' | 'ü' | 'ñ'
 }
 
+pub spec fn has_no_vowel(letters: [Char]) -> Bool {
+  every at in 0..letters.size { vowel_sound(letters, at) is none }
+}
+
 // Returns none if there's no vowel to say, as in "Sr".
 pub fn read(written: [Char]) -> Word? {
   claim if result is some(word) { word.letters == written.map(c => unicode.lower_char(c)) }
+  claim (result is none) == has_no_vowel(written.map(c => unicode.lower_char(c)))
 
   letters = written.map(c => unicode.lower_char(c))
   var vowels = List<Vowel>()
   for at in 0..letters.size {
     invariant are_in_order(vowels, at) and are_vowels_of(vowels, letters, at)
+    invariant are_consonants_found(vowels, letters)
     invariant vowels.is_empty() or vowels[0].onset is not :diphthong
 
     sound = vowel_sound(letters, at) else continue

@@ -83,17 +83,35 @@ spec fn has_marks_of(gaps: [Gap], first: Int, word: words.Word, spelled: spellin
 }
 
 // Each of the word's seams is after one vowel and no later than the next, or else at its start.
-spec fn has_seams_of(seams: [Seam], first: Int, index: Int, spelled: spelling.Word) -> Bool {
+spec fn has_seams_of(seams: [Seam], first: Int, spelled: [spelling.Word], index: Int) -> Bool {
+  require 0 <= index < spelled.size
+
   0 <= first
-    and first + spelled.vowels.size <= seams.size + 1
-    and every vowel in 0..spelled.vowels.size {
-      first + vowel == 0 or is_seam_before(seams[first + vowel - 1], index, spelled, vowel)
+    and first + spelled[index].vowels.size <= seams.size + 1
+    and every vowel in 0..spelled[index].vowels.size {
+      first + vowel == 0 or is_seam_before(seams[first + vowel - 1], spelled, index, vowel)
     }
 }
 
-spec fn is_seam_before(seam: Seam, index: Int, spelled: spelling.Word, vowel: Int) -> Bool {
+spec fn is_seam_before(seam: Seam, spelled: [spelling.Word], index: Int, vowel: Int) -> Bool {
+  require 0 <= index < spelled.size and 0 <= vowel < spelled[index].vowels.size
+
+  has_consonant = spelled[index].vowels[vowel].onset is :consonant
+    or vowel == 0 and index > 0 and not spelled[index - 1].ends_in_vowel()
   seam.word == index
-    and if vowel == 0 { seam.letter == 0 } else { is_just_before(seam.letter, spelled, vowel) }
+    and (seam.onset is :consonant) == has_consonant
+    and if vowel == 0 {
+      seam.letter == 0
+    } else {
+      is_just_before(seam.letter, spelled[index], vowel)
+    }
+}
+
+// A consonant always parts two vowels. Otherwise only the poet or a dip takes the choice away.
+spec fn are_walled_at_consonants(gaps: [Gap], seams: [Seam]) -> Bool {
+  gaps.size == seams.size and every at, gap in gaps {
+    if seams[at].onset is :consonant { gap is :wall | :marked(:split) } else { gap is not :wall }
+  }
 }
 
 pub spec fn comes_before(seam: Seam, word: Int, letter: Int) -> Bool {
@@ -141,9 +159,13 @@ pub fn read(text: Str) -> Verse {
 
   // Each gap's seam is between the gap's own two vowels.
   claim if succeeds {
-    are_in_order(result.seams, result.written.words) and every index, word in result.spelled {
-      has_seams_of(result.seams, vowel_count(result.spelled[..index]), index, word)
+    are_in_order(result.seams, result.written.words) and every index in 0..result.spelled.size {
+      has_seams_of(result.seams, vowel_count(result.spelled[..index]), result.spelled, index)
     }
+  }
+
+  claim if succeeds {
+    are_walled_at_consonants(result.open.line.gaps, result.seams)
   }
 
   // The dips are those of the line's own vowels, and their walls lose no reading.
@@ -165,8 +187,10 @@ pub fn read(text: Str) -> Verse {
 
     invariant are_in_order(seams, written.words) and every seam in seams { seam.word < index }
     invariant every done in 0..index {
-      has_seams_of(seams, vowel_count(spelled[..done]), done, spelled[done])
+      has_seams_of(seams, vowel_count(spelled[..done]), spelled, done)
     }
+
+    invariant are_walled_at_consonants(gaps, seams)
 
     add_gaps(edit gaps, edit seams, written.words, spelled, index)
   }
@@ -199,10 +223,13 @@ fn add_gaps(
   proved require are_in_order(seams, written) and every seam in seams { seam.word < index }
   claim if succeeds {
     (old seams).is_prefix_of(seams)
-      and has_seams_of(seams, (old seams).size + Int(index > 0), index, spelled[index])
+      and has_seams_of(seams, (old seams).size + Int(index > 0), spelled, index)
       and are_in_order(seams, written)
       and every seam in seams { seam.word <= index }
   }
+
+  proved require are_walled_at_consonants(gaps, seams)
+  claim if succeeds { are_walled_at_consonants(gaps, seams) }
 
   word = written[index]
   inner = inner_marks(word, spelled[index])
@@ -227,8 +254,10 @@ fn add_gaps(
     }
 
     invariant every done in Int(index == 0)..vowel {
-      is_seam_before(seams[(old seams).size + done - Int(index == 0)], index, spelled[index], done)
+      is_seam_before(seams[(old seams).size + done - Int(index == 0)], spelled, index, done)
     }
+
+    invariant are_walled_at_consonants(gaps, seams)
 
     onset = spelled[index].vowels[vowel].onset
     letter = inner[vowel]?.before_letter else spelled[index].syllable_start(vowel)
