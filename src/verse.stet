@@ -131,7 +131,22 @@ spec fn has_join_at_an_end(written: words.Words) -> Bool {
   written.words.first()?.space_before.mark is some(:join) or written.ending.mark is some(:join)
 }
 
+// There are words, each has a vowel, and the only marks are pauses and diaereses.
+spec fn is_ordinary(written: words.Words) -> Bool {
+  written.words.size > 0
+    and written.ending.mark is not some(:join)
+    and every word in written.words {
+      has_no_join_or_inner_mark(word)
+        and not spelling.has_no_vowel(word.letters.map(c => unicode.lower_char(c)))
+    }
+}
+
+spec fn has_no_join_or_inner_mark(word: words.Word) -> Bool {
+  word.space_before.mark is not some(:join) and word.marks.is_empty()
+}
+
 pub fn read(text: Str) -> Verse {
+  claim if words.split(text) returns written and is_ordinary(written) { succeeds }
   claim if succeeds {
     result.written == words.split(text) and are_spellings_of(result.spelled, result.written.words)
   }
@@ -230,6 +245,7 @@ fn add_gaps(
 
   proved require are_walled_at_consonants(gaps, seams)
   claim if succeeds { are_walled_at_consonants(gaps, seams) }
+  claim if has_no_join_or_inner_mark(written[index]) { succeeds }
 
   word = written[index]
   inner = inner_marks(word, spelled[index])
@@ -270,6 +286,7 @@ fn add_gaps(
 fn spell(written: words.Words) -> List<spelling.Word> {
   claim if succeeds { result.size > 0 and are_spellings_of(result, written.words) }
   claim if succeeds { not has_join_at_an_end(written) }
+  claim if is_ordinary(written) { succeeds }
 
   first = written.words.first() else fail Problem.no_words
   if first.space_before.mark is some(:join) { fail Problem.nothing_to_join(first.text) }
@@ -295,6 +312,8 @@ fn inner_marks(word: words.Word, spelled: spelling.Word) -> List<words.InnerMark
   claim if succeeds {
     every vowel in 1..result.size { is_mark_before(result[vowel], word, spelled, vowel) }
   }
+
+  claim if word.marks.is_empty() { succeeds }
 
   var found: List<words.InnerMark?> = List.filled(spelled.vowels.size, none)
   for index, inner in word.marks {

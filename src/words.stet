@@ -101,7 +101,14 @@ spec fn source_of(words: [Word]) -> [Char] {
   words.flat_map(word => word.space_before.source + word.source)
 }
 
+// There's nothing but letters, blanks and punctuation.
+spec fn is_ordinary(chars: [Char]) -> Bool {
+  every c in chars { spelling.is_letter(c) or c.is_space() or punctuation.has(c) }
+}
+
 pub fn split(line: Str) -> Words {
+  claim if is_ordinary(visible_chars(line)) { succeeds }
+
   // Every character is in a word or a space, in order, and so is every letter and every mark.
   claim if succeeds {
     source_of(result.words) + result.ending.source == visible_chars(line)
@@ -120,6 +127,7 @@ pub fn split(line: Str) -> Words {
   chars = visible_chars(line)
   var words = List<Word>(), rest = chars[..]
   while rest.find_where(c => spelling.is_letter(c)) is some(start) {
+    invariant if is_ordinary(chars) { is_ordinary(rest) }
     invariant source_of(words) + rest == chars
     invariant every word in words { is_read_word(word) }
     invariant every index, word in words {
@@ -164,6 +172,7 @@ pub fn text_of(chars: [Char]) -> Text {
 fn read_space(chars: [Char], place: Str) -> Space {
   proved require not chars.any(c => spelling.is_letter(c))
   claim if succeeds { result.source == chars and is_read_space(result) }
+  claim if is_ordinary(chars) { succeeds }
 
   var space = Space { text: "", mark: none, source: proof_only(chars) }
   for at, c in chars {
@@ -195,6 +204,8 @@ fn read_word(before: [Char], chars: [Char]) -> Word {
   claim if succeeds {
     result.space_before.source == before and result.source == chars and is_read_word(result)
   }
+
+  claim if is_ordinary(before) { succeeds }
 
   text = text_of(chars)
   space_before = read_space(before, text)
