@@ -1,4 +1,6 @@
 // The command: reads a poem, prints the report, and says by its exit code whether every line fits.
+must only panic explicitly
+
 import cli
 import io
 import ./lengths { Lengths }

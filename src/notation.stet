@@ -3,8 +3,12 @@ import ./meter { Choice, Reading }
 import ./verse { Seam, Verse, are_in_order, comes_before }
 import ./words { Space, Word, text_of }
 
+spec fn has_seam_for_each_choice(verse: Verse, reading: Reading) -> Bool {
+  verse.seams.size == reading.choices.size and are_in_order(verse.seams, verse.written.words)
+}
+
 pub fn show(verse: Verse, reading: Reading) -> Text {
-  proved require are_in_order(verse.seams, verse.written.words)
+  proved require has_seam_for_each_choice(verse, reading)
 
   // It's all the line's letters, in order, with the sign for each choice at that choice's seam.
   spec written = verse.written.words
@@ -88,6 +92,7 @@ spec fn is_sign_for(sign: Text, seam: Seam, choice: Choice) -> Bool {
 }
 
 fn seam_signs(verse: Verse, reading: Reading) -> List<Text> {
+  proved require has_seam_for_each_choice(verse, reading)
   claim result.size == verse.seams.size
   claim every at, seam in verse.seams { is_sign_for(result[at], seam, reading.choices[at]) }
 
@@ -129,6 +134,8 @@ spec fn are_notes_for(notes: [Text], taken: [meter.License]) -> Bool {
 
 // Names each license that the reading takes, as in "hiatus: mi | alma".
 pub fn licenses(verse: Verse, reading: Reading) -> List<Text> {
+  proved require has_seam_for_each_choice(verse, reading)
+
   spec taken = reading.choices.filter_map(choice => choice.license())
   claim are_notes_for(result, taken)
 

@@ -19,11 +19,35 @@ pub data Line {
 
 pub fn Line.fits(self) -> Bool { @finding.verdict is :fits(_, _) }
 
-pub data Poem { stanzas: List<List<Line>> }
+pub type Poem { pub readonly stanzas: List<List<Line>> }
+  claim all_lines(@stanzas).size <= Size.max_items()  // so counting them can't overflow
 
-pub fn Poem.line_count(self) -> Int { @stanzas.sum(stanza => stanza.size) }
+pub fn Poem.line_count(self) -> Int {
+  claim result == all_lines(@stanzas).size
 
-pub fn Poem.fit_count(self) -> Int { @stanzas.sum(stanza => stanza.count(line => line.fits())) }
+  var count = 0
+  for index, stanza in @stanzas {
+    invariant count == all_lines(@stanzas[..index]).size
+
+    count += stanza.size
+  }
+
+  count
+}
+
+pub fn Poem.fit_count(self) -> Int {
+  claim result == all_lines(@stanzas).count(line => line.finding.verdict is :fits(_, _))
+
+  var count = 0
+  for index, stanza in @stanzas {
+    invariant count
+      == all_lines(@stanzas[..index]).count(line => line.finding.verdict is :fits(_, _))
+
+    count += stanza.count(line => line.fits())
+  }
+
+  count
+}
 
 // A title, a signature or a remark begins with #.
 fn is_verse(line: Str) -> Bool {
@@ -83,6 +107,7 @@ pub fn check(text: Str, wanted: Lengths, accent: Accent) -> Poem {
   texts = text.lines()
   for index, line in texts {
     invariant are_verses_of(all_lines(stanzas), texts, index) and have_lengths(stanzas, wanted)
+    invariant all_lines(stanzas).size <= index
 
     if not is_verse(line) {
       is_in_stanza = false

@@ -16,6 +16,8 @@ pub fn full_sound(word: Word, accent: Accent) -> Text {
 
 // A pair such as ll or qu has its sound at its first letter.
 fn sound_at(letters: [Char], at: Size, accent: Accent) -> Text {
+  require at < letters.size
+
   if spelling.vowel_sound(letters, at) is some(sound) { return sound.name }
   if spelling.is_silent(letters[at]) or spelling.is_silent_u(letters, at) { return "" }
 

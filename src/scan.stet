@@ -5,7 +5,7 @@ import ./spelling
 import ./verse
 
 pub type Verdict =
-  | fits(length: Int, syllables: Int)
+  | fits(length: Length, syllables: Size)
   | too_short(at_most: Int)
   | too_long(at_least: Int)
   | unreadable

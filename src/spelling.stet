@@ -33,6 +33,7 @@ pub type Word {
 } where stress < vowels.size
   claim are_in_order(@vowels, @letters.size) and are_vowels_of(@vowels, @letters, @letters.size)
   claim are_consonants_found(@vowels, @letters)
+  claim @vowels[0].onset is not :diphthong and @vowels[@vowels.size - 1].onset is not :glide
   claim is_stressed_by_rule(@letters, @vowels, @stress)
 
 pub spec fn are_in_order(vowels: [Vowel], end: Int) -> Bool {
@@ -97,6 +98,10 @@ pub fn read(written: [Char]) -> Word? {
   for at in 0..letters.size {
     invariant are_in_order(vowels, at) and are_vowels_of(vowels, letters, at)
     invariant are_consonants_found(vowels, letters)
+    invariant if vowels.last() is some(last) and last.onset is :glide {
+      last.at + 1 == at < letters.size and vowel_sound(letters, at) is not none
+    }
+
     invariant vowels.is_empty() or vowels[0].onset is not :diphthong
 
     sound = vowel_sound(letters, at) else continue
@@ -133,17 +138,23 @@ fn follows_g_or_q(letters: [Char], at: Size) -> Bool { letters.get(at - 1) is so
 
 // The u of que, qui, gue and gui.
 pub fn is_silent_u(letters: [Char], at: Size) -> Bool {
+  require at < letters.size
+
   letters[at] == 'u' and follows_g_or_q(letters, at) and is_before_front_vowel(letters, at)
 }
 
 // Returns none for a consonant or a silent letter. A y is a vowel unless a vowel follows it.
 pub fn vowel_sound(letters: [Char], at: Size) -> Sound? {
+  require at < letters.size
+
   if is_silent_u(letters, at) { return none }
   if letters[at] == 'y' and plain_sound(letters.get(at + 1)) is none { return :i }
   plain_sound(letters[at])
 }
 
 fn onset_of(letters: [Char], at: Size, sound: Sound, previous: Vowel?) -> Onset {
+  require at < letters.size and (previous?.at else -1) < at
+
   between = letters[if previous is some(vowel) { vowel.at + 1 } else { 0 }..at]
   if not between.all(letter => is_silent(letter)) { return :consonant }
 
@@ -163,7 +174,9 @@ fn onset_of(letters: [Char], at: Size, sound: Sound, previous: Vowel?) -> Onset 
 // Returns the place among `vowels` of each syllable's main vowel. That's the most open one, or the
 // second of two closed ones (cuida), unless that is a y (muy).
 fn main_vowels(letters: [Char], vowels: [Vowel]) -> List<Size> {
-  claim if vowels.size > 0 { result.size == syllables_after(vowels, 0) + 1 }
+  proved require are_in_order(vowels, letters.size)
+  proved require vowels.size > 0 and vowels[0].onset is not :diphthong
+  claim result.size == syllables_after(vowels, 0) + 1
   claim every syllable, main in result {
     main < vowels.size and syllables_after(vowels, main) == result.size - 1 - syllable
   }
@@ -190,7 +203,8 @@ fn main_vowels(letters: [Char], vowels: [Vowel]) -> List<Size> {
 }
 
 fn find_stress(letters: [Char], vowels: [Vowel]) -> Size {
-  proved require vowels.size > 0 and are_in_order(vowels, letters.size)
+  proved require are_in_order(vowels, letters.size)
+  proved require vowels.size > 0 and vowels[0].onset is not :diphthong
   claim result < vowels.size and is_stressed_by_rule(letters, vowels, result)
 
   // An adverb keeps its adjective's accent, but ends on the stress of "mente": únicamente. An
@@ -208,6 +222,8 @@ fn find_stress(letters: [Char], vowels: [Vowel]) -> Size {
 
 // Without a written accent, these endings put the stress on the second from last syllable.
 fn has_soft_ending(letters: [Char]) -> Bool {
+  require letters.size > 0
+
   last = letters.size - 1
   follows_vowel = plain_sound(letters.get(last - 1)) is not none
   match letters[last] {
@@ -240,6 +256,8 @@ pub fn Word.syllable_start(self, vowel: Size) -> Size {
 
 // The ü of güe and güi is ordinary spelling, and only says that the u is heard.
 pub fn Word.has_diaeresis(self, vowel: Size) -> Bool {
+  require vowel < @vowels.size
+
   at = @vowels[vowel].at
   is_ordinary = follows_g_or_q(@letters, at) and is_before_front_vowel(@letters, at)
   @letters[at] == 'ï' or @letters[at] == 'ü' and not is_ordinary

@@ -118,11 +118,12 @@ pub spec fn comes_before(seam: Seam, word: Int, letter: Int) -> Bool {
   seam.word < word or seam.word == word and seam.letter < letter
 }
 
-// Each seam is at a letter, and comes after those before it.
+// Each seam is at a letter other than the line's first, and comes after those before it.
 pub spec fn are_in_order(seams: [Seam], written: [words.Word]) -> Bool {
   every at, seam in seams {
     seam.word < written.size
       and seam.letter < written[seam.word].letters.size
+      and (seam.word > 0 or seam.letter > 0)
       and every earlier in 0..at { comes_before(seams[earlier], seam.word, seam.letter) }
   }
 }
@@ -213,6 +214,7 @@ pub fn read(text: Str) -> Verse {
   last_word = spelled[spelled.size - 1]
   stress = gaps.size - (last_word.vowels.size - 1 - last_word.stress)
   openness = spelled.flat_map(word => word.vowels.map(vowel => vowel.sound.openness))
+  proof one_level_for_each_vowel(spelled)
   open = dips.OpenLine { line: meter.Line { gaps, stress }, openness }
   line = open.walled()
   Verse { written, spelled, open, line, seams }
@@ -372,6 +374,8 @@ fn onset_across(
   index: Size,
   inner: [words.InnerMark?],
 ) -> Onset {
+  require 1 <= index < spelled.size == written.size and inner.size == spelled[index].vowels.size
+
   left = spelled[index - 1]
   onset = spelled[index].vowels[0].onset
   if not left.ends_in_vowel() or onset is :consonant { return :consonant }
@@ -417,6 +421,8 @@ fn license_across(
 
 // The license that would reverse what spelling does between a vowel and the one before it.
 fn license_inside(word: spelling.Word, vowel: Size) -> License {
+  require 1 <= vowel < word.vowels.size
+
   first = word.vowels[vowel - 1].sound
   second = word.vowels[vowel].sound
   if word.vowels[vowel].onset is :diphthong {

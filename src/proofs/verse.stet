@@ -30,3 +30,10 @@ spec fn has_just(
       any vowel in 1..found.size { found[vowel] == some(inner) }
     }
 }
+
+proof fn one_level_for_each_vowel(spelled: [spelling.Word]) {
+  claim spelled.flat_map(word => word.vowels.map(vowel => vowel.sound.openness)).size
+    == vowel_count(spelled)
+
+  if spelled.size > 0 { one_level_for_each_vowel(spelled[..spelled.size - 1]) }
+}
