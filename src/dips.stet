@@ -63,11 +63,6 @@ fn find_dips(openness: [Int]) -> List<Dip> {
 
   var dips = List<Dip>(), last_fall: Size? = none
   for at in 0..openness.size - 1 {
-    invariant every dip in dips { is_dip(dip, openness) }
-    invariant every dip: Dip {
-      if is_dip(dip, openness) and dip.rise < at { dips.has(dip) }
-    }
-
     invariant every dip: Dip {
       if is_dip(dip, openness) and dip.fall < at <= dip.rise { last_fall == some(dip.fall) }
     }

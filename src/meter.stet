@@ -167,6 +167,8 @@ fn choose(gaps: [Gap], wanted_splits: Int) -> List<Choice> {
   for force in 1..greatest_force + 1 {
     invariant are_choices_for(choices, gaps) and count == split_count(choices)
     invariant if must_join { count >= wanted_splits } else { count <= wanted_splits }
+
+    // All the milder licenses that go the needed way are taken, and no others.
     invariant every choice in choices { is_taken_below(choice, must_join, force) }
 
     for at, gap in gaps {

@@ -52,7 +52,6 @@ fn add_letters(edit shown: Text, written: [Word], seams: [Seam], signs: [Text]) 
 
   var next = 0
   for index, word in written {
-    invariant shown.bytes == (old shown).bytes + spelled_out(written, index, seams, signs)
     invariant is_next(next, seams, index, 0)
 
     spec before = shown.bytes
@@ -141,8 +140,6 @@ pub fn licenses(verse: Verse, reading: Reading) -> List<Text> {
 
   var notes = List<Text>()
   for at, choice in reading.choices {
-    invariant are_notes_for(notes, reading.choices[..at].filter_map(done => done.license()))
-
     license = choice.license() else continue
     seam = verse.seams[at]
     letters = verse.written.words[seam.word].letters

@@ -26,11 +26,7 @@ pub fn Poem.line_count(self) -> Int {
   claim result == all_lines(@stanzas).size
 
   var count = 0
-  for index, stanza in @stanzas {
-    invariant count == all_lines(@stanzas[..index]).size
-
-    count += stanza.size
-  }
+  for stanza in @stanzas { count += stanza.size }
 
   count
 }
@@ -39,12 +35,7 @@ pub fn Poem.fit_count(self) -> Int {
   claim result == all_lines(@stanzas).count(line => line.finding.verdict is :fits(_, _))
 
   var count = 0
-  for index, stanza in @stanzas {
-    invariant count
-      == all_lines(@stanzas[..index]).count(line => line.finding.verdict is :fits(_, _))
-
-    count += stanza.count(line => line.fits())
-  }
+  for stanza in @stanzas { count += stanza.count(line => line.fits()) }
 
   count
 }

@@ -97,7 +97,6 @@ pub fn read(written: [Char]) -> Word? {
   var vowels = List<Vowel>()
   for at in 0..letters.size {
     invariant are_in_order(vowels, at) and are_vowels_of(vowels, letters, at)
-    invariant are_consonants_found(vowels, letters)
     invariant if vowels.last() is some(last) and last.onset is :glide {
       last.at + 1 == at < letters.size and vowel_sound(letters, at) is not none
     }

@@ -261,21 +261,10 @@ fn add_gaps(
 
   for vowel in 1..spelled[index].vowels.size {
     invariant gaps.size == seams.size == (old gaps).size + vowel - Int(index == 0)
-    invariant (old gaps).is_prefix_of(gaps)
-    invariant every done in Int(index == 0)..vowel {
-      is_gap_before(gaps[(old gaps).size + done - Int(index == 0)], word, spelled[index], done)
-    }
-
-    invariant (old seams).is_prefix_of(seams) and are_in_order(seams, written)
-    invariant every seam in seams {
-      comes_before(seam, index, spelled[index].vowels[vowel - 1].at + 1)
-    }
 
     invariant every done in Int(index == 0)..vowel {
       is_seam_before(seams[(old seams).size + done - Int(index == 0)], spelled, index, done)
     }
-
-    invariant are_walled_at_consonants(gaps, seams)
 
     onset = spelled[index].vowels[vowel].onset
     letter = inner[vowel]?.before_letter else spelled[index].syllable_start(vowel)
@@ -333,11 +322,8 @@ fn inner_marks(word: words.Word, spelled: spelling.Word) -> List<words.InnerMark
     found[vowel] = inner
   }
 
-  spec placed = found
   for vowel in 1..spelled.vowels.size {
-    invariant found.size == placed.size
     invariant every done in 1..vowel { is_mark_before(found[done], word, spelled, done) }
-    invariant every later in vowel..found.size { found[later] == placed[later] }
 
     if not spelled.has_diaeresis(vowel - 1) and not spelled.has_diaeresis(vowel) { continue }
     if found[vowel]?.mark is some(:join) { fail Problem.two_marks(word.text) }

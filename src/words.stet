@@ -127,13 +127,7 @@ pub fn split(line: Str) -> Words {
   chars = visible_chars(line)
   var words = List<Word>(), rest = chars[..]
   while rest.find_where(c => spelling.is_letter(c)) is some(start) {
-    invariant if is_ordinary(chars) { is_ordinary(rest) }
     invariant source_of(words) + rest == chars
-    invariant every word in words { is_read_word(word) }
-    invariant every index, word in words {
-      word.source.all(c => may_be_inside_word(c))
-        and (index == 0 or word.space_before.source.any(c => not may_be_inside_word(c)))
-    }
 
     invariant words.is_empty() or every at, c in rest {
       if spelling.is_letter(c) {
@@ -175,12 +169,7 @@ fn read_space(chars: [Char], place: Str) -> Space {
   claim if is_ordinary(chars) { succeeds }
 
   var space = Space { text: "", mark: none, source: proof_only(chars) }
-  for at, c in chars {
-    invariant space.source == chars
-    invariant every mark: Mark {
-      (space.mark == some(mark)) == chars[..at].any(done => mark_of(done) == some(mark))
-    }
-
+  for c in chars {
     if punctuation.has(c) {
       space.text.push_char(c)
       continue

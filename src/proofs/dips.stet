@@ -30,11 +30,6 @@ spec fn has_only_best_walls(gaps: [Gap], open: OpenLine) -> Bool {
   }
 }
 
-proof fn dips_never_overlap(a: Dip, b: Dip, openness: [Int]) {
-  require is_dip(a, openness) and is_dip(b, openness)
-  claim a == b or a.rise < b.fall or b.rise < a.fall
-}
-
 spec fn with_choice(reading: Reading, at: Int, gap: Gap, is_joined: Bool) -> Reading {
   require 0 <= at < reading.choices.size
 
@@ -83,7 +78,6 @@ proof fn take_wall(other: Reading, open: OpenLine, walled: Line, at: Int) {
   spec moved = with_choice(other, at, :wall, false)
   claim is_step(moved, other, open, walled, at)
 
-  change_one_choice(other, at, :wall, false)
   prove every dip: Dip {
     if is_parted(dip, other.choices) { is_parted(dip, moved.choices) }
   }
@@ -108,24 +102,14 @@ proof fn swap_with_wall(
   spec moved = with_choice(half, parted, open.line.gaps[parted], true)
   claim is_step(moved, other, open, walled, at)
 
-  prove score_at(parted, open.line) <= score_at(at, open.line)
-  prove open.line.gaps[at] is :free(_)
   prove open.line.gaps[parted] is :free(_) and parted < other.stress
-  prove every second: Dip {
-    if is_dip(second, open.openness) {
-      second == dip or second.rise < dip.fall or dip.rise < second.fall
-    }
-  } by {
-    dips_never_overlap(second, dip, open.openness)
-  }
 
   prove not is_place_for_wall(parted, open)
-  prove walled.gaps[parted] == open.line.gaps[parted]
   change_one_choice(other, at, :wall, false)
   change_one_choice(half, parted, open.line.gaps[parted], true)
+
+  // The wall took the dip's most forced join, so the one that replaces it is no worse.
   prove meter.force_of(moved.choices[parted]) <= meter.force_of(other.choices[at])
-  prove not moved.choices[at].is_joined
-  prove is_parted(dip, moved.choices)
   prove every second: Dip {
     if is_dip(second, open.openness) and is_parted(second, other.choices) {
       is_parted(second, moved.choices)
@@ -141,18 +125,16 @@ proof fn move_to_one_wall(other: Reading, open: OpenLine, walled: Line, at: Int)
   claim any moved: Reading { is_step(moved, other, open, walled, at) }
 
   if other.choices[at].gap == walled.gaps[at] {
+    // It keeps to this wall already.
     prove is_step(other, other, open, walled, at)
   } else if at >= other.stress or not other.choices[at].is_joined {
     take_wall(other, open, walled, at)
   } else {
-    prove is_place_for_wall(at, open)
     prove every dip: Dip {
       if is_dip(dip, open.openness) and is_best_place(at, dip, open.line) {
         any moved: Reading { is_step(moved, other, open, walled, at) }
       }
     } by {
-      prove must_part(dip, open.line.gaps)
-      prove is_parted(dip, other.choices)
       prove every parted in dip.fall..dip.rise + 1 {
         if not other.choices[parted].is_joined {
           any moved: Reading { is_step(moved, other, open, walled, at) }
@@ -170,9 +152,7 @@ proof fn move_to_walls(other: Reading, open: OpenLine, walled: Line, at: Int) {
   decreases walled.gaps.size - at
   claim is_matched(other, walled)
 
-  if at == walled.gaps.size {
-    prove meter.is_reading_of(other, walled)
-  } else {
+  if at < walled.gaps.size {
     move_to_one_wall(other, open, walled, at)
     prove every moved: Reading {
       if is_step(moved, other, open, walled, at) { is_matched(other, walled) }
