@@ -1,0 +1,122 @@
+// The terms in which `read` claims to have read a line rightly.
+part of verse
+
+pub spec fn Verse.can_be_said_as(self, reading: meter.Reading) -> Bool {
+  dips.is_way_to_say(reading, @open, @line)
+}
+
+// The line's vowels are numbered from 0, and the gap before the vowel n is the gap n - 1.
+spec fn vowel_count(spelled: [spelling.Word]) -> Int { spelled.sum(word => word.vowels.size) }
+
+spec fn are_spellings_of(spelled: [spelling.Word], written: [words.Word]) -> Bool {
+  spelled.size == written.size and every index, word in written {
+    spelled[index].letters == word.letters.map(c => unicode.lower_char(c))
+  }
+}
+
+spec fn is_just_before(letter: Int, spelled: spelling.Word, vowel: Int) -> Bool {
+  1 <= vowel < spelled.vowels.size
+    and spelled.vowels[vowel - 1].at < letter <= spelled.vowels[vowel].at
+}
+
+// Did the poet put this mark between the word's vowel and the vowel before it in the line?
+spec fn is_marked(word: words.Word, spelled: spelling.Word, vowel: Int, mark: Mark) -> Bool {
+  require 0 <= vowel < spelled.vowels.size
+
+  if vowel == 0 { return word.space_before.mark == some(mark) }
+  if mark is :split and (spelled.has_diaeresis(vowel - 1) or spelled.has_diaeresis(vowel)) {
+    return true
+  }
+
+  any inner in word.marks {
+    inner.mark == mark and is_just_before(inner.before_letter, spelled, vowel)
+  }
+}
+
+spec fn has_place_for_each_mark(word: words.Word, spelled: spelling.Word) -> Bool {
+  every inner in word.marks {
+    any vowel in 1..spelled.vowels.size { is_just_before(inner.before_letter, spelled, vowel) }
+  }
+}
+
+// The gap has a mark just if the poet put that mark before the vowel.
+spec fn is_gap_before(gap: Gap, word: words.Word, spelled: spelling.Word, vowel: Int) -> Bool {
+  require 0 <= vowel < spelled.vowels.size
+
+  (gap is :marked(:join)) == is_marked(word, spelled, vowel, :join)
+    and (gap is :marked(:split)) == is_marked(word, spelled, vowel, :split)
+}
+
+// `first` is the number of the word's first vowel.
+spec fn has_marks_of(gaps: [Gap], first: Int, word: words.Word, spelled: spelling.Word) -> Bool {
+  0 <= first
+    and first + spelled.vowels.size <= gaps.size + 1
+    and has_place_for_each_mark(word, spelled)
+    and every vowel in 0..spelled.vowels.size {
+      first + vowel == 0 or is_gap_before(gaps[first + vowel - 1], word, spelled, vowel)
+    }
+}
+
+// Each of the word's seams is after one vowel and no later than the next, or else at its start.
+spec fn has_seams_of(seams: [Seam], first: Int, spelled: [spelling.Word], index: Int) -> Bool {
+  require 0 <= index < spelled.size
+
+  0 <= first
+    and first + spelled[index].vowels.size <= seams.size + 1
+    and every vowel in 0..spelled[index].vowels.size {
+      first + vowel == 0 or is_seam_before(seams[first + vowel - 1], spelled, index, vowel)
+    }
+}
+
+spec fn is_seam_before(seam: Seam, spelled: [spelling.Word], index: Int, vowel: Int) -> Bool {
+  require 0 <= index < spelled.size and 0 <= vowel < spelled[index].vowels.size
+
+  has_consonant = spelled[index].vowels[vowel].onset is :consonant
+    or vowel == 0 and index > 0 and not spelled[index - 1].ends_in_vowel()
+  seam.word == index
+    and (seam.onset is :consonant) == has_consonant
+    and if vowel == 0 {
+      seam.letter == 0
+    } else {
+      is_just_before(seam.letter, spelled[index], vowel)
+    }
+}
+
+// A consonant always parts two vowels. Otherwise only the poet or a dip takes the choice away.
+spec fn are_walled_at_consonants(gaps: [Gap], seams: [Seam]) -> Bool {
+  gaps.size == seams.size and every at, gap in gaps {
+    if seams[at].onset is :consonant { gap is :wall | :marked(:split) } else { gap is not :wall }
+  }
+}
+
+pub spec fn comes_before(seam: Seam, word: Int, letter: Int) -> Bool {
+  seam.word < word or seam.word == word and seam.letter < letter
+}
+
+// Each seam is at a letter other than the line's first, and comes after those before it.
+pub spec fn are_in_order(seams: [Seam], written: [words.Word]) -> Bool {
+  every at, seam in seams {
+    seam.word < written.size
+      and seam.letter < written[seam.word].letters.size
+      and (seam.word > 0 or seam.letter > 0)
+      and every earlier in 0..at { comes_before(seams[earlier], seam.word, seam.letter) }
+  }
+}
+
+spec fn has_join_at_an_end(written: words.Words) -> Bool {
+  written.words.first()?.space_before.mark is some(:join) or written.ending.mark is some(:join)
+}
+
+// There are words, each has a vowel, and the only marks are pauses and diaereses.
+spec fn is_ordinary(written: words.Words) -> Bool {
+  written.words.size > 0
+    and written.ending.mark is not some(:join)
+    and every word in written.words {
+      has_no_join_or_inner_mark(word)
+        and not spelling.has_no_vowel(word.letters.map(c => unicode.lower_char(c)))
+    }
+}
+
+spec fn has_no_join_or_inner_mark(word: words.Word) -> Bool {
+  word.space_before.mark is not some(:join) and word.marks.is_empty()
+}
