@@ -116,7 +116,8 @@ test "a lira has lines of two lengths, and the long ones get capitals" with scen
     """
   with_tool(() => {
     output = run_command("-n 7,11,7,7,11", input: input).stdout
-    expect output.contains("la del que | hu·ye‿el mun·da·nal rü·i·do,\n")
+    expect output.contains("   1  7          a      ¡Qué des·can·sa·da vi·da\n")
+    expect output.contains("   2  11         B      la del que | hu·ye‿el mun·da·nal rü·i·do,\n")
     expect output.ends_with("\nRhyme: aBabB\nLines that fit: 5 of 5\n")
   })
 }

@@ -21,6 +21,34 @@ test "the mildest license goes first, and the earlier of two equal ones" {
   expect joins(line.best_reading(4)) == [true, false, false]
 }
 
+// Each license has to be taken before the next one, even where it comes later in the line.
+fn expect_mildest_first(licenses: [License]) {
+  for at in 1..licenses.size {
+    line = Line { gaps: [:free(licenses[at]), :free(licenses[at - 1])], stress: 2 }
+    taken = line.best_reading(3).choices.filter_map(choice => choice.license())
+    expect taken == [licenses[at - 1]]
+  }
+}
+
+// The proofs take the weights as they are, so only this test holds them to the order in NOTES.md.
+test "licenses are weighed in the order that the notes give" {
+  expect_mildest_first([
+    :hiatus_before_last_stress,
+    :hiatus_at_punctuation,
+    :hiatus_before_stress,
+    :usual_diaeresis,
+    :hiatus_after_stress,
+    :unstressed_hiatus,
+    :harsh_diaeresis,
+  ])
+  expect_mildest_first([
+    :unstressed_synaeresis,
+    :stressed_synaeresis,
+    :harsh_synaeresis,
+    :glide_join,
+  ])
+}
+
 test "marks hold even when the line then can't fit" {
   line = Line { gaps: [:marked(:join), :marked(:split)], stress: 2 }
   expect joins(line.best_reading(each(1, 2, 3, 4, Int.max_value()))) == [true, false]

@@ -15,7 +15,8 @@ test "full rhyme goes by sound from the stressed vowel, and not by spelling" {
     """
       cielo suelo velo, sabe suave AVE, teje protege, calle ensaye, dice rice, día había,
       roque choque, roce, noche coche, búho dúo, rey ley, caro, carro, cana, caña, sigue ligue,
-      lágrima, rima, sexo plexo, cruz luz, Jesús, amor, amar, únicamente fuente
+      lágrima, rima, sexo plexo, cruz luz, Jesús, amor, amar, únicamente fuente,
+      mix tics, Iraq Irak coñac
       """,
     w => full_sound(w, :castilian),
   )

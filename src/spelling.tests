@@ -23,6 +23,7 @@ fn expect_divisions(words: Str) {
 test "one consonant goes with the next vowel, and so does a pair that can begin a word" {
   expect_divisions("cA-sa nO-che cA-lle tiE-rra mA-dre tEm-plo sAn-gre co-fra-dÍ-a ni-ñEz")
   expect_divisions("ins-tAn-te cons-truIr at-lE-ta hOn-ra Is-la an-hE-lo e-xA-men ac-ciÓn")
+  expect_divisions("hA-bla tE-cla rI-fle sI-glo A-bre sA-cro cO-fre ci-prÉs cuA-tro")
 }
 
 test "a closed vowel without an accent shares its neighbor's syllable" {
@@ -57,6 +58,7 @@ test "an adverb ends on the stress of mente" {
 
 expect divided("JESÚS") == "je-sÚs"
 expect divided("pa'lante") == "pa'-lAn-te"
+expect divided("d’este") == "d’Es-te" and divided("pa’ir") == "pA’ir"
 expect divided("Sr") == "no vowel"
 expect divided("") == "no vowel"
 

@@ -29,6 +29,7 @@ test "vowels join across words, punctuation and a silent h" {
 test "a closed vowel between more open ones can't join both" {
   expect meetings("blanca y alta") == [:wall, :free(:hiatus_before_last_stress)]
   expect meetings("blanca o azul") == [:wall, :free(:unstressed_hiatus)]
+  expect meetings("cae al mar") == [:wall, :free(:unstressed_hiatus)]
   expect meetings("rey amado") == [:free(:harsh_diaeresis), :wall]
   expect meetings("hoy y ayer") == [:free(:harsh_diaeresis), :wall, :free(:unstressed_hiatus)]
   expect meetings("veía") == [:free(:harsh_synaeresis), :wall]
@@ -59,6 +60,49 @@ test "a hiatus is milder beside a stress or a pause" {
   expect meetings(each("mi amor", "sube a la mar", "que en paz")) == [:free(:unstressed_hiatus)]
 }
 
+test "small words lend a hiatus no stress" {
+  before = each(
+    "a",
+    "de",
+    "e",
+    "la",
+    "le",
+    "lo",
+    "me",
+    "mi",
+    "ni",
+    "o",
+    "que",
+    "se",
+    "si",
+    "su",
+    "te",
+    "tu",
+    "u",
+  )
+  expect meetings("{before} amar") == [:free(:unstressed_hiatus)]
+}
+
+test "nor do small words that begin with a vowel" {
+  after = each(
+    "a",
+    "al",
+    "ante",
+    "aunque",
+    "e",
+    "el",
+    "en",
+    "entre",
+    "hacia",
+    "hasta",
+    "o",
+    "os",
+    "u",
+    "y",
+  )
+  expect meetings("sube {after} Dios")[0] == :free(:unstressed_hiatus)
+}
+
 test "a license inside a word depends on its vowels and its stress" {
   expect meetings(each("suave", "ruido", "glorioso")) == [:free(:usual_diaeresis)]
   expect meetings(each("cielo", "aire", "Dios", "gloria")) == [:free(:harsh_diaeresis)]
@@ -69,7 +113,8 @@ test "a license inside a word depends on its vowels and its stress" {
 }
 
 test "a diaeresis is a mark, except in güe and güi" {
-  expect meetings(each("süave", "su·ave", "sü·ave", "ruïdo", "RÜIDO")) == [:marked(:split)]
+  expect meetings(each("süave", "su·ave", "sü·ave", "ruïdo", "RÜIDO", "güante"))
+    == [:marked(:split)]
   expect meetings("agüero") == [:free(:harsh_diaeresis)]
   expect meetings("la hüida") == [:free(:unstressed_hiatus), :marked(:split)]
 }
