@@ -32,8 +32,8 @@
   between unstressed vowels; and any other diaeresis (ci·e·lo, Di·os).
 - It's shortened by a synaeresis of unstressed vowels (leo·par·do), with a stressed open vowel
   (poe·ta) or with a stressed closed one (día), and last by joining to a glide (mi‿hue·so).
-- Of equally forced licenses, the earliest in the line is taken. Any number may be taken, and the
-  line's inner rhythm isn't weighed.
+- Of equally forced licenses, the earliest in the line is taken, unless that's where a closed vowel
+  has to part (ve·í~a más). Any number may be taken, and the line's inner rhythm isn't weighed.
 - A y between vowels, and the i or u of hie-, hue- and hui-, are glides: the vowel before doesn't
   normally join them.
 - A closed vowel between more open ones never joins both (blanca | o‿azul), unless the poet says

@@ -36,7 +36,8 @@ Build it with `stet release -o out/verso`. Then give it a UTF-8 file, or a poem 
   assonance (rhyme of vowels alone) is printed if it differs from the full rhyme.
 
 It exits with 0 if every line fits, 1 if any doesn't or can't be counted, 2 for a wrong option or
-input that can't be used, and 3 if the report couldn't be written.
+input that can't be used, and 3 if the report couldn't be written. If a pipe's reader goes away, as
+after `| head`, it stops quietly with 141.
 
 ## The poet's marks
 
@@ -50,20 +51,47 @@ A reading is printed in these same marks, so it can be pasted back into the poem
 
 ## What's proved, and what's tested
 
-First the program works out, from the spelling and the marks, which of a line's vowels may join or
-part, and where its last stress is. That part is only tested. Given what it finds, this is proved
-for every line and length:
+Each of these is proved for every poem and length. The numbers are those of the rules in NOTES.md.
 
-- The chosen reading obeys every join and break that was found.
-- A line stressed on its last syllable gains one, and one stressed on its third from last loses one.
-- A line is said to fit only if the chosen reading has exactly that length, and no reading of that
-  length is less forced, by the weights in src/meter.stet.
-- A line is called too short or too long only if every reading is. The text that's passed to the
-  report is then the line as it was written.
-- Two lines are put in the same rhyme if, and only if, the same sounds were found at their ends.
+1. **Marks.** Each mark inside or between words is found, and is obeyed between the two vowels
+   where it was written, or else the line isn't counted. No other place is treated as marked. Only
+   tested: which characters are marks, which can be inside a word, and which ü is a diaeresis.
+2. **The ending.** A line's last stress is its last word's stressed vowel. The line gains one if
+   that's in its last syllable, and loses one if it's in the third from last. A word is stressed on
+   a written accent, or else on its last or second from last syllable as its ending requires. Only
+   tested: the list of those endings, which vowel of a diphthong takes the stress, and whether an
+   accented word in -mente is an adverb.
+3. **A line that fits** has exactly the length that was asked for, and no reading of that length is
+   less forced. Its text, its count and the names of its licenses all come from that one reading.
+   Only tested: which license a place needs, the order of the licenses' weights, and the words that
+   are quoted after a license's name.
+4. **A line that doesn't fit** is called too short or too long only if every reading is, and it's
+   passed to the report as it was written. A reading may join or part any two vowels that have no
+   consonant or mark between them, with one limit: a vowel between two more open ones, like the í
+   of *caía*, has to part from one of them, unless only diphthongs and the poet's joins hold them
+   together. A reading may part on either side, and the side that the program picks loses no length
+   and makes none more forced. A line is never left uncounted if it has only letters, blanks and
+   punctuation, and has words that each have a vowel. How open each vowel is, is only tested.
+5. **A printed reading** has all the line's letters in order, and the sign for each join or break
+   stands between its own two vowels. Vowels never join across a consonant. Only tested: which
+   letters are vowels or silent, whether a word ends in a vowel, which vowels make a diphthong,
+   where a run of consonants divides, the punctuation and pauses that are printed between words,
+   and that a reading can be pasted back in.
+6. **Rhyme.** Across the whole poem, two lines get the same letter, small or capital, if and only
+   if the same sounds were found at the ends of their last words. So it is for assonance. Finding
+   those sounds is only tested, and so are the order of the letters, the capitals, and the `-` for
+   a line with no rhyme.
 
-Also only tested: finding those sounds, lettering the rhymes, printing the reading and the report,
-stanzas, options and exit codes. The tests use classic poems, compare the search with trying every
-reading, and read generated lines' printed readings back in.
+It's also proved that each line of verse is checked once, in order, against the length for its place
+in its stanza, that the two totals count those lines, and that no index or sum in the program's own
+code can crash it. That leaves out the libraries, and running out of memory.
+
+The proofs begin at a line's characters, after accents are composed and invisible characters are
+dropped, and they end before the report is laid out. Those steps are only tested, and so are telling
+verse from titles and ornaments, parting the stanzas, the options and the exit codes. No rule above
+relies on a check at run time.
+
+The tests use classic poems, compare the search with trying every way to say a line, compare the
+report's letters with a plain model, and read generated lines' printed readings back in.
 
 NOTES.md has the open questions, and the finer rules.
