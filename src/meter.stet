@@ -57,7 +57,11 @@ pub data Reading { choices: List<Choice>, stress: Size } where stress <= choices
 
 fn splits(choices: [Choice]) -> Int { choices.count(choice => not choice.is_joined) }
 
-pub fn Reading.syllables(self) -> Int { splits(@choices) + 1 }
+pub fn Reading.syllables(self) -> Int {
+  claim result == split_count(@choices) + 1
+
+  splits(@choices) + 1
+}
 
 // The length of the line as verse, which always runs to one syllable after the last stress.
 pub fn Reading.length(self) -> Int {
