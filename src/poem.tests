@@ -16,3 +16,8 @@ test "a list of lengths goes round, and starts again in each stanza" {
   stanzas = checked("sol\n7\nmar\n\nluz\npaz", "7,5").stanzas
   expect stanzas.map(stanza => stanza.map(line => line.length)) == [[7, 5, 7], [7, 5]]
 }
+
+test "a word processor's line break ends a line, and a title too" {
+  expect numbers("# Salve\u{2028}sol\u{2028}luz\n\nmar\u{b}paz") == [[2, 3], [5, 6]]
+  expect numbers("# Salve\rsol\rluz\r\rmar\r") == [[2, 3], [5]]
+}
