@@ -21,3 +21,33 @@ test "a word processor's line break ends a line, and a title too" {
   expect numbers("# Salve\u{2028}sol\u{2028}luz\n\nmar\u{b}paz") == [[2, 3], [5, 6]]
   expect numbers("# Salve\rsol\rluz\r\rmar\r") == [[2, 3], [5]]
 }
+
+table Row | text: Str {
+  title   | "# Salve"
+  blank   | " "
+  stars   | "* * *"
+  fitting | "mi alma"
+  marked  | "mi | alma"
+  rhyming | "en calma"
+  accents | "Mari\u{301}a"
+  number  | "7"
+}
+
+// Unicode's line ends, and a CR LF that has been converted twice.
+table LineEnd | text: Str {
+  lf          | "\n"
+  cr_lf       | "\r\n"
+  cr_cr_lf    | "\r\r\n"
+  cr          | "\r"
+  manual      | "\u{b}"
+  new_page    | "\u{c}"
+  next_line   | "\u{85}"
+  line        | "\u{2028}"
+  paragraph   | "\u{2029}"
+}
+
+test "a poem is checked alike whatever its lines end in" (rows: List<(Row, LineEnd)>) {
+  plain = rows.map(((row, _)) => "{row.text}\n").join("")
+  saved = rows.map(((row, end)) => "{row.text}{end.text}").join("")
+  expect checked(saved, "2,3") == checked(plain, "2,3")
+}
