@@ -47,6 +47,8 @@
   lines are still counted.
 - Roman numerals and abbreviations that have a vowel (XII, Ntra.) are read as they're spelled.
 - A hyphen parts two words. An apostrophe inside a word is silent.
+- Any of Unicode's line ends will do, including a word processor's manual line break, and each
+  counts in the line numbers. A page break beside an LF adds no line.
 - A line of punctuation alone, such as `* * *`, parts stanzas, and so does a `#` line.
 - The whole input is one poem, so rhyme letters carry across stanzas. Lines that don't fit still
   get theirs. Capitals are for lines that should have nine syllables or more, and after z comes a2.

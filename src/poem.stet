@@ -40,6 +40,23 @@ pub fn Poem.fit_count(self) -> Int {
   count
 }
 
+// A word processor's manual line break is a vertical tab or U+2028, and some files have only CR.
+fn is_line_end(c: Char) -> Bool { c is '\n'..='\r' | '\u{85}' | '\u{2028}' | '\u{2029}' }
+
+const page_break = ascii_set("\u{c}")
+const page_break_or_cr = ascii_set("\u{c}\r")
+
+// A page break or a spare CR beside an LF is part of that line end, so it parts no stanza.
+fn lines_of(text: Str) -> List<Str> {
+  var lines = List<Str>()
+  for line in text.lines() {
+    trimmed = line.trim_start_chars(page_break).trim_end_chars(page_break_or_cr)
+    lines.append(unicode.split_where(trimmed, c => is_line_end(c)))
+  }
+
+  lines
+}
+
 // A title, a signature or a remark begins with #.
 fn is_verse(line: Str) -> Bool {
   not unicode.trim(line).starts_with("#") and not words.is_blank(line)
@@ -90,12 +107,12 @@ spec fn have_lengths(stanzas: [List<Line>], wanted: Lengths) -> Bool {
 }
 
 pub fn check(text: Str, wanted: Lengths, accent: Accent) -> Poem {
-  claim are_verses_of(all_lines(result.stanzas), text.lines(), text.lines().size)
+  claim are_verses_of(all_lines(result.stanzas), lines_of(text), lines_of(text).size)
   claim have_lengths(result.stanzas, wanted)
   claim has_rhymes(all_lines(result.stanzas), accent)
 
   var stanzas = List<List<Line>>(), is_in_stanza = false
-  texts = text.lines()
+  texts = lines_of(text)
   for index, line in texts {
     invariant are_verses_of(all_lines(stanzas), texts, index) and have_lengths(stanzas, wanted)
     invariant all_lines(stanzas).size <= index

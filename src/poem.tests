@@ -22,6 +22,8 @@ test "a word processor's line break ends a line, and a title too" {
   expect numbers("# Salve\rsol\rluz\r\rmar\r") == [[2, 3], [5]]
 }
 
+expect numbers("sol\n\u{c}luz\u{c}\nmar") == [[1, 2, 3]]
+
 table Row | text: Str {
   title   | "# Salve"
   blank   | " "
