@@ -53,3 +53,7 @@ test "a poem is checked alike whatever its lines end in" (rows: List<(Row, LineE
   saved = rows.map(((row, end)) => "{row.text}{end.text}").join("")
   expect checked(saved, "2,3") == checked(plain, "2,3")
 }
+
+test "a title is still a title after the byte order mark of a second file" {
+  expect numbers("\u{feff}# Salve\nsol\n\n\u{feff}# Saeta\nluz\n") == [[2], [5]]
+}
