@@ -57,3 +57,19 @@ test "a poem is checked alike whatever its lines end in" (rows: List<(Row, LineE
 test "a title is still a title after the byte order mark of a second file" {
   expect numbers("\u{feff}# Salve\nsol\n\n\u{feff}# Saeta\nluz\n") == [[2], [5]]
 }
+
+// All that's found, but for the text, since a line that doesn't fit is shown as it was written.
+fn findings(text: Str) -> List<List<Line>> {
+  checked(text, "2,3").stanzas.map(stanza => {
+    stanza.map(line => Line { ..line, finding: scan.Finding { ..line.finding, text: "" } })
+  })
+}
+
+test "an invisible character changes nothing, wherever it is in a line" {
+  row = each(Row.all).text
+  chars = row.char_list()
+  at = each(0..chars.size + 1)
+  invisible = each("\u{feff}", "\u{200b}", "\u{200e}", "\u{ad}")
+  changed = "{words.text_of(chars[..at])}{invisible}{words.text_of(chars[at..])}"
+  expect findings("alma\n{changed}\nmía") == findings("alma\n{row}\nmía")
+}
