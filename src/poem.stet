@@ -57,10 +57,7 @@ fn lines_of(text: Str) -> List<Str> {
   lines
 }
 
-// A title, a signature or a remark begins with #.
-fn is_verse(line: Str) -> Bool {
-  not unicode.trim(line).starts_with("#") and not words.is_blank(line)
-}
+fn is_verse(line: Str) -> Bool { not words.is_remark(line) and not words.is_blank(line) }
 
 spec fn all_lines(stanzas: [List<Line>]) -> [Line] { stanzas.flat_map(stanza => stanza) }
 

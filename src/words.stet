@@ -58,7 +58,13 @@ const punctuation = ".,;:¡!¿?…-‐‑–—―()[]«»‹›\"“”„'‘�
 
 // Word processors leave invisible characters, and may store an accent apart from its letter.
 fn visible_chars(line: Str) -> List<Char> {
-  unicode.nfc(line).char_list().filter(c => not unicode.is_default_ignorable(c))
+  visible = line.char_list().filter(c => not unicode.is_default_ignorable(c))
+  unicode.nfc(text_of(visible)).char_list()
+}
+
+// A title, a signature or a remark begins with #.
+pub fn is_remark(line: Str) -> Bool {
+  visible_chars(line).first_where(c => not c.is_space()) is some('#')
 }
 
 // Is the line empty, or only an ornament such as "* * *"?
