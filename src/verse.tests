@@ -119,6 +119,13 @@ test "a diaeresis is a mark, except in güe and güi" {
   expect meetings("la hüida") == [:free(:unstressed_hiatus), :marked(:split)]
 }
 
+test "a diaeresis with no vowel beside it in its word parts it from the next word's" {
+  expect meetings(each("mï alma", "la ïra", "casï ardo", "la hümana")) == [:marked(:split)]
+  expect meetings("casa y ïra") == [:free(:unstressed_hiatus), :marked(:split)]
+  expect meetings("la Müller") == []
+  expect read("mï_alma") fails Problem.two_marks("alma")
+}
+
 test "a mark never moves the stress" {
   expect natural_length("Sïon") == 3
   expect natural_length("glo·ri·a") == 2
