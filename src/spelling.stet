@@ -262,6 +262,15 @@ pub fn Word.has_diaeresis(self, vowel: Size) -> Bool {
   @letters[at] == 'ï' or @letters[at] == 'ü' and not is_ordinary
 }
 
+// Does the vowel have a diaeresis, though none of the word's vowels is beside it to part from?
+pub fn Word.has_lone_diaeresis(self, vowel: Size) -> Bool {
+  require vowel < @vowels.size
+
+  @has_diaeresis(vowel)
+    and (vowel == 0 or @vowels[vowel].onset is :consonant)
+    and (vowel == @vowels.size - 1 or @vowels[vowel + 1].onset is :consonant)
+}
+
 // Returns the main vowel of the last syllable, or none if that's the stressed syllable.
 pub fn Word.sound_after_stress(self) -> Sound? {
   if @vowels[@stress + 1..].all(vowel => vowel.onset is :diphthong) { return none }

@@ -42,12 +42,13 @@ pub fn read(text: Str) -> Verse {
 
   // Each mark is at its own gap, and no other gap is marked.
   claim if succeeds {
-    every index, word in result.written.words {
+    every index in 0..result.spelled.size {
       has_marks_of(
         result.line.gaps,
         vowel_count(result.spelled[..index]),
-        word,
-        result.spelled[index],
+        result.written.words,
+        result.spelled,
+        index,
       )
     }
   }
@@ -80,7 +81,7 @@ pub fn read(text: Str) -> Verse {
     invariant gaps.size == seams.size == max(vowel_count(spelled[..index]) - 1, 0)
     invariant vowel_count(spelled[..index]) >= index
     invariant every done in 0..index {
-      has_marks_of(gaps, vowel_count(spelled[..done]), written.words[done], spelled[done])
+      has_marks_of(gaps, vowel_count(spelled[..done]), written.words, spelled, done)
     }
 
     invariant are_in_order(seams, written.words) and every seam in seams { seam.word < index }
@@ -115,7 +116,7 @@ fn add_gaps(
   claim if succeeds {
     gaps.size == seams.size == (old gaps).size + spelled[index].vowels.size - Int(index == 0)
       and (old gaps).is_prefix_of(gaps)
-      and has_marks_of(gaps, (old gaps).size + Int(index > 0), written[index], spelled[index])
+      and has_marks_of(gaps, (old gaps).size + Int(index > 0), written, spelled, index)
   }
 
   proved require spelled[index].letters.size == written[index].letters.size

@@ -19,11 +19,26 @@ spec fn is_just_before(letter: Int, spelled: spelling.Word, vowel: Int) -> Bool 
     and spelled.vowels[vowel - 1].at < letter <= spelled.vowels[vowel].at
 }
 
-// Did the poet put this mark between the word's vowel and the vowel before it in the line?
-spec fn is_marked(word: words.Word, spelled: spelling.Word, vowel: Int, mark: Mark) -> Bool {
-  require 0 <= vowel < spelled.vowels.size
+// Did the poet put this mark between the word at `index` and the word before it? A diaeresis that
+// has nothing to part inside its word is a break there.
+spec fn is_marked_across(
+  written: [words.Word],
+  spelled: [spelling.Word],
+  index: Int,
+  mark: Mark,
+) -> Bool {
+  require 1 <= index < spelled.size == written.size
 
-  if vowel == 0 { return word.space_before.mark == some(mark) }
+  left = spelled[index - 1]
+  has_diaeresis =
+    left.has_lone_diaeresis(left.vowels.size - 1) or spelled[index].has_lone_diaeresis(0)
+  written[index].space_before.mark == some(mark) or mark is :split and has_diaeresis
+}
+
+// Did the poet put this mark between the word's vowel and the one before it?
+spec fn is_marked(word: words.Word, spelled: spelling.Word, vowel: Int, mark: Mark) -> Bool {
+  require 1 <= vowel < spelled.vowels.size
+
   if mark is :split and (spelled.has_diaeresis(vowel - 1) or spelled.has_diaeresis(vowel)) {
     return true
   }
@@ -40,20 +55,40 @@ spec fn has_place_for_each_mark(word: words.Word, spelled: spelling.Word) -> Boo
 }
 
 // The gap has a mark just if the poet put that mark before the vowel.
-spec fn is_gap_before(gap: Gap, word: words.Word, spelled: spelling.Word, vowel: Int) -> Bool {
-  require 0 <= vowel < spelled.vowels.size
+spec fn is_gap_before(
+  gap: Gap,
+  written: [words.Word],
+  spelled: [spelling.Word],
+  index: Int,
+  vowel: Int,
+) -> Bool {
+  require 0 <= index < spelled.size == written.size and 0 <= vowel < spelled[index].vowels.size
 
-  (gap is :marked(:join)) == is_marked(word, spelled, vowel, :join)
-    and (gap is :marked(:split)) == is_marked(word, spelled, vowel, :split)
+  if vowel == 0 {
+    index > 0
+      and (gap is :marked(:join)) == is_marked_across(written, spelled, index, :join)
+      and (gap is :marked(:split)) == is_marked_across(written, spelled, index, :split)
+  } else {
+    (gap is :marked(:join)) == is_marked(written[index], spelled[index], vowel, :join)
+      and (gap is :marked(:split)) == is_marked(written[index], spelled[index], vowel, :split)
+  }
 }
 
-// `first` is the number of the word's first vowel.
-spec fn has_marks_of(gaps: [Gap], first: Int, word: words.Word, spelled: spelling.Word) -> Bool {
+// `first` is the number of the first vowel of the word at `index`.
+spec fn has_marks_of(
+  gaps: [Gap],
+  first: Int,
+  written: [words.Word],
+  spelled: [spelling.Word],
+  index: Int,
+) -> Bool {
+  require 0 <= index < spelled.size == written.size
+
   0 <= first
-    and first + spelled.vowels.size <= gaps.size + 1
-    and has_place_for_each_mark(word, spelled)
-    and every vowel in 0..spelled.vowels.size {
-      first + vowel == 0 or is_gap_before(gaps[first + vowel - 1], word, spelled, vowel)
+    and first + spelled[index].vowels.size <= gaps.size + 1
+    and has_place_for_each_mark(written[index], spelled[index])
+    and every vowel in 0..spelled[index].vowels.size {
+      first + vowel == 0 or is_gap_before(gaps[first + vowel - 1], written, spelled, index, vowel)
     }
 }
 

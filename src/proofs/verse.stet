@@ -7,7 +7,7 @@ spec fn is_mark_before(
   spelled: spelling.Word,
   vowel: Int,
 ) -> Bool {
-  require 0 <= vowel < spelled.vowels.size
+  require 1 <= vowel < spelled.vowels.size
 
   (found?.mark is some(:join)) == is_marked(word, spelled, vowel, :join)
     and (found?.mark is some(:split)) == is_marked(word, spelled, vowel, :split)
