@@ -42,6 +42,7 @@
   the first. That parting needs no license.
 - The last word is always stressed, even if it's "de". An adverb in -mente is stressed on "men".
 - A mark never moves a word's stress or changes its rhyme. The ü of güe and güi isn't a mark.
+- A diaeresis with no vowel beside it in its word is a break between words (mï | alma, la | ïra).
 - A line can't be counted if it has a digit, a letter or sign that isn't Spanish, a word with no
   vowel (Sr.), a join across a consonant or at its edge, or clashing marks in one place. The other
   lines are still counted.

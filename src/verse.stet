@@ -138,8 +138,13 @@ fn add_gaps(
     onset = onset_across(written, spelled, index, inner)
     is_last = index == spelled.size - 1
     license = license_across(spelled[index - 1], word.space_before, spelled[index], is_last)
+    mark = mark_across(written, spelled, index)
+    if word.space_before.mark is some(:join) and mark is some(:split) {
+      fail Problem.two_marks(word.text)
+    }
+
     seams.push(Seam { word: index, letter: 0, onset })
-    gaps.push(gap_for(word.space_before.mark, onset, license, word.text))
+    gaps.push(gap_for(mark, onset, license, word.text))
   }
 
   for vowel in 1..spelled[index].vowels.size {
@@ -218,6 +223,19 @@ fn inner_marks(word: words.Word, spelled: spelling.Word) -> List<words.InnerMark
   found
 }
 
+// Returns the mark, if any, between the word at `index` and the word before it. A diaeresis that
+// has nothing to part inside its word is a break there: mï alma.
+fn mark_across(written: [words.Word], spelled: [spelling.Word], index: Size) -> Mark? {
+  require 1 <= index < spelled.size == written.size
+
+  left = spelled[index - 1]
+  if left.has_lone_diaeresis(left.vowels.size - 1) or spelled[index].has_lone_diaeresis(0) {
+    return :split
+  }
+
+  written[index].space_before.mark
+}
+
 // Fails if the poet joins two vowels that have a consonant between them.
 fn gap_for(mark: Mark?, onset: Onset, license: License, place: Str) -> Gap {
   claim if succeeds and mark is some(given) { result == :marked(given) }
@@ -259,7 +277,7 @@ fn onset_across(
 
   leans_on_next = spelled.get(index + 1) is some(next)
     and next.vowels[0].onset is :hiatus
-    and written[index + 1].space_before.mark is not some(:split)
+    and mark_across(written, spelled, index + 1) is not some(:split)
   if spelled[index].letters == ['y'] and leans_on_next { :glide } else { :hiatus }
 }
 
