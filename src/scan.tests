@@ -47,6 +47,12 @@ test "a dip leaves its milder join free" {
   expect check("caí y amé", 4).notes == ["synaeresis: ca~í"]
 }
 
+test "the u of qu' is never a syllable" {
+  expect check("qu'el alma", 4).verdict == :too_short(3)
+  expect check("porqu'un día", 4).notes == []
+  expect check("est'alma", 3).text == "es·t'al·ma"
+}
+
 test "a line that can't be counted says why" {
   expect check("el_alma", 3) == Finding {
     verdict: :unreadable,
