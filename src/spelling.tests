@@ -62,6 +62,16 @@ expect divided("d’este") == "d’Es-te" and divided("pa’ir") == "pA’ir"
 expect divided("Sr") == "no vowel"
 expect divided("") == "no vowel"
 
+fn syllables(text: Str) -> Text { unicode.lower(divided(text)) }
+
+test "leaving out a word's last e runs it into the next word, and changes nothing else" {
+  first = each("de", "que", "porque", "sigue", "este", "entre", "noche", "calle", "siempre")
+  second = each("el", "alma", "ira", "otro", "un", "hoy", "hombre", "aire")
+  apostrophe = each("'", "’")
+  expect syllables("{first.trim_suffix("e")}{apostrophe}{second}")
+    == "{syllables(first).trim_suffix("e")}{apostrophe}{syllables(second)}"
+}
+
 const alphabet = "aeiouyíühgqnsrl'"
 
 test "any run of letters divides in order, with a vowel in every syllable" (picks: List<u8>) {

@@ -115,7 +115,7 @@ test "a license inside a word depends on its vowels and its stress" {
 test "a diaeresis is a mark, except in güe and güi" {
   expect meetings(each("süave", "su·ave", "sü·ave", "ruïdo", "RÜIDO", "güante"))
     == [:marked(:split)]
-  expect meetings("agüero") == [:free(:harsh_diaeresis)]
+  expect meetings(each("agüero", "averigü'el")) == [:free(:harsh_diaeresis)]
   expect meetings("la hüida") == [:free(:unstressed_hiatus), :marked(:split)]
 }
 
