@@ -47,7 +47,7 @@
   vowel (Sr.), a join across a consonant or at its edge, or clashing marks in one place. The other
   lines are still counted.
 - Roman numerals and abbreviations that have a vowel (XII, Ntra.) are read as they're spelled.
-- A hyphen parts two words. An apostrophe inside a word is silent.
+- A hyphen parts two words. An apostrophe inside a word is silent, and so is the u of qu' or gu'.
 - Any of Unicode's line ends will do, including a word processor's manual line break, and each
   counts in the line numbers. A page break beside an LF adds no line.
 - A line of punctuation alone, such as `* * *`, parts stanzas, and so does a `#` line.

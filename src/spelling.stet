@@ -126,20 +126,26 @@ fn plain_sound(letter: Char?) -> Sound? {
 fn has_accent(letter: Char) -> Bool { letter is 'á' | 'é' | 'í' | 'ó' | 'ú' }
 
 // An apostrophe stands for a sound that's left out, as in "pa'l".
-pub fn is_silent(letter: Char) -> Bool { letter is 'h' | '\'' | '’' }
+fn is_apostrophe(letter: Char) -> Bool { letter is '\'' | '’' }
+
+pub fn is_silent(letter: Char) -> Bool { letter == 'h' or is_apostrophe(letter) }
 
 // Is the next letter an e or an i? That changes the sound of c, g, gu and qu.
 pub fn is_before_front_vowel(letters: [Char], at: Size) -> Bool {
   plain_sound(letters.get(at + 1)) is some(:e | :i)
 }
 
-fn follows_g_or_q(letters: [Char], at: Size) -> Bool { letters.get(at - 1) is some('g' | 'q') }
+// Is the letter between a g or a q and an e or an i? An apostrophe stands for the e: qu'el.
+fn is_inside_gue_or_que(letters: [Char], at: Size) -> Bool {
+  is_elided = letters.get(at + 1) is some(next) and is_apostrophe(next)
+  letters.get(at - 1) is some('g' | 'q') and (is_elided or is_before_front_vowel(letters, at))
+}
 
 // The u of que, qui, gue and gui.
 pub fn is_silent_u(letters: [Char], at: Size) -> Bool {
   require at < letters.size
 
-  letters[at] == 'u' and follows_g_or_q(letters, at) and is_before_front_vowel(letters, at)
+  letters[at] == 'u' and is_inside_gue_or_que(letters, at)
 }
 
 // Returns none for a consonant or a silent letter. A y is a vowel unless a vowel follows it.
@@ -247,8 +253,15 @@ pub fn Word.syllable_start(self, vowel: Size) -> Size {
   require 1 <= vowel < @vowels.size
   claim @vowels[vowel - 1].at < result <= @vowels[vowel].at
 
-  at = @vowels[vowel].at
-  if at == @vowels[vowel - 1].at + 1 { return at }
+  from = @vowels[vowel - 1].at + 1
+  var at = @vowels[vowel].at
+  if at == from { return at }
+
+  // Consonants before an apostrophe divide as if the vowel were in its place: es·t'al·ma.
+  if @letters[from..at].find_where(letter => is_apostrophe(letter)) is some(count) and count > 0 {
+    if @letters[from + count..at].all(letter => is_silent(letter)) { at = from + count }
+  }
+
   is_pair = is_silent_u(@letters, at - 1) or are_inseparable(@letters[at - 2], @letters[at - 1])
   if is_pair { at - 2 } else { at - 1 }
 }
@@ -258,8 +271,7 @@ pub fn Word.has_diaeresis(self, vowel: Size) -> Bool {
   require vowel < @vowels.size
 
   at = @vowels[vowel].at
-  is_ordinary = follows_g_or_q(@letters, at) and is_before_front_vowel(@letters, at)
-  @letters[at] == 'ï' or @letters[at] == 'ü' and not is_ordinary
+  @letters[at] == 'ï' or @letters[at] == 'ü' and not is_inside_gue_or_que(@letters, at)
 }
 
 // Does the vowel have a diaeresis, though none of the word's vowels is beside it to part from?
