@@ -18,6 +18,7 @@ test "the last word's stress changes the count" {
   expect natural_length("Señor, entrégamelo") == 5
   expect natural_length("y no sé de") == 5
   expect natural_length("te quiero únicamente") == 7
+  expect natural_length("de bendiciones cólmente") == 7
 }
 
 test "vowels join across words, punctuation and a silent h" {
