@@ -56,6 +56,25 @@ test "an adverb ends on the stress of mente" {
   expect_divisions("dul-ce-mEn-te ú-ni-ca-mEn-te cor-tés-mEn-te mEn-te a-clÁ-men-te")
 }
 
+fn stressed_letter(text: Str) -> Size {
+  word = read(text.char_list()) else panic("no vowel")
+  word.vowels[word.stress].at
+}
+
+test "a verb in -men keeps its stress when te is added" {
+  start = each("c", "d", "pl", "conf", "entusi")
+  (plain, accented) = each(("a", "á"), ("e", "é"), ("o", "ó"), ("ue", "ué"))
+  coda = each("", "l", "r", "s")
+  if accented.ends_with("é") and coda == "s" { return }  // No verb ends so, but cortés does.
+  expect stressed_letter("{start}{accented}{coda}mente")
+    == stressed_letter("{start}{plain}{coda}men")
+}
+
+test "an adverb is stressed on men, wherever its adjective is" {
+  adjective = each("dulce", "vil", "feliz", "fácil", "única", "fría", "cortés", "común", "estéril")
+  expect stressed_letter("{adjective}mente") == adjective.char_count() + 1
+}
+
 expect divided("JESÚS") == "je-sÚs"
 expect divided("pa'lante") == "pa'-lAn-te"
 expect divided("d’este") == "d’Es-te" and divided("pa’ir") == "pA’ir"
