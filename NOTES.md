@@ -40,7 +40,8 @@
   so. They part after the last stress if they can (ca~í·a). Or else they part where they're apart
   anyway and a join would be most forced, or failing that between the words, and of equal places at
   the first. That parting needs no license.
-- The last word is always stressed, even if it's "de". An adverb in -mente is stressed on "men".
+- The last word is always stressed, even if it's "de". An adverb in -mente is stressed on "men",
+  but a verb with -te keeps its accent (cólmente).
 - A mark never moves a word's stress or changes its rhyme. The ü of güe and güi isn't a mark.
 - A diaeresis with no vowel beside it in its word is a break between words (mï | alma, la | ïra).
 - A line can't be counted if it has a digit, a letter or sign that isn't Spanish, a word with no

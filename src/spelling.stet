@@ -212,17 +212,22 @@ fn find_stress(letters: [Char], vowels: [Vowel]) -> Size {
   proved require vowels.size > 0 and vowels[0].onset is not :diphthong
   claim result < vowels.size and is_stressed_by_rule(letters, vowels, result)
 
-  // An adverb keeps its adjective's accent, but ends on the stress of "mente": únicamente. An
-  // accent right before that ending belongs to a verb with a pronoun: aclámente.
-  ends_in_mente = letters.last_items(5) == ['m', 'e', 'n', 't', 'e']
   if vowels.find_last_where(vowel => has_accent(letters[vowel.at])) is some(accented) {
-    is_adverb = ends_in_mente and vowels[accented].at != letters.size - 6
-    if not is_adverb { return accented }
+    if not is_adverb(letters, vowels.size - 1 - accented) { return accented }
   }
 
   syllables = main_vowels(letters, vowels)
   from_end = if syllables.size > 1 and has_soft_ending(letters) { 2 } else { 1 }
   syllables[syllables.size - from_end]
+}
+
+// An adverb keeps its adjective's accent, but ends on the stress of "mente": únicamente. An accent
+// on the vowel before that ending is a verb's, as in aclámente and cólmente, unless the adjective
+// ends like común or cortés.
+fn is_adverb(letters: [Char], vowels_after_accent: Int) -> Bool {
+  if letters.last_items(5) != ['m', 'e', 'n', 't', 'e'] { return false }
+  stem = letters[..letters.size - 5]
+  vowels_after_accent > 2 or stem.last() is some('n') or stem.last_items(2) == ['é', 's']
 }
 
 // Without a written accent, these endings put the stress on the second from last syllable.
