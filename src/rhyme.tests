@@ -51,3 +51,5 @@ test "a long poem never runs out of labels" {
   expect [25, 26, 51, 52].map(number => Role.rhyme(number).label(8)) == ["z", "a2", "z2", "a3"]
   expect Set.of(List.filled_by(2000, number => Role.rhyme(number).label(11))).size == 2000
 }
+
+expect full_sound(word("aleluia"), :castilian) == full_sound(word("tuya"), :castilian)
