@@ -22,6 +22,17 @@ test "full rhyme goes by sound from the stressed vowel, and not by spelling" {
   )
 }
 
+expect full_sound(word("aleluia"), :castilian) == full_sound(word("tuya"), :castilian)
+
+test "between any two vowels, each way to spell a sound rhymes with the others" {
+  spellings = each(["y", "ll", "i", "hi"], ["u", "hu"], ["b", "v"])
+  before = each("a", "e", "o", "ú")
+  after = each("a", "e", "o", "as")
+  accent = each(Accent.all)
+  sounds = spellings.map(middle => full_sound(word("t{before}{middle}{after}"), accent))
+  expect Set.of(sounds).size == 1
+}
+
 test "with seseo, z and a soft c rhyme with s" {
   expect_families("cruz Jesús, casa plaza, dice quise, saca", w => full_sound(w, :seseo))
 }
@@ -51,5 +62,3 @@ test "a long poem never runs out of labels" {
   expect [25, 26, 51, 52].map(number => Role.rhyme(number).label(8)) == ["z", "a2", "z2", "a3"]
   expect Set.of(List.filled_by(2000, number => Role.rhyme(number).label(11))).size == 2000
 }
-
-expect full_sound(word("aleluia"), :castilian) == full_sound(word("tuya"), :castilian)
