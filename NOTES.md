@@ -54,5 +54,6 @@
 - A line of punctuation alone, such as `* * *`, parts stanzas, and so does a `#` line.
 - The whole input is one poem, so rhyme letters carry across stanzas. Lines that don't fit still
   get theirs. Capitals are for lines that should have nine syllables or more, and after z comes a2.
-- In full rhyme, b and v sound alike, and so do ll and y, j and a soft g, and z and a soft c.
+- In full rhyme, b and v sound alike, and so do j and a soft g, z and a soft c, and ll, y and an i
+  between vowels (aleluia, tuya).
 - A line is printed as written except for control characters, which become �.

@@ -8,16 +8,18 @@ pub type Accent = castilian | seseo
 pub fn full_sound(word: Word, accent: Accent) -> Text {
   var sounds = ""
   for at in word.vowels[word.stress].at..word.letters.size {
-    sounds.add(sound_at(word.letters, at, accent))
+    sounds.add(sound_at(word, at, accent))
   }
 
   sounds
 }
 
 // A pair such as ll or qu has its sound at its first letter.
-fn sound_at(letters: [Char], at: Size, accent: Accent) -> Text {
-  require at < letters.size
+fn sound_at(word: Word, at: Size, accent: Accent) -> Text {
+  require at < word.letters.size
 
+  letters = word.letters
+  if letters[at] == 'i' and word.is_glide_at(at) { return "y" }
   if spelling.vowel_sound(letters, at) is some(sound) { return sound.name }
   if spelling.is_silent(letters[at]) or spelling.is_silent_u(letters, at) { return "" }
 

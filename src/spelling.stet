@@ -288,6 +288,13 @@ pub fn Word.has_lone_diaeresis(self, vowel: Size) -> Bool {
     and (vowel == @vowels.size - 1 or @vowels[vowel + 1].onset is :consonant)
 }
 
+// Is that letter an i or a u that's said like a consonant, as in aleluia?
+pub fn Word.is_glide_at(self, at: Size) -> Bool {
+  @vowels.get(@vowels.partition_point(vowel => vowel.at < at)) is some(found)
+    and found.at == at
+    and found.onset is :glide
+}
+
 // Returns the main vowel of the last syllable, or none if that's the stressed syllable.
 pub fn Word.sound_after_stress(self) -> Sound? {
   if @vowels[@stress + 1..].all(vowel => vowel.onset is :diphthong) { return none }
