@@ -46,8 +46,9 @@ after `| head`, it stops quietly with 141.
 | Between words | `mi_alma` or `mi‿alma`   | `mi \| alma`, which is a pause    |
 | Inside a word | `po~eta`                 | `su·ave`, or a diaeresis: `süave` |
 
-`_` and `|` always end a word, so don't use them inside one. Punctuation alone doesn't stop a join.
-A reading is printed in these same marks, so it can be pasted back into the poem to fix it for good.
+`_` and `|` always end a word, so don't use them inside one. `~`, `·` and an apostrophe don't, so
+`mi·Dios` and `pa'ti` are each stressed as one word. Punctuation alone doesn't stop a join. A
+reading is printed in these same marks, so it can be pasted back into the poem to fix it for good.
 
 ## What's proved, and what's tested
 
@@ -55,7 +56,9 @@ Each of these is proved for every poem and length. The numbers are those of the 
 
 1. **Marks.** Each mark inside or between words is found, and is obeyed between the two vowels
    where it was written, or else the line isn't counted. No other place is treated as marked. Only
-   tested: which characters are marks, which can be inside a word, and which ü is a diaeresis.
+   tested: which characters are marks, which can be inside a word, which ü is a diaeresis, which
+   diaeresis is a break between words, and that a join, or a `·` inside a word, is only refused
+   when it can't be obeyed.
 2. **The ending.** A line's last stress is its last word's stressed vowel. The line gains one if
    that's in its last syllable, and loses one if it's in the third from last. A word is stressed on
    a written accent, or else on its last or second from last syllable as its ending requires. Only
@@ -71,7 +74,8 @@ Each of these is proved for every poem and length. The numbers are those of the 
    of *caía*, has to part from one of them, unless only diphthongs and the poet's joins hold them
    together. A reading may part on either side, and the side that the program picks loses no length
    and makes none more forced. A line is never left uncounted if it has only letters, blanks and
-   punctuation, and has words that each have a vowel. How open each vowel is, is only tested.
+   punctuation, and has words that each have a vowel. Only tested: how open each vowel is, and the
+   note under the line, with its "it counts".
 5. **A printed reading** has all the line's letters in order, and the sign for each join or break
    stands between its own two vowels. Vowels never join across a consonant. Only tested: which
    letters are vowels or silent, whether a word ends in a vowel, which vowels make a diphthong,
@@ -86,10 +90,10 @@ It's also proved that each line of verse is checked once, in order, against the 
 in its stanza, that the two totals count those lines, and that no index or sum in the program's own
 code can crash it. That leaves out the libraries, and running out of memory.
 
-The proofs begin at a line's characters, after accents are composed and invisible characters are
-dropped, and they end before the report is laid out. Those steps are only tested, and so are telling
-verse from titles and ornaments, parting the stanzas, the options and the exit codes. No rule above
-relies on a check at run time.
+The proofs begin at a line's characters, after the text is split into lines, invisible characters
+are dropped and accents are composed. They end before the report is laid out. Those steps are only
+tested, and so are telling verse from titles and ornaments, parting the stanzas, going round the
+list of lengths, the options and the exit codes. No rule above relies on a check at run time.
 
 The tests use classic poems, compare the search with trying every way to say a line, compare the
 report's letters with a plain model, and read generated lines' printed readings back in.
