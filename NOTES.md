@@ -13,6 +13,17 @@
 - **Should a pause split a long line in two halves, each with its own ending?** The spec lets only
   the last word change the count, so it doesn't. To check an alexandrine by halves, put each half
   on a line of its own and ask for 7.
+- **Should Roman numerals and abbreviations be refused, as digits are?** They're read as spelled, so
+  "viva el Papa Pío XII" fits 7 as XI·I, and "Ntra. Sra." counts two. Refusing them needs a list,
+  since MI, DI and VI are words too.
+- **Should there be a warning for a sign that may be in the wrong place?** `mi·Dios` and `pa'ti` are
+  read as one word, and `dí|a` as two. At a line's end that moves the stress, so the count can be
+  off by one and the rhyme wrong. Telling them from `cru·el` or `to'as` would need a dictionary.
+- **May a syllable close and open again, as a last resort?** Today it can't, so "la hiedra del muro"
+  and "ya he amado tanto" are too long for 5 unless they're marked (`la_hiedra`, `ya_he_amado`),
+  though "mi hueso" can be forced.
+- **Should a diaeresis ever take the stress, or stand on a, e or o?** Old editions have "oïr" for
+  oír, which is stressed here on the o, and "poëta", which isn't counted.
 
 ## Rules that must always hold
 
