@@ -55,6 +55,85 @@ test "lines that don't fit are shown as written, and the others are still counte
   })
 }
 
+test "a line with a Roman numeral isn't counted, and the others are" with scenarios {
+  input = """
+    viva el Papa Pío XII
+    que bendijo su corona
+    desde el siglo XVI
+    es del barrio la patrona
+    en el año MCMLIV
+    """
+  stdout = """
+    line  count      rhyme  reading
+       1  UNCOUNTED  ?      viva el Papa Pío XII
+                              can't be counted: "XII" is a Roman numeral, so write it in words
+       2  8          a      que ben·di·jo su co·ro·na
+       3  UNCOUNTED  ?      desde el siglo XVI
+                              can't be counted: "XVI" is a Roman numeral, so write it in words
+       4  8          a      es del ba·rrio la pa·tro·na
+       5  UNCOUNTED  ?      en el año MCMLIV
+                              can't be counted: "MCMLIV" is a Roman numeral, so write it in words
+
+    Rhyme: ?a?a?
+    Lines that fit: 2 of 5
+
+    """
+  with_tool(() => {
+    expect run_command("-n 8", input: input) == CommandResult { exit_code: 1, stdout }
+  })
+}
+
+test "MI and DI are words, and so is VI in a line of capitals" with scenarios {
+  input = """
+    YO TE VI PASAR, SEÑOR
+    la bendijo Pablo VI
+    Vi tu cara de dolor
+    MI Señor, DI que me quieres
+    MIL veces rezaba el CID
+    """
+  stdout = """
+    line  count      rhyme  reading
+       1  8 (7+1)    a      YO TE VI PA·SAR, SE·ÑOR
+       2  UNCOUNTED  ?      la bendijo Pablo VI
+                              can't be counted: "VI" is a Roman numeral, so write it in words
+       3  8 (7+1)    a      Vi tu ca·ra de do·lor
+       4  8          -      MI Se·ñor, DI que me quie·res
+       5  8 (7+1)    -      MIL ve·ces re·za·ba‿el CID
+
+    Rhyme: a?a--
+    Lines that fit: 4 of 5
+
+    """
+  with_tool(() => {
+    expect run_command("-n 8", input: input) == CommandResult { exit_code: 1, stdout }
+  })
+}
+
+test "a numeral keeps its place in the list of lengths, and a title may have one" with scenarios {
+  input = """
+    # Siglo XVII, Ntra. Sra.
+    I
+    la Macarena
+    va llorando de noche
+    con tanta pena
+    """
+  stdout = """
+    line  count      rhyme  reading
+       2  UNCOUNTED  ?      I
+                              can't be counted: "I" is a Roman numeral, so write it in words
+       3  5          a      la Ma·ca·re·na
+       4  7          -      va llo·ran·do de no·che
+       5  5          a      con tan·ta pe·na
+
+    Rhyme: ?a-a
+    Lines that fit: 3 of 4
+
+    """
+  with_tool(() => {
+    expect run_command("-n 7,5", input: input) == CommandResult { exit_code: 1, stdout }
+  })
+}
+
 const sonnet = """
   No me mueve, mi Dios, para quererte
   el cielo que me tienes prometido,
