@@ -4,6 +4,7 @@ part verse_terms, proofs/verse
 import unicode
 import ./dips
 import ./meter { Gap, License, Mark }
+import ./shorthand
 import ./spelling { Onset }
 import ./words { Problem }
 
@@ -32,6 +33,9 @@ pub fn read(text: Str) -> Verse {
   claim if succeeds {
     result.written == words.split(text) and are_spellings_of(result.spelled, result.written.words)
   }
+
+  // A line is only counted if each of its words is said as it's spelled.
+  claim if succeeds { are_said_as_spelled(result.written.words) }
 
   // There's a gap between each vowel and the next, and the stress is at the last word's.
   claim if succeeds {
@@ -164,7 +168,10 @@ fn add_gaps(
 // Spells out each word, and refuses a line that has none or has a join at either end.
 fn spell(written: words.Words) -> List<spelling.Word> {
   claim if succeeds { result.size > 0 and are_spellings_of(result, written.words) }
-  claim if succeeds { not has_join_at_an_end(written) }
+  claim if succeeds {
+    not has_join_at_an_end(written) and are_said_as_spelled(written.words)
+  }
+
   claim if is_ordinary(written) { succeeds }
 
   first = written.words.first() else fail Problem.no_words

@@ -142,14 +142,21 @@ spec fn has_join_at_an_end(written: words.Words) -> Bool {
   written.words.first()?.space_before.mark is some(:join) or written.ending.mark is some(:join)
 }
 
-// There are words, each has a vowel, and the only marks are pauses and diaereses.
+spec fn is_said_as_spelled(word: words.Word, line: [words.Word]) -> Bool {
+  not spelling.has_no_vowel(word.letters.map(c => unicode.lower_char(c)))
+    and not shorthand.stands_for_number(word.letters, line)
+}
+
+spec fn are_said_as_spelled(line: [words.Word]) -> Bool {
+  every word in line { is_said_as_spelled(word, line) }
+}
+
+// There are words, each is said as it's spelled, and the only marks are pauses and diaereses.
 spec fn is_ordinary(written: words.Words) -> Bool {
   written.words.size > 0
     and written.ending.mark is not some(:join)
-    and every word in written.words {
-      has_no_join_or_inner_mark(word)
-        and not spelling.has_no_vowel(word.letters.map(c => unicode.lower_char(c)))
-    }
+    and are_said_as_spelled(written.words)
+    and every word in written.words { has_no_join_or_inner_mark(word) }
 }
 
 spec fn has_no_join_or_inner_mark(word: words.Word) -> Bool {
