@@ -37,6 +37,11 @@ pub fn read(text: Str) -> Verse {
   // A line is only counted if each of its words is said as it's spelled.
   claim if succeeds { are_said_as_spelled(result.written.words) }
 
+  // Otherwise the poet is asked to write out the first word that isn't.
+  claim if words.split(text) returns written and has_word_to_write_out(written) {
+    fails problem and names_first_to_write_out(problem, written.words)
+  }
+
   // There's a gap between each vowel and the next, and the stress is at the last word's.
   claim if succeeds {
     result.line.gaps.size == result.seams.size == vowel_count(result.spelled) - 1
@@ -165,7 +170,8 @@ fn add_gaps(
   }
 }
 
-// Spells out each word, and refuses a line that has none or has a join at either end.
+// Spells out each word. It refuses a line that has none, has a join at either end, or has a word
+// that isn't said as it's spelled.
 fn spell(written: words.Words) -> List<spelling.Word> {
   claim if succeeds { result.size > 0 and are_spellings_of(result, written.words) }
   claim if succeeds {
@@ -173,6 +179,9 @@ fn spell(written: words.Words) -> List<spelling.Word> {
   }
 
   claim if is_ordinary(written) { succeeds }
+  claim if has_word_to_write_out(written) {
+    fails problem and names_first_to_write_out(problem, written.words)
+  }
 
   first = written.words.first() else fail Problem.no_words
   if first.space_before.mark is some(:join) { fail Problem.nothing_to_join(first.text) }
@@ -180,9 +189,13 @@ fn spell(written: words.Words) -> List<spelling.Word> {
     fail Problem.nothing_to_join(written.words[written.words.size - 1].text)
   }
 
+  has_small_letter = shorthand.has_small_letter(written.words)
   var spelled = List<spelling.Word>()
-  for word in written.words {
+  for index, word in written.words {
+    invariant every done in 0..index { is_said_as_spelled(written.words[done], written.words) }
+
     spelled.push(spelling.read(word.letters) else fail Problem.no_vowel(word.text))
+    if shorthand.is_numeral(word.letters, has_small_letter) { fail Problem.numeral(word.text) }
   }
 
   spelled

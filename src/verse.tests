@@ -148,3 +148,9 @@ test "a mark that can't be obeyed is refused" {
 
 expect read("el Sr. cura") fails Problem.no_vowel("Sr")
 expect read("|") fails Problem.no_words
+
+test "the first word to write out is named as it's written, whatever marks are in it" {
+  expect read("Pío XII y el Sr. cura") fails Problem.numeral("XII")
+  expect read("el siglo XX y el XIX") fails Problem.no_vowel("XX")
+  expect read("el_alma de Pío X~II") fails Problem.numeral("X~II")
+}

@@ -151,6 +151,27 @@ spec fn are_said_as_spelled(line: [words.Word]) -> Bool {
   every word in line { is_said_as_spelled(word, line) }
 }
 
+// A join at an end of the line is reported first.
+spec fn has_word_to_write_out(written: words.Words) -> Bool {
+  not are_said_as_spelled(written.words) and not has_join_at_an_end(written)
+}
+
+// The problem quotes the word as it's written, and says what kind it is.
+spec fn names_word(problem: Problem, word: words.Word, line: [words.Word]) -> Bool {
+  if spelling.has_no_vowel(word.letters.map(c => unicode.lower_char(c))) {
+    return problem == :no_vowel(word.text)
+  }
+
+  shorthand.stands_for_number(word.letters, line) and problem == :numeral(word.text)
+}
+
+spec fn names_first_to_write_out(problem: Problem, line: [words.Word]) -> Bool {
+  any index, word in line {
+    names_word(problem, word, line)
+      and every before in 0..index { is_said_as_spelled(line[before], line) }
+  }
+}
+
 // There are words, each is said as it's spelled, and the only marks are pauses and diaereses.
 spec fn is_ordinary(written: words.Words) -> Bool {
   written.words.size > 0
