@@ -134,6 +134,62 @@ test "a numeral keeps its place in the list of lengths, and a title may have one
   })
 }
 
+test "a line with an abbreviation isn't counted, in capitals or with an s added" with scenarios {
+  input = """
+    Ntra. Sra. del Carmen
+    Nuestra Señora del Carmen
+    el STMO Cristo vive
+    los hnos. van delante
+    Stabat Mater cantaban
+    """
+  stdout = """
+    line  count      rhyme  reading
+       1  UNCOUNTED  ?      Ntra. Sra. del Carmen
+                              can't be counted: "Ntra" is an abbreviation, so write it in full
+       2  8          -      Nues·tra Se·ño·ra del Car·men
+       3  UNCOUNTED  ?      el STMO Cristo vive
+                              can't be counted: "STMO" is an abbreviation, so write it in full
+       4  UNCOUNTED  ?      los hnos. van delante
+                              can't be counted: "hnos" is an abbreviation, so write it in full
+       5  TOO SHORT  -      Stabat Mater cantaban
+                              too short for 8: it counts 7, and at most 7 if forced
+
+    Rhyme: ?-??-
+    Lines that fit: 1 of 5
+
+    """
+  with_tool(() => {
+    expect run_command("-n 8", input: input) == CommandResult { exit_code: 1, stdout }
+  })
+}
+
+test "of several words to write out, the first is named" with scenarios {
+  input = """
+    Sr. de Sta. Marina
+    Sta. Cruz del siglo XX
+    en el siglo XX, etc.
+    Alfonso XI·I y la Hdad.
+    """
+  stdout = """
+    line  count      rhyme  reading
+       1  UNCOUNTED  ?      Sr. de Sta. Marina
+                              can't be counted: "Sr" has no vowel, so write it in full
+       2  UNCOUNTED  ?      Sta. Cruz del siglo XX
+                              can't be counted: "Sta" is an abbreviation, so write it in full
+       3  UNCOUNTED  ?      en el siglo XX, etc.
+                              can't be counted: "XX" has no vowel, so write it in full
+       4  UNCOUNTED  ?      Alfonso XI·I y la Hdad.
+                              can't be counted: "XI·I" is a Roman numeral, so write it in words
+
+    Rhyme: ????
+    Lines that fit: 0 of 4
+
+    """
+  with_tool(() => {
+    expect run_command("-n 8", input: input) == CommandResult { exit_code: 1, stdout }
+  })
+}
+
 const sonnet = """
   No me mueve, mi Dios, para quererte
   el cielo que me tienes prometido,
