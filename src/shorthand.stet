@@ -101,3 +101,17 @@ fn read_ones(letters: [Char], one: Char) -> (Int, [Char]) {
   count = letters.common_prefix([one, one, one]).size
   (count, letters[count..])
 }
+
+// In small letters. Those that have no vowel, such as Sr, needn't be listed.
+const abbreviations = Set.of(
+  """
+    ntro ntra sra sres srta sto sta stmo stma smo sma hdad hno hna dña dra
+    avda pza ud rvdo rvdmo excmo excma ilmo ilma fco etc
+    """.words()
+    .map(word => word.char_list())
+)
+
+// The letters are small ones, and may have an s added.
+pub spec fn stands_for_longer_word(letters: [Char]) -> Bool {
+  any listed in abbreviations { letters == listed or letters == listed + ['s'] }
+}

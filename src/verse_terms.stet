@@ -143,8 +143,10 @@ spec fn has_join_at_an_end(written: words.Words) -> Bool {
 }
 
 spec fn is_said_as_spelled(word: words.Word, line: [words.Word]) -> Bool {
-  not spelling.has_no_vowel(word.letters.map(c => unicode.lower_char(c)))
+  small = word.letters.map(c => unicode.lower_char(c))
+  not spelling.has_no_vowel(small)
     and not shorthand.stands_for_number(word.letters, line)
+    and not shorthand.stands_for_longer_word(small)
 }
 
 spec fn are_said_as_spelled(line: [words.Word]) -> Bool {
