@@ -13,8 +13,6 @@
 - **Should a pause split a long line in two halves, each with its own ending?** The spec lets only
   the last word change the count, so it doesn't. To check an alexandrine by halves, put each half
   on a line of its own and ask for 7.
-- **Should abbreviations be refused, as digits are?** They're read as spelled, so "Ntra. Sra."
-  counts two. Refusing them needs a list.
 - **Should there be a warning for a sign that may be in the wrong place?** `mi·Dios` and `pa'ti` are
   read as one word, and `dí|a` as two. At a line's end that moves the stress, so the count can be
   off by one and the rhyme wrong. Telling them from `cru·el` or `to'as` would need a dictionary.
@@ -34,8 +32,8 @@
 4. A line is said not to fit only if no reading fits, and then it's shown as I wrote it.
 5. A reading has all my letters, in my order, divided by the rules of Spanish spelling.
 6. Two lines get the same rhyme letter only if they rhyme, and always if they do.
-7. A line with a Roman numeral is never given a count or a rhyme letter, and I'm told what to write
-   out.
+7. A line with a Roman numeral or a listed abbreviation is never given a count or a rhyme letter,
+   and I'm told what to write out.
 
 ## Other rules
 
@@ -59,7 +57,8 @@
 - A line can't be counted if it has a digit, a letter or sign that isn't Spanish, a word with no
   vowel (Sr.), a join across a consonant or at its edge, or clashing marks in one place. The other
   lines are still counted.
-- Abbreviations that have a vowel (Ntra.) are read as they're spelled.
+- An apostrophe at a word's edge isn't part of it, so 'sta (for está) is taken for Sta. With its
+  accent, 'stá is counted.
 - Of several words to write out, the first is named, as it's written. One with no vowel (XX, Sr) is
   reported as having none. A `·` or `~` inside a word doesn't change what kind it is.
 - A line gets one message. A digit, a sign that isn't Spanish, `_` and `|` in one place, or a join

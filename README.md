@@ -52,14 +52,19 @@ reading is printed in these same marks, so it can be pasted back into the poem t
 
 ## Words to write out
 
-A line is UNCOUNTED if it has a digit, a word with no vowel (*Sr.*) or a Roman numeral, and the note
-under it says what to write out.
+A line is UNCOUNTED if it has a digit, a word with no vowel (*Sr.*), a Roman numeral or an
+abbreviation, and the note under it says what to write out.
 
 - A numeral is a whole word in capitals that's the standard form of a number from 1 to 3999, such as
   IV or MCMLIV. MI and DI are always words, and so is VI in a line that has no small letter.
+- An abbreviation is a whole word on this list, or one of them with an s added, in any mix of
+  capitals and small letters, with or without a full stop:
 
-So numerals in small letters (*xvi*), and VI in a line of capitals, are still read as they're
-spelled, with no warning.
+      Ntro Ntra Sra Sres Srta Sto Sta Stmo Stma Smo Sma Hdad Hno Hna Dña Dra
+      Avda Pza Ud Rvdo Rvdmo Excmo Excma Ilmo Ilma Fco etc
+
+So numerals in small letters (*xvi*), VI in a line of capitals, and abbreviations that aren't listed
+(*pág.*) are still read as they're spelled, with no warning.
 
 ## What's proved, and what's tested
 
@@ -85,8 +90,9 @@ Each of these is proved for every poem and length. The numbers are those of the 
    of *caía*, has to part from one of them, unless only diphthongs and the poet's joins hold them
    together. A reading may part on either side, and the side that the program picks loses no length
    and makes none more forced. A line is never left uncounted if it has only letters, blanks and
-   punctuation, and has words that each have a vowel and aren't Roman numerals. Only tested: how
-   open each vowel is, and the note under the line, with its "it counts".
+   punctuation, and has words that each have a vowel and aren't Roman numerals or listed
+   abbreviations. Only tested: how open each vowel is, and the note under the line, with its "it
+   counts".
 5. **A printed reading** has all the line's letters in order, and the sign for each join or break
    stands between its own two vowels. Vowels never join across a consonant. Only tested: which
    letters are vowels or silent, whether a word ends in a vowel, which vowels make a diphthong,
@@ -96,10 +102,11 @@ Each of these is proved for every poem and length. The numbers are those of the 
    if the same sounds were found at the ends of their last words. So it is for assonance. Finding
    those sounds is only tested, and so are the order of the letters, the capitals, and the `-` for
    a line with no rhyme.
-7. **Words to write out.** A line with a Roman numeral or a word with no vowel gets no count and no
-   rhyme letter. The first such word is the one that's reported, unless the line has a join at its
-   edge or can't be split into words, as when it has a digit. The numerals are exactly those
-   described above. Only tested: the wording of the note, and that it quotes the word as written.
+7. **Words to write out.** A line with a Roman numeral, a listed abbreviation or a word with no
+   vowel gets no count and no rhyme letter. The first such word is the one that's reported, unless
+   the line has a join at its edge or can't be split into words, as when it has a digit. The
+   numerals are exactly those described above. Only tested: which abbreviations are on the list, the
+   wording of the note, and that it quotes the word as written.
 
 It's also proved that each line of verse is checked once, in order, against the length for its place
 in its stanza, that the two totals count those lines, and that no index or sum in the program's own

@@ -115,3 +115,10 @@ const abbreviations = Set.of(
 pub spec fn stands_for_longer_word(letters: [Char]) -> Bool {
   any listed in abbreviations { letters == listed or letters == listed + ['s'] }
 }
+
+pub fn is_abbreviation(letters: [Char]) -> Bool {
+  claim result == stands_for_longer_word(letters)
+
+  abbreviations.has(letters)
+    or letters.strip_suffix(['s']) is some(stem) and abbreviations.has(stem)
+}

@@ -194,8 +194,10 @@ fn spell(written: words.Words) -> List<spelling.Word> {
   for index, word in written.words {
     invariant every done in 0..index { is_said_as_spelled(written.words[done], written.words) }
 
-    spelled.push(spelling.read(word.letters) else fail Problem.no_vowel(word.text))
+    spelled_word = spelling.read(word.letters) else fail Problem.no_vowel(word.text)
     if shorthand.is_numeral(word.letters, has_small_letter) { fail Problem.numeral(word.text) }
+    if shorthand.is_abbreviation(spelled_word.letters) { fail Problem.abbreviation(word.text) }
+    spelled.push(spelled_word)
   }
 
   spelled

@@ -153,4 +153,35 @@ test "the first word to write out is named as it's written, whatever marks are i
   expect read("Pío XII y el Sr. cura") fails Problem.numeral("XII")
   expect read("el siglo XX y el XIX") fails Problem.no_vowel("XX")
   expect read("el_alma de Pío X~II") fails Problem.numeral("X~II")
+  expect read("Pío XII y la Hdad.") fails Problem.numeral("XII")
+  expect read("la Av·da. de Pío XII") fails Problem.abbreviation("Av·da")
+  expect read("los Srs. y las Sras.") fails Problem.no_vowel("Srs")
+}
+
+const listed = """
+  Ntro Ntra Sra Sres Srta Sto Sta Stmo Stma Smo Sma Hdad Hno Hna Dña Dra
+  Avda Pza Ud Rvdo Rvdmo Excmo Excma Ilmo Ilma Fco etc
+  """.words()
+  .list()
+
+test "each abbreviation is refused, in any mix of capitals, and with an s or a full stop" {
+  plural = each("", "s")
+  for short in listed {
+    letters = "{short}{plural}".char_list()
+    for capitals in 0..1 << letters.size {
+      word = words.text_of(List.filled_by(letters.size, at => {
+        is_capital = ((capitals >> at) & 1) == 1
+        if is_capital { unicode.upper_char(letters[at]) } else { unicode.lower_char(letters[at]) }
+      }))
+
+      expect read("a {word} va") fails Problem.abbreviation(word)
+      expect read("a {word}.") fails Problem.abbreviation(word)
+    }
+  }
+}
+
+test "a word that's only like an abbreviation is counted" {
+  expect read(
+    each("Stabat", "esta", "drama", "laúd", "stá", "Udes", "Stass", "Sre", "Dna")
+  ) succeeds
 }

@@ -160,11 +160,10 @@ spec fn has_word_to_write_out(written: words.Words) -> Bool {
 
 // The problem quotes the word as it's written, and says what kind it is.
 spec fn names_word(problem: Problem, word: words.Word, line: [words.Word]) -> Bool {
-  if spelling.has_no_vowel(word.letters.map(c => unicode.lower_char(c))) {
-    return problem == :no_vowel(word.text)
-  }
-
+  small = word.letters.map(c => unicode.lower_char(c))
+  if spelling.has_no_vowel(small) { return problem == :no_vowel(word.text) }
   shorthand.stands_for_number(word.letters, line) and problem == :numeral(word.text)
+    or shorthand.stands_for_longer_word(small) and problem == :abbreviation(word.text)
 }
 
 spec fn names_first_to_write_out(problem: Problem, line: [words.Word]) -> Bool {

@@ -8,6 +8,7 @@ pub type Problem =
   | unknown_character(Char)
   | no_vowel(Text)
   | numeral(Text)
+  | abbreviation(Text)
   | no_words
   | two_marks(Text)
   | nothing_to_join(Text)
@@ -19,6 +20,7 @@ pub fn Problem.message(self) -> Text {
     :unknown_character(c) => "\"{c}\" isn't a Spanish letter, a mark or punctuation"
     :no_vowel(word) => "\"{word}\" has no vowel, so write it in full"
     :numeral(word) => "\"{word}\" is a Roman numeral, so write it in words"
+    :abbreviation(word) => "\"{word}\" is an abbreviation, so write it in full"
     :no_words => "there are no words"
     :two_marks(place) => "there are two marks in one place at \"{place}\""
     :nothing_to_join(place) => "the join at \"{place}\" isn't between two vowels"
