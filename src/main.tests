@@ -265,6 +265,51 @@ test "cruz rhymes fully with Jesús only with --seseo" with scenarios {
   })
 }
 
+test "with --seseo, fasces rhymes with haces, and Piscis with crisis" with scenarios {
+  input = """
+    lleva el romano sus fasces
+    y tú, Señor, nada haces
+    nació en el signo de Piscis
+    en un tiempo de gran crisis
+    """
+  stdout = """
+    line  count      rhyme  reading
+       1  8          a      lle·va‿el ro·ma·no sus fas·ces
+       2  8          a      y tú, Se·ñor, na·da | ha·ces
+                              hiatus: nada | haces
+       3  8          b      na·ció‿en el sig·no de Pis·cis
+       4  8          b      en un tiem·po de gran cri·sis
+
+    Rhyme: aabb
+    Lines that fit: 4 of 4
+
+    """
+  with_tool(() => {
+    expect run_command("-n 8 --seseo", input: input) == CommandResult { stdout }
+  })
+}
+
+test "without --seseo, fasces is only assonant with haces" with scenarios {
+  input = """
+    lleva el romano sus fasces
+    y tú, Señor, nada haces
+    """
+  stdout = """
+    line  count      rhyme  reading
+       1  8          -      lle·va‿el ro·ma·no sus fas·ces
+       2  8          -      y tú, Se·ñor, na·da | ha·ces
+                              hiatus: nada | haces
+
+    Rhyme: --
+    Assonance: aa
+    Lines that fit: 2 of 2
+
+    """
+  with_tool(() => {
+    expect run_command("-n 8", input: input) == CommandResult { stdout }
+  })
+}
+
 test "a poem can't send commands to the terminal" with scenarios {
   with_tool(() => {
     output = run_command("-n 8", input: "sol\t\u{1b}[2J").stdout
