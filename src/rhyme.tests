@@ -37,6 +37,45 @@ test "with seseo, z and a soft c rhyme with s" {
   expect_families("cruz Jesús, casa plaza, dice quise, saca", w => full_sound(w, :seseo))
 }
 
+// The ways to spell each sound, without seseo.
+table Sibilant | before_e_or_i: Str | elsewhere: Str {
+  s            | "s"                | "s"
+  z            | "z c"              | "z"
+  sz           | "sz sc"            | "sz"
+  k            | "k qu"             | "k c"
+  sk           | "sk squ"           | "sk sc"
+  sch          | "sch"              | "sch"
+  ks           | "x ks"             | "x cs"
+  kz           | "cz cc"            | "cz"
+}
+
+fn said(sibilant: Sibilant, accent: Accent) -> Sibilant {
+  match (accent, sibilant) {
+    (:seseo, :z | :sz) => :s
+    (:seseo, :kz) => :ks
+    else => sibilant
+  }
+}
+
+test "spellings with s, z and c rhyme just if the accent says them alike" {
+  accent = each(Accent.all)
+  start = each("tá", "pí", "tér")
+  ending = each("e", "is", "ia", "a", "o", "")
+  var found = List<(Sibilant, Text)>()
+  for sibilant in Sibilant.all {
+    is_soft = ending.starts_with("e") or ending.starts_with("i")
+    for middle in (if is_soft { sibilant.before_e_or_i } else { sibilant.elsewhere }).words() {
+      found.push((said(sibilant, accent), full_sound(word("{start}{middle}{ending}"), accent)))
+    }
+  }
+
+  for (first, first_sound) in found {
+    for (second, second_sound) in found {
+      expect (first_sound == second_sound) == (first == second)
+    }
+  }
+}
+
 test "assonance takes the stressed vowel and the last one" {
   expect_families(
     """
