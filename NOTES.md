@@ -71,4 +71,6 @@
   get theirs. Capitals are for lines that should have nine syllables or more, and after z comes a2.
 - In full rhyme, b and v sound alike, and so do j and a soft g, z and a soft c, and ll, y and an i
   between vowels (aleluia, tuya).
+- With `--seseo`, an s just before a z or a soft c makes one sound with it (fasces, haces). An ss or
+  a zz is still two sounds, and an x keeps its own s before a soft c.
 - A line is printed as written except for control characters, which become �.

@@ -27,7 +27,7 @@ Build it with `stet release -o out/verso`. Then give it a UTF-8 file, or a poem 
 
 - `-n 8` asks for eight syllables in every line. A list, such as `-n 7,5` for a seguidilla or
   `-n 7,11,7,7,11` for a lira, goes round within each stanza.
-- `--seseo` lets z and a soft c rhyme with s, as in *cruz* and *Jesús*.
+- `--seseo` lets z and a soft c rhyme with s, as in *cruz* and *Jesús*, or *fasces* and *haces*.
 - Blank lines part the stanzas. A line that begins with `#`, such as a title, isn't counted.
 - `8 (7+1)` is seven syllables, plus one for ending on the stress.
 - Each license that a reading needs is named under it: a *hiatus* parts two words, a *diaeresis*

@@ -14,7 +14,7 @@ pub fn full_sound(word: Word, accent: Accent) -> Text {
   sounds
 }
 
-// A pair such as ll or qu has its sound at its first letter.
+// A pair such as ll, qu, or with seseo the sc of fasces, has its sound at its first letter.
 fn sound_at(word: Word, at: Size, accent: Accent) -> Text {
   require at < word.letters.size
 
@@ -27,6 +27,7 @@ fn sound_at(word: Word, at: Size, accent: Accent) -> Text {
   is_soft = spelling.is_before_front_vowel(letters, at)
   z = match accent {
     :castilian => "z"
+    :seseo if letters.get(at - 1) is some('s') => ""
     :seseo => "s"
   }
 
