@@ -2,25 +2,8 @@
 
 ## Open questions
 
-- **Which marks do the poets write?** The spec names none. Between words, `_` or `‿` joins and `|`
-  breaks. Inside a word, `~` joins, and `·` or a diaeresis (`süave`) separates. They differ because
-  nothing else tells `de_un` (two words) from `po~eta` (one), and the last word decides the count.
-- **What is "least forced"?** The spec gives no scale. Each license has a weight, and the reading
-  with the lowest total wins. The weights are the `License` table in src/meter.stet.
-- **What of a line stressed before its third from last syllable** (`entrégamelo`)? The count stops
-  one syllable after the last stress, as in the spec's own cases, so that line loses two. Some
-  school books take off only one.
-- **Should a pause split a long line in two halves, each with its own ending?** The spec lets only
-  the last word change the count, so it doesn't. To check an alexandrine by halves, put each half
-  on a line of its own and ask for 7.
-- **Should there be a warning for a sign that may be in the wrong place?** `mi·Dios` and `pa'ti` are
-  read as one word, and `dí|a` as two. At a line's end that moves the stress, so the count can be
-  off by one and the rhyme wrong. Telling them from `cru·el` or `to'as` would need a dictionary.
-- **May a syllable close and open again, as a last resort?** Today it can't, so "la hiedra del muro"
-  and "ya he amado tanto" are too long for 5 unless they're marked (`la_hiedra`, `ya_he_amado`),
-  though "mi hueso" can be forced.
-- **Should a diaeresis ever take the stress, or stand on a, e or o?** Old editions have "oïr" for
-  oír, which is stressed here on the o, and "poëta", which isn't counted.
+- **Should an apostrophe at its edge keep a word from being an abbreviation?** It's punctuation
+  there, so "'sta" (for está) is taken for Sta, and its line isn't counted. "'stá" is counted.
 
 ## Rules that must always hold
 
@@ -37,6 +20,17 @@
 
 ## Other rules
 
+- Between words, `_` or `‿` joins and `|` breaks. Inside a word, `~` joins, and `·` or a diaeresis
+  (`süave`) separates.
+- There's no warning for a sign that may be in the wrong place. `mi·Dios` and `pa'ti` are read as
+  one word, and `dí|a` as two, though at a line's end that moves the stress.
+- The count stops one syllable after the last stress, so a line that ends in "entrégamelo" loses
+  two.
+- Only the last word changes a line's count, for now, so a pause doesn't give each half of a line
+  its own ending. To check an alexandrine by halves, put each half on a line of its own and ask for
+  7.
+- The least forced reading is the one whose licenses have the lowest total weight. The weights are
+  the `License` table in src/meter.stet.
 - From mildest to most forced, a line is lengthened by: a hiatus before its last stress, at
   punctuation, or before another stress; a usual diaeresis (su·a·ve); a hiatus after a stress, or
   between unstressed vowels; and any other diaeresis (ci·e·lo, Di·os).
@@ -50,15 +44,17 @@
   so. They part after the last stress if they can (ca~í·a). Or else they part where they're apart
   anyway and a join would be most forced, or failing that between the words, and of equal places at
   the first. That parting needs no license.
+- A syllable doesn't close and open again unless the poet marks it. So "la hiedra del muro" and "ya
+  he amado tanto" are too long for 5 without `la_hiedra` and `ya_he_amado`.
 - The last word is always stressed, even if it's "de". An adverb in -mente is stressed on "men",
   but a verb with -te keeps its accent (cólmente).
 - A mark never moves a word's stress or changes its rhyme. The ü of güe and güi isn't a mark.
+- A diaeresis never moves the stress, and stands only on i or u. So "oïr" is stressed on the o, and
+  "poëta" isn't counted.
 - A diaeresis with no vowel beside it in its word is a break between words (mï | alma, la | ïra).
 - A line can't be counted if it has a digit, a letter or sign that isn't Spanish, a word with no
   vowel (Sr.), a join across a consonant or at its edge, or clashing marks in one place. The other
   lines are still counted.
-- An apostrophe at a word's edge isn't part of it, so 'sta (for está) is taken for Sta. With its
-  accent, 'stá is counted.
 - Of several words to write out, the first is named, as it's written. One with no vowel (XX, Sr) is
   reported as having none. A `·` or `~` inside a word doesn't change what kind it is.
 - A line gets one message. A digit, a sign that isn't Spanish, `_` and `|` in one place, or a join

@@ -50,6 +50,9 @@ after `| head`, it stops quietly with 141.
 `mi·Dios` and `pa'ti` are each stressed as one word. Punctuation alone doesn't stop a join. A
 reading is printed in these same marks, so it can be pasted back into the poem to fix it for good.
 
+A diaeresis never moves the stress, and stands only on i or u. So write `oír` and `po·eta`, not
+`oïr` and `poëta`.
+
 ## Words to write out
 
 A line is UNCOUNTED if it has a digit, a word with no vowel (*Sr.*), a Roman numeral or an
