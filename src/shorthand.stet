@@ -58,6 +58,7 @@ fn read_roman(letters: [Char]) -> Int? {
   claim if result is some(number) { 1 <= number < 4000 and letters == roman(number) }
   claim (result is not none) == is_standard_form(letters)
 
+  if letters.first() is not some('M' | 'D' | 'C' | 'L' | 'X' | 'V' | 'I') { return none }
   (thousands, after_thousands) = read_ones(letters, 'M')
   (hundreds, after_hundreds) = read_digit(after_thousands, 'C', 'D', 'M')
   (tens, after_tens) = read_digit(after_hundreds, 'X', 'L', 'C')
@@ -73,7 +74,7 @@ fn read_roman(letters: [Char]) -> Int? {
     prove if letters == roman(number) { after_tens == last }
   }
 
-  if letters.is_empty() or not rest.is_empty() { return none }
+  if not rest.is_empty() { return none }
   thousands * 1000 + hundreds * 100 + tens * 10 + units
 }
 
@@ -103,13 +104,11 @@ fn read_ones(letters: [Char], one: Char) -> (Int, [Char]) {
 }
 
 // In small letters. Those that have no vowel, such as Sr, needn't be listed.
-const abbreviations = Set.of(
-  """
-    ntro ntra sra sres srta sto sta stmo stma smo sma hdad hno hna dña dra
-    avda pza ud rvdo rvdmo excmo excma ilmo ilma fco etc
-    """.words()
-    .map(word => word.char_list())
-)
+const abbreviations = """
+  ntro ntra sra sres srta sto sta stmo stma smo sma hdad hno hna dña dra
+  avda pza ud rvdo rvdmo excmo excma ilmo ilma fco etc
+  """.words()
+  .map(word => word.char_list())
 
 // The letters are small ones, and may have an s added.
 pub spec fn stands_for_longer_word(letters: [Char]) -> Bool {
@@ -119,6 +118,8 @@ pub spec fn stands_for_longer_word(letters: [Char]) -> Bool {
 pub fn is_abbreviation(letters: [Char]) -> Bool {
   claim result == stands_for_longer_word(letters)
 
+  // No abbreviation has a vowel for its second letter, which spares most words the search.
+  if letters.get(1) is none | some('a' | 'e' | 'i' | 'o' | 'u') { return false }
   abbreviations.has(letters)
     or letters.strip_suffix(['s']) is some(stem) and abbreviations.has(stem)
 }
