@@ -18,3 +18,10 @@ repeat 100001 'ala ' > long_line
 { repeat 100000 'la·'; echo la; } > long_word
 "$PROGRAM" -n 100001 long_word > out
 tail -n 1 out | grep -qx 'Lines that fit: 1 of 1'
+
+# One line of 100,000 VIs, which are words unless there's a small letter after them all.
+repeat 100000 'VI ' > capitals
+"$PROGRAM" -n 100001 capitals > out
+{ cat capitals; echo y; } > numerals
+"$PROGRAM" -n 100001 numerals > out || [ $? = 1 ]
+grep -q '"VI" is a Roman numeral' out
