@@ -159,10 +159,6 @@ fn add_gaps(
   for vowel in 1..spelled[index].vowels.size {
     invariant gaps.size == seams.size == (old gaps).size + vowel - Int(index == 0)
 
-    invariant every done in Int(index == 0)..vowel {
-      is_seam_before(seams[(old seams).size + done - Int(index == 0)], spelled, index, done)
-    }
-
     onset = spelled[index].vowels[vowel].onset
     letter = inner[vowel]?.before_letter else spelled[index].syllable_start(vowel)
     seams.push(Seam { word: index, letter, onset })

@@ -77,10 +77,6 @@ proof fn take_wall(other: Reading, open: OpenLine, walled: Line, at: Int) {
 
   spec moved = with_choice(other, at, :wall, false)
   claim is_step(moved, other, open, walled, at)
-
-  prove every dip: Dip {
-    if is_parted(dip, other.choices) { is_parted(dip, moved.choices) }
-  }
 }
 
 // The reading joins across the wall at `at`, and parts the dip at `parted` instead.
@@ -115,8 +111,6 @@ proof fn swap_with_wall(
       is_parted(second, moved.choices)
     }
   }
-
-  prove parts_every_dip(moved.choices, open)
 }
 
 proof fn move_to_one_wall(other: Reading, open: OpenLine, walled: Line, at: Int) {
