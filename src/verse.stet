@@ -6,6 +6,7 @@ import ./dips
 import ./meter { Gap, License, Mark }
 import ./shorthand
 import ./spelling { Onset }
+import ./stresses
 import ./words { Problem }
 
 // Where a gap lies in the written line, and what spelling alone says of it.
@@ -299,15 +300,8 @@ fn onset_across(
   if spelled[index].letters == ['y'] and leans_on_next { :glide } else { :hiatus }
 }
 
-// Articles, pronouns and other small words that lean on their neighbors. A word is only listed if
-// spelling would stress a vowel at one of its ends, where it could meet another word's.
-const unstressed_words = """
-  a al ante aunque de e el en entre hacia hasta la le lo me mi ni o os que se si su te tu u y
-  """.words()
-  .list()
-
 fn is_stressed(word: spelling.Word, vowel: Size) -> Bool {
-  vowel == word.stress and not unstressed_words.has(words.text_of(word.letters))
+  vowel == word.stress and not stresses.is_unstressed(word)
 }
 
 // The license that would keep two words apart. A line's last word is always stressed.

@@ -1,0 +1,20 @@
+import ./verse
+
+fn is_weak(text: Str) -> Bool { is_unstressed(verse.read(text).last_word()) }
+
+const listed = """
+  el la lo los las al del a ante con contra de desde en entre hacia hasta
+  para por sin sobre tras me te se le les nos os mi mis tu tus su sus y e o u
+  ni que si pero sino mas pues aunque porque como cuando donde quien tan
+  """.words()
+  .list()
+
+test "each listed word is unstressed, whatever its capitals and inner marks" {
+  expect unstressed_words.size == listed.size
+  for word in listed { expect is_weak(word) and is_weak(word.upper_ascii()) }
+  expect is_weak(each("Don·de", "qui~en", "ha·ci·a"))
+}
+
+test "a word that's spelled any other way is stressed" {
+  expect not is_weak(each("él", "tú", "más", "dónde", "hacía", "un", "no", "oh", "mï", "qu'el"))
+}
