@@ -5,7 +5,7 @@ part proofs/meter
 pub type Mark = join | split
 
 // The ways to depart from ordinary speech. The greater a license's force, the more it strains the
-// line. Those that join are only ever weighed against each other, and so are those that split.
+// line. A reading's forces add up.
 pub table License           | joins: Bool | force: Force | title: Str {
   hiatus_before_last_stress | false       | 1            | "hiatus"
   hiatus_at_punctuation     | false       | 2            | "hiatus"
@@ -14,6 +14,7 @@ pub table License           | joins: Bool | force: Force | title: Str {
   hiatus_after_stress       | false       | 5            | "hiatus"
   unstressed_hiatus         | false       | 6            | "hiatus"
   harsh_diaeresis           | false       | 7            | "diaeresis"
+  weak_cut                  | false       | 8            | "weak cut"
   unstressed_synaeresis     | true        | 1            | "synaeresis"
   stressed_synaeresis       | true        | 2            | "synaeresis"
   harsh_synaeresis          | true        | 3            | "synaeresis"
@@ -22,7 +23,7 @@ pub table License           | joins: Bool | force: Force | title: Str {
 
 pub fn License.is_diaeresis(self) -> Bool { self is :usual_diaeresis | :harsh_diaeresis }
 
-pub const greatest_force = 7
+pub const greatest_force = 8
 
 type Force = Int where 1 <= it <= greatest_force
 

@@ -40,6 +40,7 @@ test "licenses are weighed in the order that the notes give" {
     :hiatus_after_stress,
     :unstressed_hiatus,
     :harsh_diaeresis,
+    :weak_cut,
   ])
   expect_mildest_first([
     :unstressed_synaeresis,

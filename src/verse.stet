@@ -145,7 +145,8 @@ fn add_gaps(
   word = written[index]
   inner = inner_marks(word, spelled[index])
   if index > 0 {
-    onset = onset_across(written, spelled, index, inner)
+    is_parted = inner.size > 1 and inner[1]?.mark is some(:split)
+    onset = onset_across(written, spelled, index, is_parted)
     is_last = index == spelled.size - 1
     license = license_across(spelled[index - 1], word.space_before, spelled[index], is_last)
     mark = mark_across(written, spelled, index)
@@ -273,21 +274,22 @@ fn gap_for(mark: Mark?, onset: Onset, license: License, place: Str) -> Gap {
   }
 }
 
-// How the word at `index`, whose marks are `inner`, begins after the word before it.
+// How the word at `index` begins after the word before it. `is_parted` says whether the poet has
+// separated its first two vowels.
 fn onset_across(
   written: [words.Word],
   spelled: [spelling.Word],
   index: Size,
-  inner: [words.InnerMark?],
+  is_parted: Bool,
 ) -> Onset {
-  require 1 <= index < spelled.size == written.size and inner.size == spelled[index].vowels.size
+  require 1 <= index < spelled.size == written.size
 
   left = spelled[index - 1]
   onset = spelled[index].vowels[0].onset
   if not left.ends_in_vowel() or onset is :consonant { return :consonant }
 
   // A glide that's separated from the next vowel is a vowel again: la hüida.
-  if onset is :glide and inner[1]?.mark is not some(:split) { return :glide }
+  if onset is :glide and not is_parted { return :glide }
 
   // A y between two vowels is said as a consonant: "muy alto", "tú y él".
   if left.letters.last() is some('y') and left.vowels.last()?.onset is some(:diphthong) {
@@ -316,6 +318,15 @@ fn license_across(
   if is_stressed(right, 0) { return :hiatus_before_stress }
   if is_stressed(left, left.vowels.size - 1) { return :hiatus_after_stress }
   :unstressed_hiatus
+}
+
+// The license at the free gap before the word at `index`, if the line ended with that word.
+pub fn Verse.license_if_last(self, index: Size, is_parted: Bool) -> License {
+  require 1 <= index < @spelled.size
+
+  written = @written.words[..index + 1]
+  if onset_across(written, @spelled[..index + 1], index, is_parted) is :glide { return :glide_join }
+  license_across(@spelled[index - 1], written[index].space_before, @spelled[index], true)
 }
 
 // The license that would reverse what spelling does between a vowel and the one before it.

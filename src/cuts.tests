@@ -1,0 +1,38 @@
+import random
+import ./phrases { Phrase }
+
+fn words_before_cuts(text: Str) -> List<Text> {
+  line = verse.read(text)
+  permitted(line).map(cut => {
+    word = line.written.words[line.seams[cut.at].word - 1].text
+    if cut.is_weak { "{word} (weak)" } else { word }
+  })
+}
+
+test "a line is cut between words, but never at a join, and weakly after an unstressed word" {
+  expect words_before_cuts("Donde mi_alma | su·ave, de | Dios")
+    == ["Donde (weak)", "alma", "su·ave", "de (weak)"]
+  expect words_before_cuts(each("Macarena", "mi_alma", "| po·eta |")).is_empty()
+}
+
+fn expect_lines_of_their_own(phrase: Phrase) {
+  line = verse.read(phrase.text()) catch :nothing_to_join(_) | :two_marks(_) { return }
+  for cut in permitted(line) {
+    (first, second) = phrase.cut_before(line.seams[cut.at].word)
+    expect halves.first_half(line.open, cut) == verse.read(first).open
+    expect halves.second_half(line.open, cut) == verse.read(second).open
+  }
+}
+
+test "each half is what a line of its own would be" (seed: u64) {
+  var rng = random.new(seed)
+  for word_count in 2..10 {
+    expect_lines_of_their_own(phrases.generate(edit rng, word_count))
+  }
+}
+
+test "so it is when a y, a glide or a small word ends the first half" {
+  last = each("y", "e", "a", "huida", "hüida", "hu·ida", "hu~ida", "hielo", "alma", "ante", "ïra")
+  before = each("agua", "muy", "sol", "tú,")
+  expect_lines_of_their_own(phrases.of([before, last, each("alma", "hielo", "sol")]))
+}

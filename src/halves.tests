@@ -1,0 +1,39 @@
+import ./cuts
+import ./verse
+
+// The number of words before the best cut, and the licenses that the line needs.
+fn divided(text: Str, first: Length, second: Length) -> (Size, List<meter.License>)? {
+  line = verse.read(text)
+  division = try best_division(line.open, cuts.permitted(line), Halves { first, second })
+  taken = division.reading().choices.filter_map(choice => choice.license())
+  (line.seams[division.cut.at].word, taken)
+}
+
+test "each half has its own ending, and nothing joins across the cut" {
+  expect divided("Virgen del Gran Dolor, Madre del Redentor", 7, 7) == some((4, []))
+  expect divided("Virgen purísima, flor de Sevilla", 5, 5) == some((2, []))
+  expect divided("quien habla solo espera hablar a Dios un día", 7, 7) == some((4, []))
+  expect divided("quien habla solo espera_hablar a Dios un día", 7, 7) is none
+}
+
+test "a weak cut weighs more than any other license" {
+  expect divided("canta la mar azul", 4, 4) == some((2, [:weak_cut]))
+  expect divided("cielo de alma", 2, 3) == some((1, [:hiatus_before_last_stress]))
+  expect divided("sol de o aire", 3, 3) == some((2, [:weak_cut, :hiatus_before_last_stress]))
+}
+
+test "of equally forced cuts, the earliest is taken" {
+  expect divided("allá oh alma", 3, 2) == some((1, []))
+}
+
+fn counted(text: Str, first: Length, second: Length) -> (Size, Int, Int)? {
+  line = verse.read(text)
+  counts = try nearest_counts(line.open, cuts.permitted(line), Halves { first, second })
+  (line.seams[counts.cut.at].word, counts.first, counts.second)
+}
+
+test "the nearest counts miss by least in total, at the earliest of equal cuts" {
+  expect counted("quien habla solo espera_hablar a Dios un día", 7, 7) == some((3, 5, 9))
+  expect counted("sol mar luz", Int.max_value(), Int.max_value()) == some((1, 2, 3))
+  expect counted("Macarena", 7, 7) is none
+}
