@@ -12,7 +12,7 @@ import ./report
 //
 // Between words, _ joins and | breaks. Inside a word, ~ joins, and · or a diaeresis separates.
 data Options {
-  length: Lengths,  // the syllables in a line, such as 8, or in each line of a stanza, such as 7,5
+  length: Lengths,  // the syllables in a line (8), its halves (7+7), or each line of a stanza (7,5)
   seseo: Bool,  // rhyme z and soft c with s, as in cruz and Jesús
   file: cli.FileOrDash?,  // the poem, in UTF-8, or else it's read from standard input
 }

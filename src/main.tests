@@ -310,6 +310,66 @@ test "without --seseo, fasces is only assonant with haces" with scenarios {
   })
 }
 
+test "an alexandrine is cut in two, and each half has its own ending" with scenarios {
+  input = """
+    La princesa está triste... ¿Qué tendrá la princesa?
+    Los suspiros se escapan de su boca de fresa,
+    que ha perdido la risa, que ha perdido el color.
+    La princesa está pálida en su silla de oro,
+    mi soliloquio es plática con ese buen amigo
+    Virgen del Gran Dolor, Madre del Redentor
+    Y cuando llegue el día del último viaje,
+    """
+  stdout = """
+    line  count      rhyme  reading
+       1  7+7        A      La prin·ce·sa‿es·tá tris·te... || ¿Qué ten·drá la prin·ce·sa?
+       2  7+7        A      Los sus·pi·ros se‿es·ca·pan || de su bo·ca de fre·sa,
+       3  7+7        B      que‿ha per·di·do la ri·sa, || que‿ha per·di·do‿el co·lor.
+       4  7+7        -      La prin·ce·sa‿es·tá pá·li·da || en su si·lla de | o·ro,
+                              hiatus: de | oro
+       5  7+7        -      mi so·li·lo·quio‿es plá·ti·ca || con e·se buen a·mi·go
+       6  7+7        B      Vir·gen del Gran Do·lor, || Ma·dre del Re·den·tor
+       7  7+7        -      Y cuan·do lle·gue‿el dí·a || del úl·ti·mo vi·a·je,
+                              diaeresis: vi·aje
+
+    Rhyme: AAB--B-
+    Lines that fit: 7 of 7
+
+    """
+  with_tool(() => {
+    expect run_command("-n 7+7", input: input) == CommandResult { stdout }
+  })
+}
+
+test "halves and whole lengths mix in a list, and capitals go by the total" with scenarios {
+  input = """
+    Bajo tu manto me recogieron
+    todos se fueron
+    yo te bajara con mi cantar
+    junto a la mar
+
+    Virgen purísima, flor de Sevilla
+    mi || alma brilla
+    """
+  stdout = """
+    line  count      rhyme  reading
+       1  5+5        A      Ba·jo tu man·to || me re·co·gie·ron
+       2  5          a      to·dos se fue·ron
+       3  5+5        B      yo te ba·ja·ra || con mi can·tar
+       4  5 (4+1)    b      jun·to‿a la mar
+
+       6  5+5        C      Vir·gen pu·rí·si·ma, || flor de Se·vi·lla
+       7  5          c      mi | al·ma bri·lla
+
+    Rhyme: AaBb Cc
+    Lines that fit: 6 of 6
+
+    """
+  with_tool(() => {
+    expect run_command("-n 5+5,5", input: input) == CommandResult { stdout }
+  })
+}
+
 test "a poem can't send commands to the terminal" with scenarios {
   with_tool(() => {
     output = run_command("-n 8", input: "sol\t\u{1b}[2J").stdout
@@ -334,6 +394,21 @@ test "the length is required, and is at least 1" with scenarios {
   with_tool(() => {
     refused = run_command(each("saeta", "-n 0 saeta", "-n ocho saeta"))
     expect refused.exit_code == 2 and refused.stdout == "" and refused.stderr.contains("--length")
+  })
+}
+
+test "a length has at most two halves, each from 1 up" with scenarios {
+  with_tool(() => {
+    refused = run_command("-n {each("7+7+7", "7+", "+7", "7+0")}", input: "La princesa no ríe\n")
+    expect refused.exit_code == 2 and refused.stdout == "" and refused.stderr.contains("--length")
+  })
+}
+
+test "halves of the greatest length don't overflow" with scenarios {
+  with_tool(() => {
+    most = Int.max_value()
+    outcome = run_command("-n {most}+{most}", input: "el sol\nun sol\n")
+    expect outcome.exit_code == 1 and outcome.stdout.contains("\nRhyme: AA\n")
   })
 }
 

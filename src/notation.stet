@@ -7,17 +7,18 @@ spec fn has_seam_for_each_choice(verse: Verse, reading: Reading) -> Bool {
   verse.seams.size == reading.choices.size and are_in_order(verse.seams, verse.written.words)
 }
 
-pub fn show(verse: Verse, reading: Reading) -> Text {
+// `cut` is the gap between the halves, if the line has them.
+pub fn show(verse: Verse, reading: Reading, cut: Size? = none) -> Text {
   proved require has_seam_for_each_choice(verse, reading)
 
   // It's all the line's letters, in order, with the sign for each choice at that choice's seam.
   spec written = verse.written.words
   spec opening = show_edge(written[0].space_before).bytes
-  spec middle = spelled_out(written, written.size, verse.seams, seam_signs(verse, reading))
+  spec middle = spelled_out(written, written.size, verse.seams, seam_signs(verse, reading, cut))
   claim result.bytes == (opening + middle + show_edge(verse.written.ending).bytes).trim()
 
   var shown = show_edge(verse.written.words[0].space_before)
-  add_letters(edit shown, verse.written.words, verse.seams, seam_signs(verse, reading))
+  add_letters(edit shown, verse.written.words, verse.seams, seam_signs(verse, reading, cut))
   shown.add(show_edge(verse.written.ending))
   shown.trim()
 }
@@ -90,14 +91,25 @@ spec fn is_sign_for(sign: Text, seam: Seam, choice: Choice) -> Bool {
   }
 }
 
-fn seam_signs(verse: Verse, reading: Reading) -> List<Text> {
+fn seam_signs(verse: Verse, reading: Reading, cut: Size?) -> List<Text> {
   proved require has_seam_for_each_choice(verse, reading)
   claim result.size == verse.seams.size
-  claim every at, seam in verse.seams { is_sign_for(result[at], seam, reading.choices[at]) }
+  claim every at, seam in verse.seams {
+    if cut == some(at) {
+      result[at].contains(" || ")
+    } else {
+      is_sign_for(result[at], seam, reading.choices[at])
+    }
+  }
 
   List.filled_by(verse.seams.size, at => {
     seam = verse.seams[at]
-    show_seam(seam, reading.choices[at], verse.written.words[seam.word].space_before)
+    space = verse.written.words[seam.word].space_before
+    if cut == some(at) {
+      with_sign(space, " || ")
+    } else {
+      show_seam(seam, reading.choices[at], space)
+    }
   })
 }
 
@@ -144,7 +156,7 @@ pub fn licenses(verse: Verse, reading: Reading) -> List<Text> {
     seam = verse.seams[at]
     letters = verse.written.words[seam.word].letters
     place = if seam.is_between_words() {
-      sign = if choice.is_joined { "‿" } else { " | " }
+      sign = if choice.is_joined { "‿" } else if license is :weak_cut { " || " } else { " | " }
       "{text_of(verse.written.words[seam.word - 1].letters)}{sign}{text_of(letters)}"
     } else {
       sign = if choice.is_joined { "~" } else { "·" }

@@ -2,22 +2,21 @@
 part proofs/poem
 
 import unicode
-import ./lengths { Lengths }
-import ./meter { Length }
+import ./lengths { Lengths, Measure }
 import ./rhyme { Accent, Role }
 import ./scan
 import ./spelling { Word }
 import ./words
 
 pub data Line {
-  number: Int,     // in the file, from 1
-  length: Length,  // that it should have
+  number: Int,      // in the file, from 1
+  length: Measure,  // that it should have
   finding: scan.Finding,
   rhyme: Role = :unknown,
   assonance: Role = :unknown,
 }
 
-pub fn Line.fits(self) -> Bool { @finding.verdict is :fits(_, _) }
+pub fn Line.fits(self) -> Bool { @finding.verdict is :fits(_, _) | :fits_in_halves(_) }
 
 pub type Poem { pub readonly stanzas: List<List<Line>> }
   claim all_lines(@stanzas).size <= Size.max_items()  // so counting them can't overflow
@@ -32,7 +31,8 @@ pub fn Poem.line_count(self) -> Int {
 }
 
 pub fn Poem.fit_count(self) -> Int {
-  claim result == all_lines(@stanzas).count(line => line.finding.verdict is :fits(_, _))
+  claim result
+    == all_lines(@stanzas).count(line => line.finding.verdict is :fits(_, _) | :fits_in_halves(_))
 
   var count = 0
   for stanza in @stanzas { count += stanza.count(line => line.fits()) }
@@ -80,7 +80,8 @@ spec fn has_rhymes(lines: [Line], accent: Accent) -> Bool {
 
 // The finding is that of the text which the line's number names.
 spec fn is_checked(line: Line, texts: [Str]) -> Bool {
-  1 <= line.number <= texts.size and line.finding == scan.check(texts[line.number - 1], line.length)
+  1 <= line.number <= texts.size
+    and line.finding == scan.check_for(texts[line.number - 1], line.length)
 }
 
 // They're the lines of verse among the first `count` texts, each once and in order.
@@ -124,7 +125,7 @@ pub fn check(text: Str, wanted: Lengths, accent: Accent) -> Poem {
     is_in_stanza = true
     edit stanza = stanzas[stanzas.size - 1]
     length = wanted.at(stanza.size)
-    checked = Line { number: index + 1, length, finding: scan.check(line, length) }
+    checked = Line { number: index + 1, length, finding: scan.check_for(line, length) }
     spec added = checked
     stanza.push(checked)
     prove all_lines(stanzas) == before + [added]

@@ -14,7 +14,7 @@ test "blank lines, ornaments and remarks part the stanzas, and lines keep their 
 
 test "a list of lengths goes round, and starts again in each stanza" {
   stanzas = checked("sol\n7\nmar\n\nluz\npaz", "7,5").stanzas
-  expect stanzas.map(stanza => stanza.map(line => line.length)) == [[7, 5, 7], [7, 5]]
+  expect stanzas.map(stanza => stanza.map(line => line.length.total())) == [[7, 5, 7], [7, 5]]
 }
 
 test "a word processor's line break ends a line, and a title too" {

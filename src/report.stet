@@ -8,7 +8,8 @@ pub fn write(checked: Poem) -> Text {
   for stanza in checked.stanzas {
     for line in stanza {
       count = count_cell(line.finding.verdict)
-      report.add(row("{line.number}", count, line.rhyme.label(line.length), line.finding.text))
+      label = line.rhyme.label(line.length.total())
+      report.add(row("{line.number}", count, label, line.finding.text))
       for note in line.finding.notes { report.add(row("", "", "", "  {note}")) }
     }
 
@@ -25,7 +26,7 @@ pub fn write(checked: Poem) -> Text {
 
 fn pattern(checked: Poem, role_of: fn(Line) -> Role) -> Text {
   checked.stanzas
-    .map(stanza => stanza.map(line => role_of(line).label(line.length)).join(""))
+    .map(stanza => stanza.map(line => role_of(line).label(line.length.total())).join(""))
     .join(" ")
 }
 
@@ -38,6 +39,8 @@ fn count_cell(verdict: Verdict) -> Text {
     :fits(length, syllables) if length > syllables => "{length} ({syllables}+{length - syllables})"
     :fits(length, syllables) if length < syllables => "{length} ({syllables}-{syllables - length})"
     :fits(length, _) => "{length}"
+    :fits_in_halves(wanted) => "{wanted}"
+    :no_cut_fits => "NO FIT"
     :too_short(_) => "TOO SHORT"
     :too_long(_) => "TOO LONG"
     :unreadable => "UNCOUNTED"

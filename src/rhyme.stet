@@ -145,7 +145,7 @@ spec fn is_label_of(label: [u8], role: Role) -> Bool {
 }
 
 // After z come a2 to z2, then a3, and so on.
-pub fn Role.label(self, length: Int) -> Text {
+pub fn Role.label(self, length: i128) -> Text {
   claim is_label_of(result.bytes, self)
 
   match self {
@@ -161,6 +161,6 @@ pub fn Role.label(self, length: Int) -> Text {
 
 // Whatever their lines' lengths, two labels differ in more than their case unless the role is the
 // same.
-pub proof fn labels_tell_roles_apart(a: Role, a_length: Int, b: Role, b_length: Int) {
+pub proof fn labels_tell_roles_apart(a: Role, a_length: i128, b: Role, b_length: i128) {
   claim (a.label(a_length).lower_ascii() == b.label(b_length).lower_ascii()) == (a == b)
 }

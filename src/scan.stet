@@ -1,13 +1,19 @@
 // Checks one line against the length that it should have.
+import ./cuts
+import ./halves { Halves }
+import ./lengths { Measure }
 import ./meter { Length, Reading }
 import ./notation
 import ./spelling
 import ./verse
+import ./words { Problem }
 
 pub type Verdict =
   | fits(length: Length, syllables: Size)
   | too_short(at_most: Int)
   | too_long(at_least: Int)
+  | fits_in_halves(Halves)
+  | no_cut_fits
   | unreadable
 
 pub data Finding {
@@ -25,7 +31,18 @@ spec fn is_least_forced(best: Reading, read: verse.Verse) -> Bool {
   }
 }
 
-pub fn check(text: Str, length: Length) -> Finding {
+pub fn check_for(text: Str, measure: Measure) -> Finding {
+  match measure {
+    :whole(length) => check(text, length)
+    :halves(wanted) => check_halves(text, wanted)
+  }
+}
+
+fn uncounted(text: Str, problem: Problem) -> Finding {
+  Finding { verdict: :unreadable, text, notes: ["can't be counted: {problem.message()}"] }
+}
+
+fn check(text: Str, length: Length) -> Finding {
   // A line that doesn't fit is never rewritten.
   claim if result.verdict is not :fits(_, _) { result.text == text }
 
@@ -44,7 +61,7 @@ pub fn check(text: Str, length: Length) -> Finding {
       :too_long(least) => least > length and every other: Reading {
         if read.can_be_said_as(other) { other.length() >= least }
       }
-      :unreadable => false
+      else => false
     }
   }
 
@@ -63,10 +80,7 @@ pub fn check(text: Str, length: Length) -> Finding {
       and is_least_forced(best, read)
   }
 
-  line = verse.read(text) catch problem {
-    return Finding { verdict: :unreadable, text, notes: ["can't be counted: {problem.message()}"] }
-  }
-
+  line = verse.read(text) catch problem { return uncounted(text, problem) }
   reading = line.line.best_reading(length)
   found = reading.length()
   if found == length {
@@ -86,4 +100,28 @@ pub fn check(text: Str, length: Length) -> Finding {
     note = "too long for {length}: it counts {natural}, and at least {found} if forced"
     Finding { verdict: :too_long(found), text, notes: [note], last_word: line.last_word() }
   }
+}
+
+fn check_halves(text: Str, wanted: Halves) -> Finding {
+  line = verse.read(text) catch problem { return uncounted(text, problem) }
+  permitted = cuts.permitted(line)
+  if halves.best_division(line.open, permitted, wanted) is some(division) {
+    reading = division.reading()
+    return Finding {
+      verdict: :fits_in_halves(wanted),
+      text: notation.show(line, reading, division.cut.at),
+      notes: notation.licenses(line, reading),
+      last_word: line.last_word(),
+    }
+  }
+
+  reason = if halves.nearest_counts(line.open, permitted, wanted) is some(counts) {
+    word = line.written.words[line.seams[counts.cut.at].word - 1]
+    "it counts {counts.first}+{counts.second}, cut after \"{word.text}\""
+  } else {
+    "it has no place for a cut"
+  }
+
+  note = "not {wanted}: {reason}"
+  Finding { verdict: :no_cut_fits, text, notes: [note], last_word: line.last_word() }
 }

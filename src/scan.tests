@@ -69,3 +69,23 @@ test "any jumble gets a verdict" (picks: List<u8>, length: Length) {
   finding = check(text, length)
   expect finding.verdict is :fits(_, _) or finding.notes.size == 1
 }
+
+fn in_halves(text: Str, first: Length, second: Length) -> Text {
+  finding = check_halves(text, Halves { first, second })
+  ([finding.text] + finding.notes).join("; ")
+}
+
+test "a weak cut is named in its place among the licenses" {
+  expect in_halves("suave de ¡mi alma!", 5, 3)
+    == "su·a·ve de || ¡mi | al·ma!; diaeresis: su·ave; weak cut: de || mi; hiatus: mi | alma"
+}
+
+test "a line that fits at no cut is left as it was written" {
+  expect in_halves(" po·eta  Señor", 7, 7)
+    == ` po·eta  Señor; not 7+7: it counts 3+3, cut after "po·eta"`
+  expect in_halves("mi_alma", 2, 2) == "mi_alma; not 2+2: it has no place for a cut"
+}
+
+test "a word to write out is judged on the whole line, and not on its half" {
+  expect check_halves("YO TE VI, Señor", Halves { first: 4, second: 3 }).verdict is :unreadable
+}
