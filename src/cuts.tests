@@ -15,6 +15,16 @@ test "a line is cut between words, but never at a join, and weakly after an unst
   expect words_before_cuts(each("Macarena", "mi_alma", "| po·eta |")).is_empty()
 }
 
+test "the poet's || is the only cut, and is never weak" {
+  expect words_before_cuts("huerto claro donde || madura | el limonero") == ["donde"]
+}
+
+test "a line has one ||, between two words" {
+  text =
+    each("|| el sol", "el sol ||", "|| sol", "el || sol || sale", "el || || sol", "el || sol ||")
+  expect permitted(verse.read(text)) fails :misplaced_cut
+}
+
 fn expect_lines_of_their_own(phrase: Phrase) {
   line = verse.read(phrase.text()) catch :nothing_to_join(_) | :two_marks(_) { return }
   for cut in permitted(line) {

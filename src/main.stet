@@ -11,6 +11,7 @@ import ./report
 // rhymes.
 //
 // Between words, _ joins and | breaks. Inside a word, ~ joins, and · or a diaeresis separates.
+// In a line that has halves, || fixes the cut.
 data Options {
   length: Lengths,  // the syllables in a line (8), its halves (7+7), or each line of a stanza (7,5)
   seseo: Bool,  // rhyme z and soft c with s, as in cruz and Jesús

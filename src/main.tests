@@ -341,6 +341,68 @@ test "an alexandrine is cut in two, and each half has its own ending" with scena
   })
 }
 
+test "a cut may be weak, and the poet's marks fix it or rule it out" with scenarios {
+  input = """
+    y un huerto claro donde madura el limonero;
+    y un huerto claro donde || madura el limonero;
+    quien habla solo espera hablar a Dios un día;
+    quien habla solo espera_hablar a Dios un día;
+    La princesa || está triste... ¿Qué tendrá la princesa?
+    mi | alma te saluda, | Señora de Sevilla
+    """
+  stdout = """
+    line  count      rhyme  reading
+       1  7+7        A      y‿un huer·to cla·ro don·de || ma·du·ra‿el li·mo·ne·ro;
+                              weak cut: donde || madura
+       2  7+7        A      y‿un huer·to cla·ro don·de || ma·du·ra‿el li·mo·ne·ro;
+       3  7+7        B      quien ha·bla so·lo‿es·pe·ra || ha·blar a Dios un dí·a;
+       4  NO FIT     B      quien habla solo espera_hablar a Dios un día;
+                              not 7+7: it counts 5+9, cut after "solo"
+       5  NO FIT     -      La princesa || está triste... ¿Qué tendrá la princesa?
+                              not 7+7: it counts 4+11, cut after "princesa"
+       6  7+7        -      mi | al·ma te sa·lu·da, || Se·ño·ra de Se·vi·lla
+
+    Rhyme: AABB--
+    Assonance: AABB-B
+    Lines that fit: 4 of 6
+
+    """
+  with_tool(() => {
+    expect run_command("-n 7+7", input: input) == CommandResult { exit_code: 1, stdout }
+  })
+}
+
+test "a line with no cut that fits, or with a misplaced ||, says so" with scenarios {
+  input = """
+    Los suspiros se escapan de su boquita de fresa,
+    Macarena
+    La princesa || no ríe, || la princesa no siente;
+    la princesa persigue por el cielo de Oriente ||
+    la bendijo en su trono nuestro Papa Pío XII
+    """
+  stdout = """
+    line  count      rhyme  reading
+       1  NO FIT     -      Los suspiros se escapan de su boquita de fresa,
+                              not 7+7: it counts 7+8, cut after "escapan"
+       2  NO FIT     -      Macarena
+                              not 7+7: it has no place for a cut
+       3  UNCOUNTED  ?      La princesa || no ríe, || la princesa no siente;
+                              can't be counted: a line has one ||, between two words
+       4  UNCOUNTED  ?      la princesa persigue por el cielo de Oriente ||
+                              can't be counted: a line has one ||, between two words
+       5  UNCOUNTED  ?      la bendijo en su trono nuestro Papa Pío XII
+                              can't be counted: "XII" is a Roman numeral, so write it in words
+
+    Rhyme: --???
+    Assonance: AA???
+    Lines that fit: 0 of 5
+
+    """
+  with_tool(() => {
+    expect run_command("-n 7+7", input: input) == CommandResult { exit_code: 1, stdout }
+  })
+}
+
 test "halves and whole lengths mix in a list, and capitals go by the total" with scenarios {
   input = """
     Bajo tu manto me recogieron

@@ -104,7 +104,7 @@ fn check(text: Str, length: Length) -> Finding {
 
 fn check_halves(text: Str, wanted: Halves) -> Finding {
   line = verse.read(text) catch problem { return uncounted(text, problem) }
-  permitted = cuts.permitted(line)
+  permitted = cuts.permitted(line) catch problem { return uncounted(text, problem) }
   if halves.best_division(line.open, permitted, wanted) is some(division) {
     reading = division.reading()
     return Finding {

@@ -80,6 +80,16 @@ test "a weak cut is named in its place among the licenses" {
     == "su·a·ve de || ¡mi | al·ma!; diaeresis: su·ave; weak cut: de || mi; hiatus: mi | alma"
 }
 
+test "any other reason not to count a line comes before a misplaced ||" {
+  rest = each("7", "Sr.", "XII", "el_alma", "so·l", "alma_", "mi _|| alma")
+  expect check_halves("|| sol || {rest}", Halves { first: 2, second: 2 })
+    == check("|| sol || {rest}", 4)
+}
+
+test "without halves, || is a plain break wherever it is" {
+  expect check("|| mi || alma || arde ||", 5) == check("| mi | alma | arde |", 5)
+}
+
 test "a line that fits at no cut is left as it was written" {
   expect in_halves(" po·eta  Señor", 7, 7)
     == ` po·eta  Señor; not 7+7: it counts 3+3, cut after "po·eta"`

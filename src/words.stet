@@ -13,6 +13,7 @@ pub type Problem =
   | two_marks(Text)
   | nothing_to_join(Text)
   | nothing_to_separate(Text)
+  | misplaced_cut
 
 pub fn Problem.message(self) -> Text {
   match self {
@@ -25,6 +26,7 @@ pub fn Problem.message(self) -> Text {
     :two_marks(place) => "there are two marks in one place at \"{place}\""
     :nothing_to_join(place) => "the join at \"{place}\" isn't between two vowels"
     :nothing_to_separate(place) => "the separation in \"{place}\" isn't between two syllables"
+    :misplaced_cut => "a line has one ||, between two words"
   }
 }
 
@@ -32,6 +34,7 @@ pub fn Problem.message(self) -> Text {
 pub data Space {
   text: Text,  // the punctuation, with a single space for each run of blanks and marks
   mark: Mark?,
+  cuts: Size = 0,                                  // how many times || is written in it
   source: ProofOnly<List<Char>> = proof_only([]),  // the characters that it was read from
 }
 
@@ -195,6 +198,7 @@ fn read_space(chars: [Char], place: Str) -> Space {
     if not space.text.ends_with(" ") { space.text.add(" ") }
   }
 
+  if space.mark is some(:split) { space.cuts = text_of(chars).count("||") }
   space
 }
 

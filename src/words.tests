@@ -42,3 +42,9 @@ test "what can't be read aloud by rule is refused" {
 
 expect is_blank("") and is_blank(" \t") and is_blank("* * *")
 expect not is_blank("y") and not is_blank("1") and not is_blank("|")
+
+test "two bars that touch are a cut" {
+  line = split("|| a | b | | c,||¡d ||| e |||| f || , || g |\u{200b}|")
+  expect line.words.map(word => word.space_before.cuts) == [1, 0, 0, 1, 1, 2, 2]
+  expect line.ending.cuts == 1
+}
