@@ -1,3 +1,6 @@
+import random
+import ./phrases { Phrase }
+
 test "a line that fits comes with its reading and its licenses" {
   expect check("mi alma, Señor", 6) == Finding {
     verdict: :fits(6, 5),
@@ -98,4 +101,64 @@ test "a line that fits at no cut is left as it was written" {
 
 test "a word to write out is judged on the whole line, and not on its half" {
   expect check_halves("YO TE VI, Señor", Halves { first: 4, second: 3 }).verdict is :unreadable
+}
+
+// Those of the unstressed words that a generated phrase may have.
+const small_words = "a y o e mi la que de el donde".words().list()
+
+fn without_punctuation(text: Str) -> Text {
+  words.text_of(text.char_list().filter(c => c is not ',' | '-' | '¡' | '!'))
+}
+
+fn bare(word: Str) -> Text { without_punctuation(word).replace("·", "").replace("~", "") }
+
+fn least_force(text: Str, length: Length) -> Int {
+  verse.read(text).line.best_reading(length).choices.sum(choice => choice.license()?.force else 0)
+}
+
+fn natural_length(text: Str) -> Int { verse.read(text).line.natural_reading().length() }
+
+// Cuts the text at every space, and checks the two pieces as lines. It returns what should be
+// printed, apart from the punctuation.
+fn by_trying_every_cut(phrase: Phrase, wanted: Halves) -> List<Text> {
+  var fitting = List<(Int, List<Text>)>(), misses = List<(Int, Text)>()
+  for word in 1..phrase.pieces.size {
+    if phrase.pieces[word].0 == "_" { continue }
+    (first, second) = phrase.cut_before(word)
+    before = without_punctuation(phrase.pieces[word - 1].1)
+    counts = (natural_length(first), natural_length(second))
+    miss = (counts.0 - wanted.first).abs() + (counts.1 - wanted.second).abs()
+    misses.push((miss, "it counts {counts.0}+{counts.1}, cut after \"{before}\""))
+
+    (left, right) = (check(first, wanted.first), check(second, wanted.second))
+    if left.verdict is not :fits(_, _) or right.verdict is not :fits(_, _) { continue }
+    var force = least_force(first, wanted.first) + least_force(second, wanted.second)
+    var printed = [without_punctuation("{left.text} || {right.text}")] + left.notes
+    if small_words.has(bare(before)) {
+      force += 8
+      printed.push("weak cut: {bare(before)} || {bare(phrase.pieces[word].1)}")
+    }
+
+    fitting.push((force, printed + right.notes))
+  }
+
+  if fitting.min_by(fit => fit.0) is some(least) { return least.1 }
+  reason = misses.min_by(miss => miss.0)?.1 else "it has no place for a cut"
+  [without_punctuation(phrase.text()), "not {wanted}: {reason}"]
+}
+
+test "halves agree with cutting the text everywhere, and fit again when pasted back" (seed: u64) {
+  var rng = random.new(seed)
+  phrase = phrases.generate(edit rng, 1 + rng.below(8))
+  text = phrase.text()
+  length = natural_length(text) catch :nothing_to_join(_) | :two_marks(_) { return }
+  for first in 1..length + 2 {
+    wanted = Halves { first, second: max(length - first + rng.below(5) - 1, 1) }
+    finding = check_halves(text, wanted)
+    expect [without_punctuation(finding.text)] + finding.notes
+      == by_trying_every_cut(phrase, wanted)
+    if finding.verdict is :fits_in_halves(_) {
+      expect check_halves(finding.text, wanted) == Finding { ..finding, notes: [] }
+    }
+  }
 }
