@@ -8,7 +8,7 @@ import ./meter { Choice, Gap, Line, Reading }
 pub data OpenLine { line: Line, openness: List<Int> } where openness.size == line.gaps.size + 1
 
 // The mouth closes across the gap `fall`, and stays as it is until it opens across the gap `rise`.
-data Dip { fall: Size, rise: Size }
+pub data Dip { fall: Size, rise: Size }
 
 spec fn is_dip(dip: Dip, openness: [Int]) -> Bool {
   dip.fall < dip.rise < openness.size - 1
@@ -81,6 +81,16 @@ fn find_dips(openness: [Int]) -> List<Dip> {
   }
 
   dips
+}
+
+// For each vowel, the dip that it's at the bottom of.
+pub fn OpenLine.dip_of_each_vowel(self) -> List<Dip?> {
+  var found: List<Dip?> = List.filled(@openness.size, none)
+  for dip in find_dips(@openness) {
+    for vowel in dip.fall + 1..dip.rise + 1 { found[vowel] = dip }
+  }
+
+  found
 }
 
 // How well a gap suits a dip's wall, or 0 if the dip can't part there. The best place takes away

@@ -1,6 +1,7 @@
 // Chooses where to cut a long line, and reads each half as a line of its own.
-import ./dips { OpenLine }
+import ./dips { Dip, OpenLine }
 import ./meter { Choice, Gap, Length, Line, Reading }
+import ./tally { Tally, Totals }
 
 // The lengths that the halves should have.
 pub data Halves { first: Length, second: Length }
@@ -24,11 +25,15 @@ fn Cut.choice(self) -> Choice {
   Choice { gap: if @is_weak { :free(:weak_cut) } else { :wall }, is_joined: false }
 }
 
-pub fn first_half(open: OpenLine, cut: Cut) -> OpenLine {
-  require cut.at < open.line.stress
+// It leaves out the vowels before `from`.
+pub fn first_half(open: OpenLine, cut: Cut, from: Size = 0) -> OpenLine {
+  require cut.at < open.line.stress and from <= cut.shared_gaps()
 
-  line = Line { gaps: open.line.gaps[..cut.shared_gaps()] + cut.ending, stress: cut.stress }
-  OpenLine { line, openness: open.openness[..cut.at + 1] }
+  gaps = open.line.gaps[from..cut.shared_gaps()] + cut.ending
+  OpenLine {
+    line: Line { gaps, stress: cut.stress - from },
+    openness: open.openness[from..cut.at + 1],
+  }
 }
 
 pub fn second_half(open: OpenLine, cut: Cut) -> OpenLine {
@@ -48,29 +53,69 @@ pub fn Division.reading(self) -> Reading {
   Reading { choices, stress: @first.choices.size + 1 + @second.stress }
 }
 
-fn divide(open: OpenLine, cut: Cut, wanted: Halves) -> Division {
-  first = first_half(open, cut).walled().best_reading(wanted.first)
-  second = second_half(open, cut).walled().best_reading(wanted.second)
-  Division { cut, first, second }
+// What's needed to weigh the halves at any cut without reading them, which for every cut would take
+// time in the square of the line's length. A half has the line's own walls, except near the cut.
+data Survey { open: Totals, walled: Totals, dip_of_vowel: List<Dip?> }
+
+fn Survey.new(open: OpenLine) -> Survey {
+  Survey {
+    open: Totals(open.line.gaps),
+    walled: Totals(open.walled().gaps),
+    dip_of_vowel: open.dip_of_each_vowel(),
+  }
+}
+
+// The ending is walled anew, along with a dip that runs into it. If the cut breaks that dip, it
+// has no wall.
+fn Survey.first_tally(self, open: OpenLine, cut: Cut) -> Tally {
+  shared = cut.shared_gaps()
+  dip = @dip_of_vowel[shared]
+  walled_until = dip?.fall else shared
+  anew_from = if dip is some(whole) and whole.rise < cut.at { whole.fall } else { shared }
+
+  var tally = Tally {}
+  tally.add_between(@walled, 0, walled_until)
+  tally.add_between(@open, walled_until, anew_from)
+  end = first_half(open, cut, from: anew_from).walled()
+  for gap in end.gaps[..end.stress] { tally.add(gap) }
+  tally
+}
+
+// A dip that the cut breaks has no wall.
+fn Survey.second_tally(self, open: OpenLine, cut: Cut) -> Tally {
+  start = cut.at + 1
+  stress = open.line.stress
+  walled_from = if @dip_of_vowel[start] is some(dip) { min(dip.rise + 1, stress) } else { start }
+
+  var tally = Tally {}
+  tally.add_between(@open, start, walled_from)
+  tally.add_between(@walled, walled_from, stress)
+  tally
+}
+
+// Returns none if the line can't have those halves at that cut.
+fn Survey.least_force(self, open: OpenLine, cut: Cut, wanted: Halves) -> Int? {
+  second = try @second_tally(open, cut).least_force(wanted.second)
+  first = try @first_tally(open, cut).least_force(wanted.first)
+  first + second + (cut.choice().license()?.force else 0)
 }
 
 // Returns the least forced division that has those halves, at the earliest of equal cuts.
 pub fn best_division(open: OpenLine, cuts: [Cut], wanted: Halves) -> Division? {
-  var best: Division? = none, least = 0
-  for cut in cuts {
-    division = divide(open, cut, wanted)
-    if division.first.length() != wanted.first or division.second.length() != wanted.second {
-      continue
-    }
-
-    force = division.reading().choices.sum(choice => choice.license()?.force else 0)
+  survey = Survey(open)
+  var best: Size? = none, least = 0
+  for index, cut in cuts {
+    force = survey.least_force(open, cut, wanted) else continue
     if best is none or force < least {
-      best = division
+      best = index
       least = force
     }
   }
 
-  best
+  cut = cuts[try best]
+  first = first_half(open, cut).walled().best_reading(wanted.first)
+  second = second_half(open, cut).walled().best_reading(wanted.second)
+  Division { cut, first, second }
 }
 
 // What the halves count at a cut, without licenses.
@@ -82,10 +127,11 @@ fn Counts.miss(self, wanted: Halves) -> i128 {
 
 // Returns the counts that miss by least in total, at the earliest of equal cuts.
 pub fn nearest_counts(open: OpenLine, cuts: [Cut], wanted: Halves) -> Counts? {
+  survey = Survey(open)
   all_counts = cuts.map(cut => Counts {
     cut,
-    first: first_half(open, cut).walled().natural_reading().length(),
-    second: second_half(open, cut).walled().natural_reading().length(),
+    first: survey.first_tally(open, cut).natural_length(),
+    second: survey.second_tally(open, cut).natural_length(),
   })
 
   all_counts.min_by(counts => counts.miss(wanted))

@@ -1,4 +1,6 @@
+import random
 import ./cuts
+import ./phrases
 import ./verse
 
 // The number of words before the best cut, and the licenses that the line needs.
@@ -36,4 +38,21 @@ test "the nearest counts miss by least in total, at the earliest of equal cuts" 
   expect counted("quien habla solo espera_hablar a Dios un día", 7, 7) == some((3, 5, 9))
   expect counted("sol mar luz", Int.max_value(), Int.max_value()) == some((1, 2, 3))
   expect counted("Macarena", 7, 7) is none
+}
+
+fn tally_of(half: OpenLine) -> Tally {
+  var tally = Tally {}
+  for gap in half.walled().gaps[..half.line.stress] { tally.add(gap) }
+  tally
+}
+
+test "the survey tallies each half as if it had been read" (seed: u64) {
+  var rng = random.new(seed)
+  text = phrases.generate(edit rng, 2 + rng.below(8)).text()
+  line = verse.read(text) catch :nothing_to_join(_) | :two_marks(_) { return }
+  survey = Survey(line.open)
+  for cut in cuts.permitted(line) {
+    expect survey.first_tally(line.open, cut) == tally_of(first_half(line.open, cut))
+    expect survey.second_tally(line.open, cut) == tally_of(second_half(line.open, cut))
+  }
 }

@@ -25,3 +25,16 @@ repeat 100000 'VI ' > capitals
 { cat capitals; echo y; } > numerals
 "$PROGRAM" -n 100001 numerals > out || [ $? = 1 ]
 grep -q '"VI" is a Roman numeral' out
+
+# Halves, with 100,000 cuts to choose from. Then the same in one long dip, and with no consonant.
+"$PROGRAM" -n 75000+75002 long_line > out
+grep -q '75000+75002' out
+"$PROGRAM" -n 7+7 long_line > out || [ $? = 1 ]
+grep -q 'it counts 7+99996, cut after "ala"' out
+{ printf 'a '; repeat 100000 'oh '; echo a; } > long_dip
+"$PROGRAM" -n 7+7 long_dip > out
+[ "$(grep -c 'hiatus' out)" = 10 ]
+
+repeat 100000 'La princesa está pálida en su silla de oro,\n' > alexandrines
+"$PROGRAM" -n 7+7 alexandrines > out
+tail -n 1 out | grep -qx 'Lines that fit: 100000 of 100000'
