@@ -1,4 +1,4 @@
-// Says which of a line's words are stressed. Spelling alone decides.
+// Says which of a line's vowels are stressed. Spelling alone decides.
 import ./spelling { Word }
 
 // Articles, pronouns and other small words that lean on their neighbors.
@@ -13,3 +13,24 @@ const unstressed_words = Set.of(
 
 // Even these are stressed at the end of a line or a half.
 pub fn is_unstressed(word: Word) -> Bool { unstressed_words.has(word.letters) }
+
+// If the word ends in -mente, returns the letter that the part before would be stressed on alone.
+fn stress_before_mente(word: Word) -> Size? {
+  stem = try spelling.read(try word.letters.strip_suffix(['m', 'e', 'n', 't', 'e']))
+  if is_unstressed(stem) { none } else { stem.vowels[stem.stress].at }
+}
+
+fn in_word(word: Word, is_last: Bool) -> List<Bool> {
+  has_stress = is_last or not is_unstressed(word)
+  second = stress_before_mente(word)
+  List.filled_by(word.vowels.size, vowel => {
+    has_stress and vowel == word.stress or second == some(word.vowels[vowel].at)
+  })
+}
+
+// For each of a line's vowels, whether it's stressed.
+pub fn in_line(words: [Word]) -> List<Bool> {
+  var is_stressed = List<Bool>()
+  for index, word in words { is_stressed.append(in_word(word, index == words.size - 1)) }
+  is_stressed
+}

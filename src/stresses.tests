@@ -1,4 +1,6 @@
+import unicode
 import ./verse
+import ./words
 
 fn is_weak(text: Str) -> Bool { is_unstressed(verse.read(text).last_word()) }
 
@@ -17,4 +19,26 @@ test "each listed word is unstressed, whatever its capitals and inner marks" {
 
 test "a word that's spelled any other way is stressed" {
   expect not is_weak(each("él", "tú", "más", "dónde", "hacía", "un", "no", "oh", "mï", "qu'el"))
+}
+
+// Each of the lines is written with its stressed vowels as capitals.
+fn expect_stresses(lines: [Str]) {
+  for line in lines {
+    spelled = verse.read(unicode.lower(line)).spelled
+    capitals = words.split(line).words.flat_map(word => {
+      vowels = spelling.read(word.letters)?.vowels else panic("no vowel")
+      vowels.map(vowel => not unicode.is_lower(word.letters[vowel.at]))
+    })
+
+    expect in_line(spelled) == capitals
+  }
+}
+
+test "every word but the unstressed ones has its stress, and so has the last" {
+  expect_stresses(["nO me muEve mi diOs para querErte", "y nO sÉ dE", "para pAra", "lÁgrima"])
+}
+
+test "a word in -mente also has the stress of the part before" {
+  expect_stresses(["etErnamEnte", "ÚnicamEnte frÍamEnte cortÉsmEnte", "vIlmEnte felIzmEnte"])
+  expect_stresses(["mEnte", "clEmEnte", "cÓlmente", "demEnte lamEnte", "vehemEntemEnte"])
 }
