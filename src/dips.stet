@@ -93,6 +93,29 @@ pub fn OpenLine.dip_of_each_vowel(self) -> List<Dip?> {
   found
 }
 
+// Whether the syllable so far has closed. If it has, and more than diphthongs and the poet's joins
+// hold it together, it has to part before it opens again.
+pub type Mouth = open | closed | must_part
+
+// Follows a reading across one gap. Returns none if that leaves a dip whole that has to part.
+pub fn OpenLine.mouth_after(self, mouth: Mouth, at: Size, is_joined: Bool) -> Mouth? {
+  require at < @line.gaps.size
+
+  if not is_joined { return :open }
+  can_part = @line.gaps[at] is :free(license) and not license.is_diaeresis()
+  (before, after) = (@openness[at], @openness[at + 1])
+  if after < before {
+    return if can_part { :must_part } else { :closed }
+  }
+
+  if mouth is :open { return :open }
+  if can_part or mouth is :must_part {
+    return if after > before { none } else { :must_part }
+  }
+
+  if after > before { :open } else { :closed }
+}
+
 // How well a gap suits a dip's wall, or 0 if the dip can't part there. The best place takes away
 // the join that the line needs least: one after the last stress, which couldn't shorten it, or else
 // the most forced. Failing those, the dip parts between words.

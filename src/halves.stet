@@ -97,7 +97,7 @@ fn Survey.second_tally(self, open: OpenLine, cut: Cut) -> Tally {
 fn Survey.least_force(self, open: OpenLine, cut: Cut, wanted: Halves) -> Int? {
   second = try @second_tally(open, cut).least_force(wanted.second)
   first = try @first_tally(open, cut).least_force(wanted.first)
-  first + second + (cut.choice().license()?.force else 0)
+  first + second + cut.choice().force()
 }
 
 // Returns the least forced division that has those halves, at the earliest of equal cuts.

@@ -53,6 +53,8 @@ pub fn Choice.license(self) -> License? {
   if @gap is :free(license) and license.joins == @is_joined { license } else { none }
 }
 
+pub fn Choice.force(self) -> Int { @license()?.force else 0 }
+
 // One way to say a line, with a choice for each of its gaps.
 pub data Reading { choices: List<Choice>, stress: Size } where stress <= choices.size
 
