@@ -5,6 +5,8 @@
 // at each gap for every state that a reading could be in there.
 import ./dips { Mouth, OpenLine }
 import ./meter { Choice, Reading }
+import ./stresses
+import ./verse { Verse }
 
 pub const length = 11
 
@@ -13,6 +15,10 @@ pub data Line {
   walled: meter.Line,
   is_stressed: List<Bool>,  // for each vowel
 } where is_stressed.size == open.openness.size == walled.gaps.size + 1
+
+pub fn Line.new(verse: Verse) -> Line {
+  Line { open: verse.open, walled: verse.line, is_stressed: stresses.in_line(verse.spelled) }
+}
 
 // The numbers of the syllables that hold a stressed vowel.
 pub fn Line.stressed_syllables(self, reading: Reading) -> List<Int> {

@@ -1,16 +1,11 @@
 import random
 import ./notation
 import ./phrases
-import ./stresses
 import ./verse
-
-fn line_of(read: verse.Verse) -> Line {
-  Line { open: read.open, walled: read.line, is_stressed: stresses.in_line(read.spelled) }
-}
 
 fn scanned(text: Str) -> Text {
   read = verse.read(text)
-  reading = line_of(read).best_reading() else return "none"
+  reading = Line(read).best_reading() else return "none"
   ([notation.show(read, reading)] + notation.licenses(read, reading)).join("; ")
 }
 
@@ -107,7 +102,7 @@ test "the search agrees with trying every reading" (seed: u64) {
   }
 
   if read.open.line.gaps.count(gap => gap is :free(_)) > 10 { return }  // too many to try
-  line = line_of(read)
+  line = Line(read)
   expect line.best_reading().map(reading => reading.choices.map(choice => choice.is_joined))
     == by_trying_every_reading(line)
 }

@@ -14,6 +14,7 @@ import ./report
 // In a line that has halves, || fixes the cut.
 data Options {
   length: Lengths,  // the syllables in a line (8), its halves (7+7), or each line of a stanza (7,5)
+  rhythm: Bool,  // a line of 11 has to be stressed on syllable 6, or on both 4 and 8
   seseo: Bool,  // rhyme z and soft c with s, as in cruz and Jesús
   file: cli.FileOrDash?,  // the poem, in UTF-8, or else it's read from standard input
 }
@@ -27,7 +28,8 @@ fn main() -> u8 {
   }
 
   text = bytes.utf8() else return io.report(2, "verso: the poem has to be saved as UTF-8 text")
-  checked = poem.check(text, options.length, if options.seseo { :seseo } else { :castilian })
+  wanted = if options.rhythm { options.length.with_rhythm() } else { options.length }
+  checked = poem.check(text, wanted, if options.seseo { :seseo } else { :castilian })
   if checked.line_count() == 0 { return io.report(2, "verso: there are no lines of verse") }
 
   io.with_stdout(add => add(report.write(checked))) catch e {

@@ -41,6 +41,7 @@ fn count_cell(verdict: Verdict) -> Text {
     :fits(length, _) => "{length}"
     :fits_in_halves(wanted) => "{wanted}"
     :no_cut_fits => "NO FIT"
+    :off_beat => "OFF BEAT"
     :too_short(_) => "TOO SHORT"
     :too_long(_) => "TOO LONG"
     :unreadable => "UNCOUNTED"

@@ -1,4 +1,5 @@
 // Checks one line against the length that it should have.
+import ./beats
 import ./cuts
 import ./halves { Halves }
 import ./lengths { Measure }
@@ -14,6 +15,7 @@ pub type Verdict =
   | too_long(at_least: Int)
   | fits_in_halves(Halves)
   | no_cut_fits
+  | off_beat
   | unreadable
 
 pub data Finding {
@@ -35,11 +37,21 @@ pub fn check_for(text: Str, measure: Measure) -> Finding {
   match measure {
     :whole(length) => check(text, length)
     :halves(wanted) => check_halves(text, wanted)
+    :with_beats => check_beats(text)
   }
 }
 
 fn uncounted(text: Str, problem: Problem) -> Finding {
   Finding { verdict: :unreadable, text, notes: ["can't be counted: {problem.message()}"] }
+}
+
+fn fitting(line: verse.Verse, reading: Reading) -> Finding {
+  Finding {
+    verdict: :fits(reading.length(), reading.syllables()),
+    text: notation.show(line, reading),
+    notes: notation.licenses(line, reading),
+    last_word: line.last_word(),
+  }
 }
 
 fn check(text: Str, length: Length) -> Finding {
@@ -83,14 +95,7 @@ fn check(text: Str, length: Length) -> Finding {
   line = verse.read(text) catch problem { return uncounted(text, problem) }
   reading = line.line.best_reading(length)
   found = reading.length()
-  if found == length {
-    return Finding {
-      verdict: :fits(found, reading.syllables()),
-      text: notation.show(line, reading),
-      notes: notation.licenses(line, reading),
-      last_word: line.last_word(),
-    }
-  }
+  if found == length { return fitting(line, reading) }
 
   natural = line.line.natural_reading().length()
   if found < length {
@@ -124,4 +129,17 @@ fn check_halves(text: Str, wanted: Halves) -> Finding {
 
   note = "not {wanted}: {reason}"
   Finding { verdict: :no_cut_fits, text, notes: [note], last_word: line.last_word() }
+}
+
+fn check_beats(text: Str) -> Finding {
+  line = verse.read(text) catch problem { return uncounted(text, problem) }
+  plain = line.line.best_reading(beats.length)
+  if plain.length() != beats.length { return check(text, beats.length) }
+
+  with_stresses = beats.Line(line)
+  if with_stresses.best_reading() is some(reading) { return fitting(line, reading) }
+
+  stressed = with_stresses.stressed_syllables(plain).map(syllable => "{syllable}").join(" ")
+  note = "off beat: it's stressed on {stressed}, and needs 6, or 4 and 8"
+  Finding { verdict: :off_beat, text, notes: [note], last_word: line.last_word() }
 }

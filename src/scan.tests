@@ -162,3 +162,33 @@ test "halves agree with cutting the text everywhere, and fit again when pasted b
     }
   }
 }
+
+test "a line that's off the beat lists each stressed syllable once, as it's read without beats" {
+  expect check_beats(" está alta la casa de los dolores ") == Finding {
+    verdict: :off_beat,
+    text: " está alta la casa de los dolores ",
+    notes: ["off beat: it's stressed on 2 5 10, and needs 6, or 4 and 8"],
+    last_word: spelling.read("dolores".char_list()),
+  }
+
+  expect check_beats("Virgen que caminas por la de oro").notes
+    == ["off beat: it's stressed on 1 5 10, and needs 6, or 4 and 8"]
+}
+
+test "beats only change the answer for a line that can have 11, and survive pasting back" (
+  seed: u64,
+) {
+  var rng = random.new(seed)
+  for word_count in 3..9 {
+    text = phrases.generate(edit rng, word_count).text()
+    (plain, finding) = (check(text, 11), check_beats(text))
+    if plain.verdict is not :fits(_, _) {
+      expect finding == plain
+    } else if finding.verdict is :fits(_, _) {
+      expect check_beats(finding.text) == Finding { ..finding, notes: [] }
+    } else {
+      expect finding.verdict is :off_beat
+      expect check_beats(plain.text).notes == finding.notes
+    }
+  }
+}

@@ -38,3 +38,11 @@ grep -q 'it counts 7+99996, cut after "ala"' out
 repeat 100000 'La princesa está pálida en su silla de oro,\n' > alexandrines
 "$PROGRAM" -n 7+7 alexandrines > out
 tail -n 1 out | grep -qx 'Lines that fit: 100000 of 100000'
+
+# Beats, in a line of eleven that has 100,000 places to part.
+repeat 100001 'a ' > vowels
+"$PROGRAM" -n 11 --rhythm vowels > out || [ $? = 1 ]
+grep -q "it's stressed on 10, and needs" out
+repeat 100001 'ah ' > beats
+"$PROGRAM" -n 11 --rhythm beats > out
+[ "$(grep -c 'hiatus' out)" = 9 ]
