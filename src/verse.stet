@@ -148,14 +148,15 @@ fn add_gaps(
     is_parted = inner.size > 1 and inner[1]?.mark is some(:split)
     onset = onset_across(written, spelled, index, is_parted)
     is_last = index == spelled.size - 1
-    license = license_across(spelled[index - 1], word.space_before, spelled[index], is_last)
     mark = mark_across(written, spelled, index)
     if word.space_before.mark is some(:join) and mark is some(:split) {
       fail Problem.two_marks(word.text)
     }
 
     seams.push(Seam { word: index, letter: 0, onset })
-    gaps.push(gap_for(mark, onset, license, word.text))
+    gaps.push(gap_for(mark, onset, word.text, () => {
+      license_across(spelled[index - 1], word.space_before, spelled[index], is_last)
+    }))
   }
 
   for vowel in 1..spelled[index].vowels.size {
@@ -164,7 +165,9 @@ fn add_gaps(
     onset = spelled[index].vowels[vowel].onset
     letter = inner[vowel]?.before_letter else spelled[index].syllable_start(vowel)
     seams.push(Seam { word: index, letter, onset })
-    gaps.push(gap_for(inner[vowel]?.mark, onset, license_inside(spelled[index], vowel), word.text))
+    gaps.push(
+      gap_for(inner[vowel]?.mark, onset, word.text, () => license_inside(spelled[index], vowel))
+    )
   }
 }
 
@@ -256,8 +259,9 @@ fn mark_across(written: [words.Word], spelled: [spelling.Word], index: Size) -> 
   written[index].space_before.mark
 }
 
-// Fails if the poet joins two vowels that have a consonant between them.
-fn gap_for(mark: Mark?, onset: Onset, license: License, place: Str) -> Gap {
+// Fails if the poet joins two vowels that have a consonant between them. Most gaps have one, so
+// the license is only worked out where it's needed.
+fn gap_for(mark: Mark?, onset: Onset, place: Str, license: fn() -> License) -> Gap {
   claim if succeeds and mark is some(given) { result == :marked(given) }
   claim if succeeds and mark is none {
     result is not :marked(_) and (result is :wall) == (onset is :consonant)
@@ -270,7 +274,7 @@ fn gap_for(mark: Mark?, onset: Onset, license: License, place: Str) -> Gap {
   match onset {
     :consonant => :wall
     :glide => :free(:glide_join)
-    :hiatus | :diphthong => :free(license)
+    :hiatus | :diphthong => :free(license())
   }
 }
 
