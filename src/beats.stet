@@ -3,6 +3,8 @@
 // A license moves every later stress, so the mildest may not be the one to take, and a dip may have
 // to part away from its wall. The search works back from the line's end, and finds the best choice
 // at each gap for every state that a reading could be in there.
+part proofs/beats
+
 import ./dips { Mouth, OpenLine }
 import ./meter { Choice, Reading }
 import ./stresses
@@ -10,14 +12,36 @@ import ./verse { Verse }
 
 pub const length = 11
 
-pub data Line {
-  open: OpenLine,
-  walled: meter.Line,
-  is_stressed: List<Bool>,  // for each vowel
+pub type Line {
+  pub readonly open: OpenLine,
+  pub readonly walled: meter.Line,
+  pub readonly is_stressed: List<Bool>,  // for each vowel
 } where is_stressed.size == open.openness.size == walled.gaps.size + 1
+  claim dips.only_adds_walls(@walled, @open.line)
 
 pub fn Line.new(verse: Verse) -> Line {
+  proved require verse.is_consistent()
+  claim result.open == verse.open and result.walled == verse.line
+
   Line { open: verse.open, walled: verse.line, is_stressed: stresses.in_line(verse.spelled) }
+}
+
+// Does that syllable hold a stressed vowel? `choices` may be just a reading's first ones.
+spec fn Line.is_stressed_on(self, choices: [Choice], syllable: Int) -> Bool {
+  any vowel in 0..min(choices.size, @walled.stress) + 1 {
+    @is_stressed[vowel] and meter.split_count(choices[..vowel]) + 1 == syllable
+  }
+}
+
+spec fn Line.has_beats(self, choices: [Choice]) -> Bool {
+  @is_stressed_on(choices, 6) or @is_stressed_on(choices, 4) and @is_stressed_on(choices, 8)
+}
+
+// The reading obeys the marks, parts each dip wherever it likes, and has the length and the beats.
+pub spec fn Line.is_fitted_by(self, reading: Reading) -> Bool {
+  dips.is_way_to_say(reading, @open, @walled)
+    and reading.length() == 11
+    and @has_beats(reading.choices)
 }
 
 // The numbers of the syllables that hold a stressed vowel.
@@ -43,7 +67,6 @@ table after_stress(beats: Beats, syllable: Int) -> Beats {
   _          | _ => beats
 }
 
-// The count stops at the last stress.
 const last_syllable = length - 1
 type Syllable = Int where 1 <= it <= last_syllable
 
@@ -57,6 +80,10 @@ fn State.number(self) -> Int { (@syllable - 1) * 9 + Int(@beats) * 3 + Int(@mout
 
 fn numbered(number: Int) -> State {
   require 0 <= number < state_count
+  claim result.number() == number
+  claim every state: State {
+    if state.number() == number { result == state }
+  }
 
   State { syllable: number / 9 + 1, beats: Beats.all[number / 3 % 3], mouth: Mouth.all[number % 3] }
 }
@@ -77,9 +104,13 @@ fn Line.after(self, state: State, at: Size, is_joined: Bool) -> State? {
 
   gap = @open.line.gaps[at]
   if gap is not :free(_) and is_joined != gap.is_naturally_joined() { return none }
-  syllable = try Syllable.of(state.syllable + Int(not is_joined and at < @open.line.stress))
+  mouth = try @open.mouth_after(state.mouth, at, is_joined)
+
+  // The count stops at the last stress.
+  if at >= @walled.stress { return State { ..state, mouth } }
+  syllable = try Syllable.of(state.syllable + Int(not is_joined))
   beats = if @is_stressed[at + 1] { after_stress(state.beats, syllable) } else { state.beats }
-  State { syllable, beats, mouth: try @open.mouth_after(state.mouth, at, is_joined) }
+  State { syllable, beats, mouth }
 }
 
 // For each state at some vowel, the least force with which the rest of the line can fit.
@@ -87,6 +118,8 @@ type Forces = [Int?; state_count]
 
 fn Line.force_by(self, state: State, at: Size, is_joined: Bool, later: Forces) -> Int? {
   require at < @walled.gaps.size
+  proved require @are_least_forces(later, at + 1)
+  claim result == @least_force_by(state, at, is_joined)
 
   next = try @after(state, at, is_joined)
   @choice(at, is_joined).force() + try later[next.number()]
@@ -101,6 +134,11 @@ fn is_join_better(gap: meter.Gap, if_joined: Int?, if_parted: Int?) -> Bool {
 
 // For each gap and state, whether it's best to join. Returns none if no reading fits.
 fn Line.plan(self) -> List<[Bool; state_count]>? {
+  claim (result is none) == (@least_force(start, 0) is none)
+  claim if result is some(found) {
+    found.size == @walled.gaps.size and every at, row in found { @are_best_joins(row, at) }
+  }
+
   var joins = List.filled(@walled.gaps.size, [false; state_count])
   var forces: Forces = [none; state_count]
   for number in 0..state_count {
@@ -108,13 +146,26 @@ fn Line.plan(self) -> List<[Bool; state_count]>? {
   }
 
   for at in reverse 0..joins.size {
+    invariant joins.size == @walled.gaps.size and @are_least_forces(forces, at)
+    invariant every done in at..joins.size { @are_best_joins(joins[done], done) }
+
     later = forces
+    var row = [false; state_count]
     for number in 0..state_count {
+      invariant every state: State {
+        if state.number() < number {
+          forces[state.number()] == @least_force(state, at)
+            and @least_force_by(state, at, row[state.number()]) == @least_force(state, at)
+        }
+      }
+
       if_joined = @force_by(numbered(number), at, true, later)
       if_parted = @force_by(numbered(number), at, false, later)
-      joins[at][number] = is_join_better(@open.line.gaps[at], if_joined, if_parted)
-      forces[number] = if joins[at][number] { if_joined } else { if_parted }
+      row[number] = is_join_better(@open.line.gaps[at], if_joined, if_parted)
+      forces[number] = if row[number] { if_joined } else { if_parted }
     }
+
+    joins[at] = row
   }
 
   if forces[start.number()] is none { none } else { joins }
@@ -122,13 +173,36 @@ fn Line.plan(self) -> List<[Bool; state_count]>? {
 
 // Returns the least forced reading that has both the length and the beats, if there is one.
 pub fn Line.best_reading(self) -> Reading? {
+  claim if result is some(best) { @is_fitted_by(best) }
+  claim every other: Reading {
+    if @is_fitted_by(other) {
+      result is some(best) and meter.total_force(best.choices) <= meter.total_force(other.choices)
+    }
+  }
+
+  prove every other: Reading {
+    if @is_fitted_by(other) {
+      @least_force(start, 0) is some(least) and least <= meter.total_force(other.choices)
+    }
+  } by {
+    states_are_true(self, other.choices)
+    no_less_forced(self, other.choices)
+  }
+
   joins = try @plan()
   var choices = List<Choice>(), state = start
   for at in 0..@walled.gaps.size {
+    invariant choices.size == at
+      and @are_first_choices(choices)
+      and @state_after(choices) == some(state)
+    invariant @least_force(state, at) is some(rest)
+      and @least_force(start, 0) == some(meter.total_force(choices) + rest)
+
     is_joined = joins[at][state.number()]
     choices.push(@choice(at, is_joined))
     state = @after(state, at, is_joined) else panic("the plan only makes choices that are allowed")
   }
 
+  proof states_are_true(self, choices)
   Reading { choices, stress: @open.line.stress }
 }

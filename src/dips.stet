@@ -1,6 +1,6 @@
 // The mouth can't close and open again within one syllable, so "piedra y agua" has to part on one
 // side of its y. This module chooses the side, and puts a wall there.
-part proofs/dips
+part proofs/dips, proofs/mouth
 
 import ./meter { Choice, Gap, Line, Reading }
 
@@ -157,12 +157,17 @@ fn place_for_wall(line: Line, dip: Dip) -> Size? {
   if best is some(at) and line.gaps[at] is :free(_) { at } else { none }
 }
 
+// Nothing changes, except that some free gaps become walls.
+pub spec fn only_adds_walls(walled: Line, line: Line) -> Bool {
+  walled.stress == line.stress
+    and walled.gaps.size == line.gaps.size
+    and every at, gap in line.gaps {
+      walled.gaps[at] == gap or gap is :free(_) and walled.gaps[at] is :wall
+    }
+}
+
 pub fn OpenLine.walled(self) -> Line {
-  // Nothing changes, except that some free gaps become walls.
-  claim result.stress == @line.stress and result.gaps.size == @line.gaps.size
-  claim every at, gap in @line.gaps {
-    result.gaps[at] == gap or gap is :free(_) and result.gaps[at] is :wall
-  }
+  claim only_adds_walls(result, @line)
 
   // The walls part every dip.
   claim every reading: Reading {

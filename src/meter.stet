@@ -53,7 +53,11 @@ pub fn Choice.license(self) -> License? {
   if @gap is :free(license) and license.joins == @is_joined { license } else { none }
 }
 
-pub fn Choice.force(self) -> Int { @license()?.force else 0 }
+pub fn Choice.force(self) -> Int {
+  claim result == force_of(self)
+
+  @license()?.force else 0
+}
 
 // One way to say a line, with a choice for each of its gaps.
 pub data Reading { choices: List<Choice>, stress: Size } where stress <= choices.size
@@ -99,7 +103,7 @@ pub spec fn force_of(choice: Choice) -> Int {
 
 pub spec fn total_force(choices: [Choice]) -> Int { choices.sum(choice => force_of(choice)) }
 
-spec fn split_count(choices: [Choice]) -> Int { choices.count(choice => not choice.is_joined) }
+pub spec fn split_count(choices: [Choice]) -> Int { choices.count(choice => not choice.is_joined) }
 
 // If `best` misses what's wanted, `other` misses it on the same side, and by at least as much.
 spec fn is_no_nearer(other: Int, best: Int, wanted: Int) -> Bool {

@@ -1,6 +1,7 @@
 // Checks one line against the length that it should have.
 import ./beats
 import ./cuts
+import ./dips
 import ./halves { Halves }
 import ./lengths { Measure }
 import ./meter { Length, Reading }
@@ -33,6 +34,12 @@ spec fn is_least_forced(best: Reading, read: verse.Verse) -> Bool {
   }
 }
 
+spec fn obeys_marks(reading: Reading, read: verse.Verse) -> Bool {
+  reading.choices.size == read.line.gaps.size and every at, gap in read.line.gaps {
+    if gap is :marked(mark) { reading.choices[at].is_joined == (mark is :join) }
+  }
+}
+
 pub fn check_for(text: Str, measure: Measure) -> Finding {
   match measure {
     :whole(length) => check(text, length)
@@ -46,6 +53,8 @@ fn uncounted(text: Str, problem: Problem) -> Finding {
 }
 
 fn fitting(line: verse.Verse, reading: Reading) -> Finding {
+  proved require line.is_consistent() and reading.choices.size == line.seams.size
+
   Finding {
     verdict: :fits(reading.length(), reading.syllables()),
     text: notation.show(line, reading),
@@ -132,11 +141,45 @@ fn check_halves(text: Str, wanted: Halves) -> Finding {
 }
 
 fn check_beats(text: Str) -> Finding {
+  // A line that can't be read, or can't have 11, gets the answer that it would without beats.
+  claim if verse.read(text) fails problem { result == uncounted(text, problem) }
+  claim if verse.read(text) returns read {
+    if read.line.best_reading(11).length() != 11 {
+      result == check(text, 11)
+    } else {
+      result.verdict is :fits(11, _) | :off_beat and result.last_word == some(read.last_word())
+    }
+  }
+
+  // It's off the beat only if no way to say it fits, and then it isn't rewritten.
+  claim if verse.read(text) returns read and result.verdict is not :fits(_, _) {
+    result.text == text and every other: Reading { not beats.Line(read).is_fitted_by(other) }
+  }
+
+  // The text, the licenses and the count are all those of one reading, and none is less forced.
+  claim if verse.read(text) returns read and result.verdict is :fits(_, _) {
+    beats.Line(read).best_reading() is some(best)
+      and result == fitting(read, best)
+      and read.can_be_said_as(best)
+      and obeys_marks(best, read)
+      and beats.Line(read).is_fitted_by(best)
+      and every other: Reading {
+        if beats.Line(read).is_fitted_by(other) {
+          meter.total_force(best.choices) <= meter.total_force(other.choices)
+        }
+      }
+  }
+
   line = verse.read(text) catch problem { return uncounted(text, problem) }
   plain = line.line.best_reading(beats.length)
-  if plain.length() != beats.length { return check(text, beats.length) }
-
   with_stresses = beats.Line(line)
+  prove every other: Reading {
+    if with_stresses.is_fitted_by(other) { plain.length() == beats.length }
+  } by {
+    prove if with_stresses.is_fitted_by(other) { dips.is_matched(other, line.line) }
+  }
+
+  if plain.length() != beats.length { return check(text, beats.length) }
   if with_stresses.best_reading() is some(reading) { return fitting(line, reading) }
 
   stressed = with_stresses.stressed_syllables(plain).map(syllable => "{syllable}").join(" ")

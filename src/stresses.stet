@@ -30,6 +30,8 @@ fn in_word(word: Word, is_last: Bool) -> List<Bool> {
 
 // For each of a line's vowels, whether it's stressed.
 pub fn in_line(words: [Word]) -> List<Bool> {
+  claim result.size == words.sum(word => word.vowels.size)
+
   var is_stressed = List<Bool>()
   for index, word in words { is_stressed.append(in_word(word, index == words.size - 1)) }
   is_stressed

@@ -84,6 +84,8 @@ pub fn read(text: Str) -> Verse {
       and result.line == result.open.walled()
   }
 
+  claim if succeeds { result.is_consistent() }
+
   written = words.split(text)
   spelled = spell(written)
   var gaps = List<Gap>(), seams = List<Seam>()

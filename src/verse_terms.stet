@@ -5,6 +5,13 @@ pub spec fn Verse.can_be_said_as(self, reading: meter.Reading) -> Bool {
   dips.is_way_to_say(reading, @open, @line)
 }
 
+// What code that's given a Verse relies on.
+pub spec fn Verse.is_consistent(self) -> Bool {
+  dips.only_adds_walls(@line, @open.line)
+    and @line.gaps.size == @seams.size == vowel_count(@spelled) - 1
+    and are_in_order(@seams, @written.words)
+}
+
 // The line's vowels are numbered from 0, and the gap before the vowel n is the gap n - 1.
 spec fn vowel_count(spelled: [spelling.Word]) -> Int { spelled.sum(word => word.vowels.size) }
 
