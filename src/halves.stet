@@ -73,7 +73,7 @@ fn Survey.first_tally(self, open: OpenLine, cut: Cut) -> Tally {
   walled_until = dip?.fall else shared
   anew_from = if dip is some(whole) and whole.rise < cut.at { whole.fall } else { shared }
 
-  var tally = Tally {}
+  var tally = Tally()
   tally.add_between(@walled, 0, walled_until)
   tally.add_between(@open, walled_until, anew_from)
   end = first_half(open, cut, from: anew_from).walled()
@@ -87,7 +87,7 @@ fn Survey.second_tally(self, open: OpenLine, cut: Cut) -> Tally {
   stress = open.line.stress
   walled_from = if @dip_of_vowel[start] is some(dip) { min(dip.rise + 1, stress) } else { start }
 
-  var tally = Tally {}
+  var tally = Tally()
   tally.add_between(@open, start, walled_from)
   tally.add_between(@walled, walled_from, stress)
   tally

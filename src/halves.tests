@@ -40,10 +40,10 @@ test "the nearest counts miss by least in total, at the earliest of equal cuts" 
   expect counted("Macarena", 7, 7) is none
 }
 
-fn tally_of(half: OpenLine) -> Tally {
-  var tally = Tally {}
+fn expect_tally_of(found: Tally, half: OpenLine) {
+  var tally = Tally()
   for gap in half.walled().gaps[..half.line.stress] { tally.add(gap) }
-  tally
+  expect found.splits == tally.splits and found.licenses == tally.licenses
 }
 
 test "the survey tallies each half as if it had been read" (seed: u64) {
@@ -52,7 +52,7 @@ test "the survey tallies each half as if it had been read" (seed: u64) {
   line = verse.read(text) catch :nothing_to_join(_) | :two_marks(_) { return }
   survey = Survey(line.open)
   for cut in cuts.permitted(line) {
-    expect survey.first_tally(line.open, cut) == tally_of(first_half(line.open, cut))
-    expect survey.second_tally(line.open, cut) == tally_of(second_half(line.open, cut))
+    expect_tally_of(survey.first_tally(line.open, cut), first_half(line.open, cut))
+    expect_tally_of(survey.second_tally(line.open, cut), second_half(line.open, cut))
   }
 }

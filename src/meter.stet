@@ -1,6 +1,6 @@
 // Counts a line's syllables, and finds its least forced reading. A line is only the gaps between
 // its vowels here: every gap that isn't joined begins a new syllable.
-part proofs/meter
+part proofs/meter, proofs/least_force
 
 pub type Mark = join | split
 
@@ -121,6 +121,8 @@ fn natural_choices(gaps: [Gap]) -> List<Choice> {
 }
 
 pub fn Line.natural_reading(self) -> Reading {
+  claim result.length() == natural_splits(@gaps[..@stress]) + 2
+
   Reading { choices: natural_choices(@gaps), stress: @stress }
 }
 
@@ -148,6 +150,10 @@ pub fn Line.best_reading(self, length: Length) -> Reading {
     }
   }
 
+  // Its force can be told from how many gaps there are of each kind.
+  claim least_force(@gaps[..@stress], length - 2)
+    == if result.length() == length { some(total_force(result.choices)) } else { none }
+
   // A license after the last stress wouldn't change the length.
   counted = choose(@gaps[..@stress], length - 2)
   spec chosen = counted
@@ -172,9 +178,13 @@ fn choose(gaps: [Gap], wanted_splits: Int) -> List<Choice> {
     if are_choices_for(other, gaps) { is_no_better(other, result, wanted_splits) }
   }
 
+  claim least_force(gaps, wanted_splits)
+    == if split_count(result) == wanted_splits { some(total_force(result)) } else { none }
+
   var choices = natural_choices(gaps)
   var count = splits(choices)
   must_join = count > wanted_splits
+  prove count == natural_splits(gaps)
   for force in 1..greatest_force + 1 {
     invariant are_choices_for(choices, gaps) and count == split_count(choices)
     invariant if must_join { count >= wanted_splits } else { count <= wanted_splits }
@@ -192,6 +202,7 @@ fn choose(gaps: [Gap], wanted_splits: Int) -> List<Choice> {
 
       if count == wanted_splits {
         proof mildest_first_is_best(choices, gaps, must_join, force, wanted_splits)
+        proof force_by_counting(choices, gaps, must_join, force, wanted_splits)
         return choices
       }
 
@@ -203,5 +214,6 @@ fn choose(gaps: [Gap], wanted_splits: Int) -> List<Choice> {
   }
 
   proof mildest_first_is_best(choices, gaps, must_join, greatest_force + 1, wanted_splits)
+  proof force_by_counting(choices, gaps, must_join, greatest_force + 1, wanted_splits)
   choices
 }

@@ -3,7 +3,7 @@ import ./meter { Line }
 test "a tally weighs part of a line as its best reading does" (gaps: List<Gap>, from: u8, to: u8) {
   end = Int(to) % (gaps.size + 1)
   start = Int(from) % (end + 1)
-  var tally = Tally {}
+  var tally = Tally()
   tally.add_between(Totals(gaps), start, end)
 
   line = Line { gaps: gaps[start..], stress: end - start }
