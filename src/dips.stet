@@ -1,6 +1,6 @@
 // The mouth can't close and open again within one syllable, so "piedra y agua" has to part on one
 // side of its y. This module chooses the side, and puts a wall there.
-part proofs/dips, proofs/mouth
+part proofs/dips, proofs/mouth, proofs/parts
 
 import ./meter { Choice, Gap, Line, Reading }
 
@@ -10,7 +10,7 @@ pub data OpenLine { line: Line, openness: List<Int> } where openness.size == lin
 // The mouth closes across the gap `fall`, and stays as it is until it opens across the gap `rise`.
 pub data Dip { fall: Size, rise: Size }
 
-spec fn is_dip(dip: Dip, openness: [Int]) -> Bool {
+pub spec fn is_dip(dip: Dip, openness: [Int]) -> Bool {
   dip.fall < dip.rise < openness.size - 1
     and openness[dip.fall] > openness[dip.fall + 1]
     and openness[dip.rise] < openness[dip.rise + 1]
@@ -83,10 +83,35 @@ fn find_dips(openness: [Int]) -> List<Dip> {
   dips
 }
 
-// For each vowel, the dip that it's at the bottom of.
+// The vowel is at the bottom of the dip.
+pub spec fn is_inside(vowel: Int, dip: Dip, open: OpenLine) -> Bool {
+  is_dip(dip, open.openness) and dip.fall < vowel <= dip.rise
+}
+
+pub spec fn is_outside_dips(vowel: Int, open: OpenLine) -> Bool {
+  every dip: Dip { not is_inside(vowel, dip, open) }
+}
+
+pub spec fn are_dips_of_vowels(found: [Dip?], open: OpenLine) -> Bool {
+  found.size == open.openness.size and every vowel, place in found {
+    if place is some(dip) { is_inside(vowel, dip, open) } else { is_outside_dips(vowel, open) }
+  }
+}
+
 pub fn OpenLine.dip_of_each_vowel(self) -> List<Dip?> {
+  claim are_dips_of_vowels(result, self)
+
   var found: List<Dip?> = List.filled(@openness.size, none)
-  for dip in find_dips(@openness) {
+  dips = find_dips(@openness)
+  for index, dip in dips {
+    invariant found.size == @openness.size and every vowel, place in found {
+      if place is some(done) {
+        is_inside(vowel, done, self)
+      } else {
+        every done in dips[..index] { not is_inside(vowel, done, self) }
+      }
+    }
+
     for vowel in dip.fall + 1..dip.rise + 1 { found[vowel] = dip }
   }
 
@@ -134,6 +159,10 @@ fn suitability(gap: Gap, is_after_stress: Bool) -> Int {
 fn place_for_wall(line: Line, dip: Dip) -> Size? {
   require dip.fall < dip.rise < line.gaps.size
   claim if result is some(at) { is_best_place(at, dip, line) and line.gaps[at] is :free(_) }
+  claim every at in dip.fall..dip.rise + 1 {
+    if is_best_place(at, dip, line) and line.gaps[at] is :free(_) { result == some(at) }
+  }
+
   claim if result is none and must_part(dip, line.gaps) { is_closed(dip, line.gaps) }
 
   var best: Size? = none, best_score = 0
@@ -169,6 +198,9 @@ pub spec fn only_adds_walls(walled: Line, line: Line) -> Bool {
 pub fn OpenLine.walled(self) -> Line {
   claim only_adds_walls(result, @line)
 
+  // Each dip's wall depends on nothing outside that dip.
+  claim every at, gap in @line.gaps { result.gaps[at] == walled_gap(at, self) }
+
   // The walls part every dip.
   claim every reading: Reading {
     if meter.is_reading_of(reading, result) { is_way_to_say(reading, self, result) }
@@ -183,6 +215,12 @@ pub fn OpenLine.walled(self) -> Line {
   dips = find_dips(@openness)
   for index, dip in dips {
     invariant has_only_best_walls(gaps, self)
+    invariant every done in dips[..index] {
+      every at in done.fall..done.rise + 1 {
+        if is_best_place(at, done, @line) and @line.gaps[at] is :free(_) { gaps[at] is :wall }
+      }
+    }
+
     invariant every done in dips[..index] {
       if must_part(done, @line.gaps) { is_closed(done, gaps) }
     }

@@ -11,7 +11,10 @@ pub spec fn offered(gaps: [Gap], joins: Bool, force: Int) -> Int {
 pub spec fn mildest_from(force: Int, gaps: [Gap], joins: Bool, needed: Int) -> Int? {
   decreases greatest_force + 1 - force
 
-  if force > greatest_force { return if needed == 0 { 0 } else { none } }
+  if force > greatest_force {
+    return if needed == 0 { 0 } else { none }
+  }
+
   taken = min(needed, offered(gaps, joins, force))
   taken * force + try mildest_from(force + 1, gaps, joins, needed - taken)
 }
@@ -30,7 +33,8 @@ spec fn total_from(force: Int, choices: [Choice]) -> Int {
 }
 
 spec fn are_mildest(choices: [Choice], gaps: [Gap], joins: Bool, limit: Int) -> Bool {
-  are_choices_for(choices, gaps) and every choice in choices { is_taken_up_to(choice, joins, limit) }
+  are_choices_for(choices, gaps)
+    and every choice in choices { is_taken_up_to(choice, joins, limit) }
 }
 
 proof fn count_one_force(choices: [Choice], gaps: [Gap], joins: Bool, limit: Int, force: Int) {
@@ -39,13 +43,26 @@ proof fn count_one_force(choices: [Choice], gaps: [Gap], joins: Bool, limit: Int
   spec taken = count_from(force, choices) - count_from(force + 1, choices)
   claim total_from(force, choices) == taken * force + total_from(force + 1, choices)
   claim 0 <= taken <= offered(gaps, joins, force)
-  claim if force < limit { taken == offered(gaps, joins, force) } else { count_from(force + 1, choices) == 0 }
+  claim if force < limit {
+    taken == offered(gaps, joins, force)
+  } else {
+    count_from(force + 1, choices) == 0
+  }
 
-  if gaps.size > 0 { count_one_force(choices[..gaps.size - 1], gaps[..gaps.size - 1], joins, limit, force) }
+  if gaps.size > 0 {
+    count_one_force(choices[..gaps.size - 1], gaps[..gaps.size - 1], joins, limit, force)
+  }
 }
 
 // `short` more licenses are needed than were taken, so there were no more to take.
-proof fn count_each_force(choices: [Choice], gaps: [Gap], joins: Bool, limit: Int, force: Int, short: Int) {
+proof fn count_each_force(
+  choices: [Choice],
+  gaps: [Gap],
+  joins: Bool,
+  limit: Int,
+  force: Int,
+  short: Int,
+) {
   require are_mildest(choices, gaps, joins, limit) and 1 <= force <= greatest_force + 1
   require short == 0 or short > 0 and limit > greatest_force
   decreases greatest_force + 1 - force
@@ -60,17 +77,22 @@ proof fn count_each_force(choices: [Choice], gaps: [Gap], joins: Bool, limit: In
 
 proof fn count_splits(choices: [Choice], gaps: [Gap], joins: Bool, limit: Int) {
   require are_mildest(choices, gaps, joins, limit)
-  claim split_count(choices) == natural_splits(gaps) + if joins { -count_from(1, choices) } else { count_from(1, choices) }
+  claim split_count(choices)
+    == natural_splits(gaps) + if joins { -count_from(1, choices) } else { count_from(1, choices) }
   claim total_force(choices) == total_from(1, choices)
 
-  if gaps.size > 0 { count_splits(choices[..gaps.size - 1], gaps[..gaps.size - 1], joins, limit) }
+  if gaps.size > 0 {
+    count_splits(choices[..gaps.size - 1], gaps[..gaps.size - 1], joins, limit)
+  }
 }
 
 proof fn force_by_counting(choices: [Choice], gaps: [Gap], joins: Bool, limit: Int, wanted: Int) {
   require are_mildest(choices, gaps, joins, limit) and joins == (natural_splits(gaps) > wanted)
 
   spec short = if joins { split_count(choices) - wanted } else { wanted - split_count(choices) }
+
   require short == 0 or short > 0 and limit > greatest_force
+
   claim least_force(gaps, wanted) == if short == 0 { some(total_force(choices)) } else { none }
 
   count_splits(choices, gaps, joins, limit)
