@@ -199,7 +199,7 @@ pub fn OpenLine.walled(self) -> Line {
   claim only_adds_walls(result, @line)
 
   // Each dip's wall depends on nothing outside that dip.
-  claim every at, gap in @line.gaps { result.gaps[at] == walled_gap(at, self) }
+  claim every at, gap in result.gaps { gap == walled_gap(at, self) }
 
   // The walls part every dip.
   claim every reading: Reading {

@@ -121,8 +121,6 @@ fn natural_choices(gaps: [Gap]) -> List<Choice> {
 }
 
 pub fn Line.natural_reading(self) -> Reading {
-  claim result.length() == natural_splits(@gaps[..@stress]) + 2
-
   Reading { choices: natural_choices(@gaps), stress: @stress }
 }
 

@@ -1,0 +1,91 @@
+// Why the survey tallies each half as if it had been walled and read as a line of its own.
+part of halves
+
+spec fn Survey.is_of(self, open: OpenLine) -> Bool {
+  @open.gaps == open.line.gaps
+    and dips.are_dips_of_vowels(@dip_of_vowel, open)
+    and @walled.gaps.size == open.line.gaps.size
+    and every at, gap in @walled.gaps { gap == dips.walled_gap(at, open) }
+}
+
+// They're the half's gaps before its last stress, with its own walls.
+spec fn are_counted_gaps(gaps: [Gap], half: OpenLine) -> Bool {
+  gaps.size == half.line.stress and every at, gap in gaps { gap == dips.walled_gap(at, half) }
+}
+
+spec fn is_dip_of(vowel: Int, found: Dip?, open: OpenLine) -> Bool {
+  if found is some(dip) {
+    dips.is_inside(vowel, dip, open)
+  } else {
+    dips.is_outside_dips(vowel, open)
+  }
+}
+
+proof fn walls_of_first_half(
+  open: OpenLine,
+  cut: Cut,
+  found: Dip?,
+  walled_until: Size,
+  anew_from: Size,
+) {
+  require cut.at < open.line.stress and is_dip_of(cut.shared_gaps(), found, open)
+  require walled_until == (found?.fall else cut.shared_gaps())
+  require anew_from
+    == if found is some(dip) and dip.rise < cut.at { dip.fall } else { cut.shared_gaps() }
+
+  spec half = first_half(open, cut)
+  spec end = first_half(open, cut, anew_from)
+  claim every at in 0..walled_until { dips.walled_gap(at, half) == dips.walled_gap(at, open) }
+  claim every at in walled_until..anew_from { dips.walled_gap(at, half) == open.line.gaps[at] }
+  claim every at in anew_from..cut.at {
+    dips.walled_gap(at, half) == dips.walled_gap(at - anew_from, end)
+  }
+
+  if found is some(dip) {
+    dips.dips_are_apart(open, dip)
+    if dip.rise >= cut.at { dips.broken_dip(half, open, 0, dip) }
+  }
+
+  dips.same_walls(half, open, 0, 0, walled_until)
+  dips.stays_outside_dips(half, open, walled_until)
+  dips.same_walls(end, half, anew_from, 0, cut.at - anew_from)
+}
+
+proof fn walls_of_second_half(open: OpenLine, cut: Cut, found: Dip?, walled_from: Size) {
+  spec start = cut.at + 1
+  spec stress = open.line.stress
+
+  require cut.at < stress and is_dip_of(start, found, open)
+  require walled_from == if found is some(dip) { min(dip.rise + 1, stress) } else { start }
+
+  spec half = second_half(open, cut)
+  claim every at in start..walled_from { dips.walled_gap(at - start, half) == open.line.gaps[at] }
+  claim every at in walled_from..stress {
+    dips.walled_gap(at - start, half) == dips.walled_gap(at, open)
+  }
+
+  if found is some(dip) {
+    dips.dips_are_apart(open, dip)
+    dips.broken_dip(half, open, start, dip)
+  }
+
+  if walled_from < stress {
+    dips.same_walls(half, open, start, walled_from - start, half.line.gaps.size)
+  }
+}
+
+proof fn weigh_half(half: OpenLine, length: Length) {
+  spec best = half.walled().best_reading(length)
+  claim every gaps: List<Gap> {
+    if are_counted_gaps(gaps, half) {
+      meter.least_force(gaps, length - 2)
+        == if is_way_to_count(best, half, length) {
+          some(meter.total_force(best.choices))
+        } else {
+          none
+        }
+    }
+  } by {
+    prove if are_counted_gaps(gaps, half) { gaps == half.walled().gaps[..half.line.stress] }
+  }
+}
