@@ -4,7 +4,7 @@ import ./phrases { Phrase }
 fn words_before_cuts(text: Str) -> List<Text> {
   line = verse.read(text)
   permitted(line).map(cut => {
-    word = line.written.words[line.seams[cut.at].word - 1].text
+    word = line.written.words[cut.word - 1].text
     if cut.is_weak { "{word} (weak)" } else { word }
   })
 }
@@ -28,7 +28,7 @@ test "a line has one ||, between two words" {
 fn expect_lines_of_their_own(phrase: Phrase) {
   line = verse.read(phrase.text()) catch :nothing_to_join(_) | :two_marks(_) { return }
   for cut in permitted(line) {
-    (first, second) = phrase.cut_before(line.seams[cut.at].word)
+    (first, second) = phrase.cut_before(cut.word)
     expect halves.first_half(line.open, cut) == verse.read(first).open
     expect halves.second_half(line.open, cut) == verse.read(second).open
   }

@@ -14,6 +14,7 @@ pub Halves is Shown {
 
 // A place where a line may be cut.
 pub data Cut {
+  word: Size,         // the second half's first word
   at: Size,           // the gap between the halves
   is_weak: Bool,      // it needs a license
   stress: Size,       // the first half's last stressed vowel
@@ -87,6 +88,9 @@ pub spec fn Division.is_as_good_as(self, other: Division) -> Bool {
 
 // The whole line's reading, with the cut among its choices.
 pub fn Division.reading(self) -> Reading {
+  claim result.choices == @first.choices + [@cut.choice()] + @second.choices
+  claim meter.total_force(result.choices) == @force()
+
   choices = @first.choices + [@cut.choice()] + @second.choices
   Reading { choices, stress: @first.choices.size + 1 + @second.stress }
 }

@@ -8,7 +8,7 @@ fn divided(text: Str, first: Length, second: Length) -> (Size, List<meter.Licens
   line = verse.read(text)
   division = try best_division(line.open, cuts.permitted(line), Halves { first, second })
   taken = division.reading().choices.filter_map(choice => choice.license())
-  (line.seams[division.cut.at].word, taken)
+  (division.cut.word, taken)
 }
 
 test "each half has its own ending, and nothing joins across the cut" {
@@ -31,7 +31,7 @@ test "of equally forced cuts, the earliest is taken" {
 fn counted(text: Str, first: Length, second: Length) -> (Size, Int, Int)? {
   line = verse.read(text)
   counts = try nearest_counts(line.open, cuts.permitted(line), Halves { first, second })
-  (line.seams[counts.cut.at].word, counts.first, counts.second)
+  (counts.cut.word, counts.first, counts.second)
 }
 
 test "the nearest counts miss by least in total, at the earliest of equal cuts" {

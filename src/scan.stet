@@ -2,7 +2,7 @@
 import ./beats
 import ./cuts
 import ./dips
-import ./halves { Halves }
+import ./halves { Division, Halves }
 import ./lengths { Measure }
 import ./meter { Length, Reading }
 import ./notation
@@ -117,9 +117,48 @@ fn check(text: Str, length: Length) -> Finding {
 }
 
 fn check_halves(text: Str, wanted: Halves) -> Finding {
+  // A line that doesn't fit is never rewritten.
+  claim if result.verdict is not :fits_in_halves(_) { result.text == text }
+
+  // The reasons not to count it are the whole line's, and then a misplaced ||.
+  claim if verse.read(text) fails problem { result == uncounted(text, problem) }
+  claim if verse.read(text) returns read {
+    if cuts.has_misplaced_cut(read.written) {
+      result == uncounted(text, :misplaced_cut)
+    } else {
+      (result.verdict == :fits_in_halves(wanted) or result.verdict is :no_cut_fits)
+        and result.last_word == some(read.last_word())
+    }
+  }
+
+  // It's said not to fit only if no way to say its halves does, at any permitted cut.
+  claim if verse.read(text) returns read
+      and cuts.permitted(read) returns permitted
+      and result.verdict is :no_cut_fits {
+    every other: Division {
+      not (permitted.has(other.cut) and other.fits(read.open, wanted))
+    }
+  }
+
+  // The text and the licenses are those of one division, and no other is better.
+  claim if verse.read(text) returns read
+      and cuts.permitted(read) returns permitted
+      and result.verdict is :fits_in_halves(_) {
+    halves.best_division(read.open, permitted, wanted) is some(best)
+      and permitted.has(best.cut)
+      and best.fits(read.open, wanted)
+      and obeys_marks(best.reading(), read)
+      and result.text == notation.show(read, best.reading(), best.cut.at)
+      and result.notes == notation.licenses(read, best.reading())
+      and every other: Division {
+        if permitted.has(other.cut) and other.fits(read.open, wanted) { best.is_as_good_as(other) }
+      }
+  }
+
   line = verse.read(text) catch problem { return uncounted(text, problem) }
   permitted = cuts.permitted(line) catch problem { return uncounted(text, problem) }
   if halves.best_division(line.open, permitted, wanted) is some(division) {
+    proof halves.keeps_marks(division, line.open, wanted)
     reading = division.reading()
     return Finding {
       verdict: :fits_in_halves(wanted),
@@ -130,7 +169,7 @@ fn check_halves(text: Str, wanted: Halves) -> Finding {
   }
 
   reason = if halves.nearest_counts(line.open, permitted, wanted) is some(counts) {
-    word = line.written.words[line.seams[counts.cut.at].word - 1]
+    word = line.written.words[counts.cut.word - 1]
     "it counts {counts.first}+{counts.second}, cut after \"{word.text}\""
   } else {
     "it has no place for a cut"

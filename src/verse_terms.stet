@@ -10,10 +10,14 @@ pub spec fn Verse.is_consistent(self) -> Bool {
   dips.only_adds_walls(@line, @open.line)
     and @line.gaps.size == @seams.size == vowel_count(@spelled) - 1
     and are_in_order(@seams, @written.words)
+    and @line.stress == vowel_count(@spelled[..@spelled.size - 1]) + @last_word().stress
+    and every index in 0..@spelled.size {
+      has_marks_of(@line.gaps, vowel_count(@spelled[..index]), @written.words, @spelled, index)
+    }
 }
 
 // The line's vowels are numbered from 0, and the gap before the vowel n is the gap n - 1.
-spec fn vowel_count(spelled: [spelling.Word]) -> Int { spelled.sum(word => word.vowels.size) }
+pub spec fn vowel_count(spelled: [spelling.Word]) -> Int { spelled.sum(word => word.vowels.size) }
 
 spec fn are_spellings_of(spelled: [spelling.Word], written: [words.Word]) -> Bool {
   spelled.size == written.size and every index, word in written {

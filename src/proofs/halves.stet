@@ -89,3 +89,14 @@ proof fn weigh_half(half: OpenLine, length: Length) {
     prove if are_counted_gaps(gaps, half) { gaps == half.walled().gaps[..half.line.stress] }
   }
 }
+
+// A division that fits keeps to every mark of the whole line, unless it's cut at a join.
+pub proof fn keeps_marks(division: Division, open: OpenLine, wanted: Halves) {
+  require is_cut_of(division.cut, open) and division.fits(open, wanted)
+  require open.line.gaps[division.cut.at] is not :marked(:join)
+
+  spec choices = division.first.choices + [division.cut.choice()] + division.second.choices
+  claim choices.size == open.line.gaps.size and every at, gap in open.line.gaps {
+    if gap is :marked(mark) { choices[at].is_joined == (mark is :join) }
+  }
+}
