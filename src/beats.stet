@@ -146,6 +146,7 @@ fn Line.plan(self) -> List<[Bool; state_count]>? {
   }
 
   for at in reverse 0..joins.size {
+    // `forces` is right for the vowel that the search has come back to.
     invariant joins.size == @walled.gaps.size and @are_least_forces(forces, at)
     invariant every done in at..joins.size { @are_best_joins(joins[done], done) }
 
@@ -200,6 +201,9 @@ pub fn Line.best_reading(self) -> Reading? {
 
     is_joined = joins[at][state.number()]
     choices.push(@choice(at, is_joined))
+
+    // The panic can't be reached.
+    prove @after(state, at, is_joined) is not none
     state = @after(state, at, is_joined) else panic("the plan only makes choices that are allowed")
   }
 

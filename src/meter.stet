@@ -182,7 +182,6 @@ fn choose(gaps: [Gap], wanted_splits: Int) -> List<Choice> {
   var choices = natural_choices(gaps)
   var count = splits(choices)
   must_join = count > wanted_splits
-  prove count == natural_splits(gaps)
   for force in 1..greatest_force + 1 {
     invariant are_choices_for(choices, gaps) and count == split_count(choices)
     invariant if must_join { count >= wanted_splits } else { count <= wanted_splits }

@@ -212,6 +212,8 @@ fn check_beats(text: Str) -> Finding {
   line = verse.read(text) catch problem { return uncounted(text, problem) }
   plain = line.line.best_reading(beats.length)
   with_stresses = beats.Line(line)
+
+  // The walls lose no length, so a line that can have the beats has 11 without them.
   prove every other: Reading {
     if with_stresses.is_fitted_by(other) { plain.length() == beats.length }
   } by {

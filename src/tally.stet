@@ -50,7 +50,6 @@ pub fn Totals.new(gaps: [Gap]) -> Totals {
   before.push(tally)
   for at, gap in gaps {
     invariant before.size == at + 1 and tally.gaps == gaps[..at]
-    invariant every done, earlier in before { earlier.gaps == gaps[..done] }
 
     tally.add(gap)
     before.push(tally)
@@ -92,6 +91,7 @@ pub fn Tally.least_force(self, length: Length) -> Size? {
   must_join = @natural_length() > length
   var needed = (length - @natural_length()).abs(), total = 0
   for force in 1..greatest_force + 1 {
+    // No round adds more than the greatest force for each gap, so the total can't overflow.
     invariant needed >= 0 and 0 <= total <= (force - 1) * greatest_force * Size.max_items()
     invariant meter.least_force(@gaps, length - 2)
       == if meter.mildest_from(force, @gaps, must_join, needed) is some(rest) {

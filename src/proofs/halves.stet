@@ -41,13 +41,10 @@ proof fn walls_of_first_half(
     dips.walled_gap(at, half) == dips.walled_gap(at - anew_from, end)
   }
 
-  if found is some(dip) {
-    dips.dips_are_apart(open, dip)
-    if dip.rise >= cut.at { dips.broken_dip(half, open, 0, dip) }
-  }
-
+  // The half has the line's walls, then none in a dip that the cut breaks, and then its ending's.
+  if found is some(dip) { dips.dips_are_apart(open, dip) }
   dips.same_walls(half, open, 0, 0, walled_until)
-  dips.stays_outside_dips(half, open, walled_until)
+  if found is some(dip) and dip.rise >= cut.at { dips.broken_dip(half, open, 0, dip) }
   dips.same_walls(end, half, anew_from, 0, cut.at - anew_from)
 }
 
@@ -64,11 +61,8 @@ proof fn walls_of_second_half(open: OpenLine, cut: Cut, found: Dip?, walled_from
     dips.walled_gap(at - start, half) == dips.walled_gap(at, open)
   }
 
-  if found is some(dip) {
-    dips.dips_are_apart(open, dip)
-    dips.broken_dip(half, open, start, dip)
-  }
-
+  // The half has no wall in a dip that the cut breaks, and the line's walls after that.
+  if found is some(dip) { dips.broken_dip(half, open, start, dip) }
   if walled_from < stress {
     dips.same_walls(half, open, start, walled_from - start, half.line.gaps.size)
   }
@@ -85,8 +79,6 @@ proof fn weigh_half(half: OpenLine, length: Length) {
           none
         }
     }
-  } by {
-    prove if are_counted_gaps(gaps, half) { gaps == half.walled().gaps[..half.line.stress] }
   }
 }
 

@@ -53,14 +53,6 @@ proof fn same_place(piece: OpenLine, whole: OpenLine, shift: Int, dip: Dip, at: 
   require dip.fall < dip.rise and has_gaps_of(piece, whole, shift, dip.fall, dip.rise + 1)
   claim is_best_place(at, dip, piece.line)
     == is_best_place(shift + at, shifted(dip, shift), whole.line)
-
-  prove every gap in dip.fall..dip.rise + 1 {
-    score_at(gap, piece.line) == score_at(shift + gap, whole.line)
-  }
-
-  prove every gap in shift + dip.fall..shift + dip.rise + 1 {
-    score_at(gap - shift, piece.line) == score_at(gap, whole.line)
-  }
 }
 
 proof fn same_wall(piece: OpenLine, whole: OpenLine, shift: Int, from: Int, to: Int, at: Int) {
@@ -108,19 +100,9 @@ pub proof fn broken_dip(piece: OpenLine, whole: OpenLine, shift: Int, dip: Dip) 
     if is_dip(other, piece.openness) {
       shift + other.rise < dip.fall or shift + other.fall > dip.rise
     }
-  } by {
-    same_dip(piece, whole, shift, other)
-    dips_are_apart(whole, dip)
   }
 
   claim every at, gap in piece.line.gaps {
     if dip.fall <= shift + at <= dip.rise { walled_gap(at, piece) == gap }
-  }
-}
-
-pub proof fn stays_outside_dips(piece: OpenLine, whole: OpenLine, vowel: Int) {
-  require has_vowels_of(piece, whole, 0) and is_outside_dips(vowel, whole)
-  claim every dip: Dip { not is_inside(vowel, dip, piece) } by {
-    if is_dip(dip, piece.openness) { same_dip(piece, whole, 0, dip) }
   }
 }
