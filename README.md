@@ -27,6 +27,9 @@ Build it with `stet release -o out/verso`. Then give it a UTF-8 file, or a poem 
 
 - `-n 8` asks for eight syllables in every line. A list, such as `-n 7,5` for a seguidilla or
   `-n 7,11,7,7,11` for a lira, goes round within each stanza.
+- `-n 7+7` asks for two halves of seven, as in an alexandrine. Any length in a list may have halves,
+  as in `-n 5+5,5`.
+- `--rhythm` also checks the beats of each line that should have 11.
 - `--seseo` lets z and a soft c rhyme with s, as in *cruz* and *Jesús*, or *fasces* and *haces*.
 - Blank lines part the stanzas. A line that begins with `#`, such as a title, isn't counted.
 - `8 (7+1)` is seven syllables, plus one for ending on the stress.
@@ -52,6 +55,36 @@ reading is printed in these same marks, so it can be pasted back into the poem t
 
 A diaeresis never moves the stress, and stands only on i or u. So write `oír` and `po·eta`, not
 `oïr` and `poëta`.
+
+## Halves and beats
+
+With halves, a line is cut between two words, never at a join, and each half is read as a line of
+its own, with its own ending. The reading shows the cut as `||`. A cut after an unstressed word is a
+license, a *weak cut*, and weighs more than any other. Write `||` yourself to fix the cut, once and
+between two words. Without halves, it's a plain break. If no cut fits, the count reads NO FIT.
+
+    line  count      rhyme  reading
+       1  7+7        -      y‿un huer·to cla·ro don·de || ma·du·ra‿el li·mo·ne·ro;
+                              weak cut: donde || madura
+       2  NO FIT     -      Los suspiros se escapan de su boquita de fresa,
+                              not 7+7: it counts 7+8, cut after "escapan"
+
+With `--rhythm`, a line of 11 has to be stressed on syllable 6, or on both 4 and 8, and licenses are
+chosen to put the stresses there. If none can, the count reads OFF BEAT. Other lengths, and halves,
+aren't checked for beats.
+
+       1  OFF BEAT   -      que en la madrugada sale a la calle
+                              off beat: it's stressed on 5 7 10, and needs 6, or 4 and 8
+
+These words are unstressed, ignoring capitals, `·` and `~`, unless they end a line or a half:
+
+    el la lo los las al del a ante con contra de desde en entre hacia hasta
+    para por sin sobre tras me te se le les nos os mi mis tu tus su sus y e o u
+    ni que si pero sino mas pues aunque porque como cuando donde quien tan
+
+Spelling alone decides. So the verbs *para* and *como* and the nouns *sobre* and *sino* are taken as
+unstressed, and *bajo* and *nuestro* always as stressed. A word in -mente also has the stress of the
+part before, even if it's no adverb (*clemente*).
 
 ## Words to write out
 
@@ -86,7 +119,7 @@ Each of these is proved for every poem and length. The numbers are those of the 
 3. **A line that fits** has exactly the length that was asked for, and no reading of that length is
    less forced. Its text, its count and the names of its licenses all come from that one reading.
    Only tested: which license a place needs, the order of the licenses' weights, and the words that
-   are quoted after a license's name.
+   are quoted after a license's name. Halves and beats are below.
 4. **A line that doesn't fit** is called too short or too long only if every reading is, and it's
    passed to the report as it was written. A reading may join or part any two vowels that have no
    consonant or mark between them, with one limit: a vowel between two more open ones, like the í
@@ -111,6 +144,19 @@ Each of these is proved for every poem and length. The numbers are those of the 
    numerals are exactly those described above. Only tested: which abbreviations are on the list, the
    wording of the note, and that it quotes the word as written.
 
+Rules 1, 3 and 4 are proved for halves and beats too:
+
+- **Halves.** A line fits if and only if its halves can have their lengths at some permitted cut.
+  The reading that's printed obeys the marks, has the least total weight, and has the earliest cut
+  of equals. The permitted cuts are just those described above, and so are the lines that are
+  refused for their `||`. Only tested: finding `||` in the text, which words are unstressed, that a
+  half's vowels meet as they would in a line of their own, and the counts under NO FIT.
+- **Beats.** A line fits if and only if some reading that obeys the marks has 11 and the beats,
+  whichever side its closed vowels part on, and no such reading is less forced than the one that's
+  printed. A line that can't have 11 gets the answer that it would without `--rhythm`. Only tested:
+  which vowels are stressed, which of two equal readings is printed, and the stresses that are
+  listed under OFF BEAT.
+
 It's also proved that each line of verse is checked once, in order, against the length for its place
 in its stanza, that the two totals count those lines, and that no index or sum in the program's own
 code can crash it. That leaves out the libraries, and running out of memory.
@@ -118,9 +164,10 @@ code can crash it. That leaves out the libraries, and running out of memory.
 The proofs begin at a line's characters, after the text is split into lines, invisible characters
 are dropped and accents are composed. They end before the report is laid out. Those steps are only
 tested, and so are telling verse from titles and ornaments, parting the stanzas, going round the
-list of lengths, the options and the exit codes. No rule above relies on a check at run time.
+list of lengths, the options and the exit codes. Rules 8 and 9 are only tested, and the speed in
+rule 9 was measured by hand. No rule above relies on a check at run time.
 
-The tests use classic poems, compare the search with trying every way to say a line, compare the
-report's letters with a plain model, and read generated lines' printed readings back in.
+The tests use classic poems, compare the searches with trying every way to say or cut a line,
+compare the report's letters with a plain model, and read generated lines' printed readings back in.
 
 NOTES.md has the open questions, and the finer rules.
