@@ -2,13 +2,12 @@
 
 ## Open questions
 
-- **Has "demente" a beat on "de"?** The part before -mente is taken as a word, so it has no stress
-  if it's an unstressed one (demente, lamente). Any other part has one, even in "clemente".
-- **Should a diaeresis be ignored in an unstressed word?** Only capitals, `·` and `~` are, so the
-  "mï" of `mï alma` has a beat, and the "mi" of `mi | alma` has none.
-- **With `--rhythm`, what should it weigh to part a closed vowel on its other side?** It weighs the
-  licenses that it takes, so `ca~í·a` and `ca·í~a` are equals, and `blanca‿o | azul` is a hiatus.
-  Of those equals the first is printed, where without `--rhythm` it's the second.
+- **Should a brief reading still paste back?** The ticket leaves out every sign that has no license,
+  but `te | adora mi alma` would then be read another way, and `la_hiedra del muro` wouldn't fit 5.
+  Rule 8 is kept, so such a line shows the signs that it needs, though they're no licenses. Most are
+  my own marks, but a few aren't, like the first bar of `blanca | y | alta`.
+- **Should `--brief` hide my `~`, and my `|` at a consonant or at a line's edge?** They stay, since
+  the ticket only leaves out dots, and signs where vowels meet between words.
 
 ## Rules that must always hold
 
@@ -19,13 +18,16 @@
    no other reading that has them is less forced.
 4. A line is said not to fit only if no reading that obeys my marks fits, and then it's shown as I
    wrote it.
-5. A reading has all my letters, in my order, divided by the rules of Spanish spelling.
+5. A reading has all my letters, in my order, divided by the rules of Spanish spelling. A brief one
+   doesn't show every division.
 6. Two lines get the same rhyme letter only if they rhyme, and always if they do.
 7. A line with a Roman numeral or a listed abbreviation is never given a count or a rhyme letter,
    and I'm told what to write out.
 8. Pasted back, a printed reading fits in the same way.
 9. A line that's checked without halves or beats gets the answer that it would if the program had
    neither, and as quickly.
+10. `--brief` changes only how a reading is printed, never which one is chosen.
+11. Without `--brief`, every answer is what it would be if there were no such option, and as quick.
 
 ## Other rules
 
@@ -99,9 +101,23 @@
   Halves don't, even of 11 each or 11 in all.
 - Every word but the unstressed ones has its stress. One that ends in -mente also has the stress of
   the part before, but only one, even if that ends in -mente too (vehementemente).
+- That part is taken as a word, so "demente" has no beat on "de", but "clemente" has one on "cle".
+- A diaeresis makes an unstressed word a stressed one, so the "mï" of `mï alma` has a beat, and the
+  "mi" of `mi | alma` has none.
 - Licenses that join and part may mix, and their weights add up. Of equal readings, the one with a
   license at the first place where they differ is taken.
 - A closed vowel between more open ones may part on either side to get the beats. Its usual parting
   needs no license, and is kept if two equal readings first differ there and neither has a license.
+- Parting on the other side weighs the licenses that it takes. So `blanca‿o | azul` is a hiatus, and
+  `ca~í·a` and `ca·í~a` are equals, of which the first is printed.
 - A line that can't have 11 is too short or too long. One that can, but never with the beats, is
   OFF BEAT, and the stresses that are listed are those of its reading without `--rhythm`.
+
+### Brief readings
+
+- A brief reading has the sign of each license, and the `||` of a line in halves. It leaves out the
+  other dots, and the other signs where vowels meet between words, even my own.
+- But pasted back, it has to have the same syllables, and need no license. If it wouldn't, signs are
+  put back where it would be misread: first my marks, and then any others. If that's still not
+  enough, the line has a sign wherever vowels meet, except in a plain diphthong.
+- A diaeresis is part of its letter, so it stays, and needs no dot beside it (süave).
