@@ -3,22 +3,34 @@ import ./meter { Choice, Reading }
 import ./verse { Seam, Verse, are_in_order, comes_before }
 import ./words { Space, Word, text_of }
 
-spec fn has_seam_for_each_choice(verse: Verse, reading: Reading) -> Bool {
+pub spec fn has_seam_for_each_choice(verse: Verse, reading: Reading) -> Bool {
   verse.seams.size == reading.choices.size and are_in_order(verse.seams, verse.written.words)
 }
 
 // `cut` is the gap between the halves, if the line has them.
 pub fn show(verse: Verse, reading: Reading, cut: Size? = none) -> Text {
   proved require has_seam_for_each_choice(verse, reading)
+  claim is_written_with(result, verse, seam_signs(verse, reading, cut))
 
-  // It's all the line's letters, in order, with the sign for each choice at that choice's seam.
-  spec written = verse.written.words
-  spec opening = show_edge(written[0].space_before).bytes
-  spec middle = spelled_out(written, written.size, verse.seams, seam_signs(verse, reading, cut))
-  claim result.bytes == (opening + middle + show_edge(verse.written.ending).bytes).trim()
+  write_with(verse, seam_signs(verse, reading, cut))
+}
+
+// It's all the line's letters, in order, with each sign at its own seam.
+pub spec fn is_written_with(text: Str, verse: Verse, signs: [Text]) -> Bool {
+  require verse.seams.size == signs.size
+
+  written = verse.written.words
+  opening = show_edge(written[0].space_before).bytes
+  middle = spelled_out(written, written.size, verse.seams, signs)
+  text.bytes == (opening + middle + show_edge(verse.written.ending).bytes).trim()
+}
+
+pub fn write_with(verse: Verse, signs: [Text]) -> Text {
+  proved require are_in_order(verse.seams, verse.written.words) and verse.seams.size == signs.size
+  claim is_written_with(result, verse, signs)
 
   var shown = show_edge(verse.written.words[0].space_before)
-  add_letters(edit shown, verse.written.words, verse.seams, seam_signs(verse, reading, cut))
+  add_letters(edit shown, verse.written.words, verse.seams, signs)
   shown.add(show_edge(verse.written.ending))
   shown.trim()
 }
@@ -91,7 +103,7 @@ spec fn is_sign_for(sign: Text, seam: Seam, choice: Choice) -> Bool {
   }
 }
 
-fn seam_signs(verse: Verse, reading: Reading, cut: Size?) -> List<Text> {
+pub fn seam_signs(verse: Verse, reading: Reading, cut: Size?) -> List<Text> {
   proved require has_seam_for_each_choice(verse, reading)
   claim result.size == verse.seams.size
   claim every at, seam in verse.seams {

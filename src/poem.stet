@@ -4,7 +4,7 @@ part proofs/poem
 import unicode
 import ./lengths { Lengths, Measure }
 import ./rhyme { Accent, Role }
-import ./scan
+import ./scan { Style }
 import ./spelling { Word }
 import ./words
 
@@ -79,17 +79,17 @@ spec fn has_rhymes(lines: [Line], accent: Accent) -> Bool {
 }
 
 // The finding is that of the text which the line's number names.
-spec fn is_checked(line: Line, texts: [Str]) -> Bool {
+spec fn is_checked(line: Line, texts: [Str], style: Style) -> Bool {
   1 <= line.number <= texts.size
-    and line.finding == scan.check_for(texts[line.number - 1], line.length)
+    and line.finding == scan.check_for(texts[line.number - 1], line.length, style)
 }
 
 // They're the lines of verse among the first `count` texts, each once and in order.
-spec fn are_verses_of(lines: [Line], texts: [Str], count: Int) -> Bool {
+spec fn are_verses_of(lines: [Line], texts: [Str], count: Int, style: Style) -> Bool {
   count <= texts.size
     and every at, line in lines {
       line.number <= count
-        and is_checked(line, texts)
+        and is_checked(line, texts, style)
         and is_verse(texts[line.number - 1])
         and (at == 0 or lines[at - 1].number < line.number)
     }
@@ -104,15 +104,16 @@ spec fn have_lengths(stanzas: [List<Line>], wanted: Lengths) -> Bool {
   }
 }
 
-pub fn check(text: Str, wanted: Lengths, accent: Accent) -> Poem {
-  claim are_verses_of(all_lines(result.stanzas), lines_of(text), lines_of(text).size)
+pub fn check(text: Str, wanted: Lengths, accent: Accent, style: Style) -> Poem {
+  claim are_verses_of(all_lines(result.stanzas), lines_of(text), lines_of(text).size, style)
   claim have_lengths(result.stanzas, wanted)
   claim has_rhymes(all_lines(result.stanzas), accent)
 
   var stanzas = List<List<Line>>(), is_in_stanza = false
   texts = lines_of(text)
   for index, line in texts {
-    invariant are_verses_of(all_lines(stanzas), texts, index) and have_lengths(stanzas, wanted)
+    invariant are_verses_of(all_lines(stanzas), texts, index, style)
+      and have_lengths(stanzas, wanted)
     invariant all_lines(stanzas).size <= index
 
     if not is_verse(line) {
@@ -125,7 +126,7 @@ pub fn check(text: Str, wanted: Lengths, accent: Accent) -> Poem {
     is_in_stanza = true
     edit stanza = stanzas[stanzas.size - 1]
     length = wanted.at(stanza.size)
-    checked = Line { number: index + 1, length, finding: scan.check_for(line, length) }
+    checked = Line { number: index + 1, length, finding: scan.check_for(line, length, style) }
     spec added = checked
     stanza.push(checked)
     prove all_lines(stanzas) == before + [added]

@@ -1,5 +1,5 @@
 fn checked(text: Str, wanted: Str) -> Poem {
-  check(text, lengths.parse(wanted) else panic("not a list of lengths"), :castilian)
+  check(text, lengths.parse(wanted) else panic("not a list of lengths"), :castilian, :full)
 }
 
 fn numbers(text: Str) -> List<List<Int>> {

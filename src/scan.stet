@@ -1,5 +1,6 @@
 // Checks one line against the length that it should have.
 import ./beats
+import ./brief
 import ./cuts
 import ./dips
 import ./halves { Division, Halves }
@@ -18,6 +19,9 @@ pub type Verdict =
   | no_cut_fits
   | off_beat
   | unreadable
+
+// How a reading is printed.
+pub type Style = full | brief
 
 pub data Finding {
   verdict: Verdict,
@@ -40,11 +44,11 @@ spec fn obeys_marks(reading: Reading, read: verse.Verse) -> Bool {
   }
 }
 
-pub fn check_for(text: Str, measure: Measure) -> Finding {
+pub fn check_for(text: Str, measure: Measure, style: Style) -> Finding {
   match measure {
-    :whole(length) => check(text, length)
-    :halves(wanted) => check_halves(text, wanted)
-    :with_beats => check_beats(text)
+    :whole(length) => check(text, length, style)
+    :halves(wanted) => check_halves(text, wanted, style)
+    :with_beats => check_beats(text, style)
   }
 }
 
@@ -52,18 +56,27 @@ fn uncounted(text: Str, problem: Problem) -> Finding {
   Finding { verdict: :unreadable, text, notes: ["can't be counted: {problem.message()}"] }
 }
 
-fn fitting(line: verse.Verse, reading: Reading) -> Finding {
+fn show(line: verse.Verse, reading: Reading, style: Style, cut: Size? = none) -> Text {
+  proved require notation.has_seam_for_each_choice(line, reading)
+
+  match style {
+    :full => notation.show(line, reading, cut)
+    :brief => brief.show(line, reading, cut)
+  }
+}
+
+fn fitting(line: verse.Verse, reading: Reading, style: Style) -> Finding {
   proved require line.is_consistent() and reading.choices.size == line.seams.size
 
   Finding {
     verdict: :fits(reading.length(), reading.syllables()),
-    text: notation.show(line, reading),
+    text: show(line, reading, style),
     notes: notation.licenses(line, reading),
     last_word: line.last_word(),
   }
 }
 
-fn check(text: Str, length: Length) -> Finding {
+fn check(text: Str, length: Length, style: Style = :full) -> Finding {
   // A line that doesn't fit is never rewritten.
   claim if result.verdict is not :fits(_, _) { result.text == text }
 
@@ -95,7 +108,7 @@ fn check(text: Str, length: Length) -> Finding {
   // The text, the licenses and the count are all those of one reading, and none is less forced.
   claim if verse.read(text) returns read and result.verdict is :fits(_, syllables) {
     spec best = read.line.best_reading(length)
-    result.text == notation.show(read, best)
+    result.text == show(read, best, style)
       and result.notes == notation.licenses(read, best)
       and syllables == best.syllables()
       and is_least_forced(best, read)
@@ -104,7 +117,7 @@ fn check(text: Str, length: Length) -> Finding {
   line = verse.read(text) catch problem { return uncounted(text, problem) }
   reading = line.line.best_reading(length)
   found = reading.length()
-  if found == length { return fitting(line, reading) }
+  if found == length { return fitting(line, reading, style) }
 
   natural = line.line.natural_reading().length()
   if found < length {
@@ -116,7 +129,7 @@ fn check(text: Str, length: Length) -> Finding {
   }
 }
 
-fn check_halves(text: Str, wanted: Halves) -> Finding {
+fn check_halves(text: Str, wanted: Halves, style: Style = :full) -> Finding {
   // A line that doesn't fit is never rewritten.
   claim if result.verdict is not :fits_in_halves(_) { result.text == text }
 
@@ -148,7 +161,7 @@ fn check_halves(text: Str, wanted: Halves) -> Finding {
       and permitted.has(best.cut)
       and best.fits(read.open, wanted)
       and obeys_marks(best.reading(), read)
-      and result.text == notation.show(read, best.reading(), best.cut.at)
+      and result.text == show(read, best.reading(), style, best.cut.at)
       and result.notes == notation.licenses(read, best.reading())
       and every other: Division {
         if permitted.has(other.cut) and other.fits(read.open, wanted) { best.is_as_good_as(other) }
@@ -162,7 +175,7 @@ fn check_halves(text: Str, wanted: Halves) -> Finding {
     reading = division.reading()
     return Finding {
       verdict: :fits_in_halves(wanted),
-      text: notation.show(line, reading, division.cut.at),
+      text: show(line, reading, style, division.cut.at),
       notes: notation.licenses(line, reading),
       last_word: line.last_word(),
     }
@@ -179,12 +192,12 @@ fn check_halves(text: Str, wanted: Halves) -> Finding {
   Finding { verdict: :no_cut_fits, text, notes: [note], last_word: line.last_word() }
 }
 
-fn check_beats(text: Str) -> Finding {
+fn check_beats(text: Str, style: Style = :full) -> Finding {
   // A line that can't be read, or can't have 11, gets the answer that it would without beats.
   claim if verse.read(text) fails problem { result == uncounted(text, problem) }
   claim if verse.read(text) returns read {
     if read.line.best_reading(11).length() != 11 {
-      result == check(text, 11)
+      result == check(text, 11, style)
     } else {
       result.verdict is :fits(11, _) | :off_beat and result.last_word == some(read.last_word())
     }
@@ -198,7 +211,7 @@ fn check_beats(text: Str) -> Finding {
   // The text, the licenses and the count are all those of one reading, and none is less forced.
   claim if verse.read(text) returns read and result.verdict is :fits(_, _) {
     beats.Line(read).best_reading() is some(best)
-      and result == fitting(read, best)
+      and result == fitting(read, best, style)
       and read.can_be_said_as(best)
       and obeys_marks(best, read)
       and beats.Line(read).is_fitted_by(best)
@@ -220,8 +233,8 @@ fn check_beats(text: Str) -> Finding {
     prove if with_stresses.is_fitted_by(other) { dips.is_matched(other, line.line) }
   }
 
-  if plain.length() != beats.length { return check(text, beats.length) }
-  if with_stresses.best_reading() is some(reading) { return fitting(line, reading) }
+  if plain.length() != beats.length { return check(text, beats.length, style) }
+  if with_stresses.best_reading() is some(reading) { return fitting(line, reading, style) }
 
   stressed = with_stresses.stressed_syllables(plain).map(syllable => "{syllable}").join(" ")
   note = "off beat: it's stressed on {stressed}, and needs 6, or 4 and 8"
