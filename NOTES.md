@@ -117,7 +117,8 @@
 
 - A brief reading has the sign of each license, and the `||` of a line in halves. It leaves out the
   other dots, and the other signs where vowels meet between words, even my own.
-- But pasted back, it has to have the same syllables, and need no license. If it wouldn't, signs are
-  put back where it would be misread: first my marks, and then any others. If that's still not
-  enough, the line has a sign wherever vowels meet, except in a plain diphthong.
+- But pasted back, it has to join and part the same vowels, and need no license. If it wouldn't,
+  signs are put back where it would be misread: first my marks, and then any others. If that's still
+  not enough, the line has a sign wherever vowels meet, except in a plain diphthong.
+- A `·` that only says where consonants divide (sub·rayar) is left out.
 - A diaeresis is part of its letter, so it stays, and needs no dot beside it (süave).

@@ -46,3 +46,14 @@ grep -q "it's stressed on 10, and needs" out
 repeat 100001 'ah ' > beats
 "$PROGRAM" -n 11 --rhythm beats > out
 [ "$(grep -c 'hiatus' out)" = 9 ]
+
+# Brief readings, of many lines, of long ones, and of a dip where each join shows the next is needed.
+"$PROGRAM" -n 8 --brief long_poem > out
+[ "$(grep -c 'siempre con sangre en las manos,' out)" = 50000 ]
+"$PROGRAM" -n 150002 --brief long_line > out
+[ "$(sed -n 2p out | tr -cd '|' | wc -c)" -eq 50000 ]
+"$PROGRAM" -n 7+7 --brief long_dip > out
+"$PROGRAM" -n 11 --rhythm --brief beats > out
+{ printf 'a_'; repeat 100000 'oh_'; echo a; } > joined_dip
+"$PROGRAM" -n 2 --brief joined_dip > out
+[ "$(grep -o '‿' out | wc -l)" -eq 100001 ]
