@@ -10,16 +10,32 @@ import ./verse { Seam, Verse }
 pub fn show(line: Verse, reading: Reading, cut: Size?) -> Text {
   proved require has_seam_for_each_choice(line, reading)
 
+  spec signs = seam_signs(line, reading, cut, gaps_to_restore(line, reading, cut))
+  claim notation.is_written_with(result, line, signs)
+
   notation.write_with(line, seam_signs(line, reading, cut, gaps_to_restore(line, reading, cut)))
 }
 
 // For each gap, whether its sign has to be put back for the line to be read in the same way.
 fn gaps_to_restore(line: Verse, reading: Reading, cut: Size?) -> List<Bool> {
   proved require has_seam_for_each_choice(line, reading)
+  claim result.size == line.seams.size
+
+  // No sign is put back in a line that can do without them all.
+  spec nowhere = List.filled(line.seams.size, false)
+  spec briefest = notation.write_with(line, seam_signs(line, reading, cut, nowhere))
+  claim if not misread_gaps(briefest, reading, cut).has(true) { not result.has(true) }
 
   // The poet's marks come back first, since losing one may be why the gap beside it is misread.
   var is_restored = List.filled(line.seams.size, false)
   for round in 0..3 {
+    invariant is_restored.size == line.seams.size
+    invariant if round == 0 {
+      is_restored == nowhere
+    } else {
+      misread_gaps(briefest, reading, cut).has(true)
+    }
+
     text = notation.write_with(line, seam_signs(line, reading, cut, is_restored))
     misread = misread_gaps(text, reading, cut)
     if not misread.has(true) { return is_restored }
@@ -35,6 +51,22 @@ fn gaps_to_restore(line: Verse, reading: Reading, cut: Size?) -> List<Bool> {
 
 fn seam_signs(line: Verse, reading: Reading, cut: Size?, is_restored: [Bool]) -> List<Text> {
   proved require has_seam_for_each_choice(line, reading) and is_restored.size == line.seams.size
+  claim result.size == line.seams.size
+
+  // Each license keeps its sign, and so does the cut. Other dots go, and words whose vowels meet
+  // are spaced as they were written. Nothing else changes.
+  spec full = notation.seam_signs(line, reading, cut)
+  claim every at, seam in line.seams {
+    if meter.force_of(reading.choices[at]) > 0 or cut == some(at) or is_restored[at] {
+      result[at] == full[at]
+    } else if full[at] == "·" and seam.letter > 0 {
+      result[at] == ""
+    } else if seam.letter == 0 and seam.onset is not :consonant {
+      result[at] == line.written.words[seam.word].space_before.text
+    } else {
+      result[at] == full[at]
+    }
+  }
 
   var signs = notation.seam_signs(line, reading, cut)
   for at, seam in line.seams {
@@ -57,6 +89,8 @@ fn is_routine(seam: Seam, choice: Choice) -> Bool {
 
 // For each of the reading's gaps, whether the text would be said otherwise there.
 fn misread_gaps(text: Str, reading: Reading, cut: Size?) -> List<Bool> {
+  claim result.size == reading.choices.size
+
   said = without_licenses(text, cut is not none) catch _ { panic("a reading can be counted") }
   if said.choices.size != reading.choices.size { panic("a reading has its line's vowels") }
   List.filled_by(

@@ -52,12 +52,25 @@ pub fn check_for(text: Str, measure: Measure, style: Style) -> Finding {
   }
 }
 
+// The style changes nothing but the text of a line that fits.
+pub proof fn style_only_changes_readings(text: Str, measure: Measure) {
+  claim if check_for(text, measure, :full) returns full
+      and check_for(text, measure, :brief) returns short {
+    short.verdict == full.verdict
+      and short.notes == full.notes
+      and short.last_word == full.last_word
+      and (full.verdict is :fits(_, _) | :fits_in_halves(_) or short.text == full.text)
+  }
+}
+
 fn uncounted(text: Str, problem: Problem) -> Finding {
   Finding { verdict: :unreadable, text, notes: ["can't be counted: {problem.message()}"] }
 }
 
 fn show(line: verse.Verse, reading: Reading, style: Style, cut: Size? = none) -> Text {
   proved require notation.has_seam_for_each_choice(line, reading)
+  claim if style is :full { result == notation.show(line, reading, cut) }
+  claim if style is :brief { result == brief.show(line, reading, cut) }
 
   match style {
     :full => notation.show(line, reading, cut)
