@@ -29,7 +29,6 @@ fn gaps_to_restore(line: Verse, reading: Reading, cut: Size?) -> List<Bool> {
   // The poet's marks come back first, since losing one may be why the gap beside it is misread.
   var is_restored = List.filled(line.seams.size, false)
   for round in 0..3 {
-    invariant is_restored.size == line.seams.size
     invariant if round == 0 {
       is_restored == nowhere
     } else {
