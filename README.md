@@ -31,6 +31,7 @@ Build it with `stet release -o out/verso`. Then give it a UTF-8 file, or a poem 
   as in `-n 5+5,5`.
 - `--rhythm` also checks the beats of each line that should have 11.
 - `--seseo` lets z and a soft c rhyme with s, as in *cruz* and *Jesús*, or *fasces* and *haces*.
+- `--brief` prints each reading as ordinary text, with signs at its licenses.
 - Blank lines part the stanzas. A line that begins with `#`, such as a title, isn't counted.
 - `8 (7+1)` is seven syllables, plus one for ending on the stress.
 - Each license that a reading needs is named under it: a *hiatus* parts two words, a *diaeresis*
@@ -86,6 +87,21 @@ Spelling alone decides. So the verbs *para* and *como* and the nouns *sobre* and
 unstressed, and *bajo* and *nuestro* always as stressed. A word in -mente also has the stress of the
 part before, even if it's no adverb (*clemente*).
 
+## Brief readings
+
+With `--brief`, a line that fits is printed without the dots between its syllables, and without the
+signs where vowels join or part between words with no license. Each license keeps its sign
+(`mi | alma`, `Tri·ana`, `po~eta`, `mi‿hueso`), and a line in halves keeps its `||`. The same reading
+is chosen, and the rest of the report is the same. It works with any lengths and any other option.
+
+    without:  mi | al·ma te‿es·pe·ra‿en ve·la;
+    with:     mi | alma te espera en vela;
+
+A brief reading can still be pasted back, so it keeps a sign that it would be misread without, even
+if that's no license. That's usually a mark of the poet's, as in `la‿hiedra del muro`, and now and
+then a parting beside a license, like the first in `blanca | y | alta`. The poet's `~` always stays,
+and so does a `|` where no vowels meet. Only the licenses are named under the line.
+
 ## Words to write out
 
 A line is UNCOUNTED if it has a digit, a word with no vowel (*Sr.*), a Roman numeral or an
@@ -129,11 +145,11 @@ Each of these is proved for every poem and length. The numbers are those of the 
    punctuation, and has words that each have a vowel and aren't Roman numerals or listed
    abbreviations. Only tested: how open each vowel is, and the note under the line, with its "it
    counts".
-5. **A printed reading** has all the line's letters in order, and the sign for each join or break
-   stands between its own two vowels. Vowels never join across a consonant. Only tested: which
-   letters are vowels or silent, whether a word ends in a vowel, which vowels make a diphthong,
-   where a run of consonants divides, the punctuation and pauses that are printed between words,
-   and that a reading can be pasted back in.
+5. **A printed reading** has all the line's letters in order, and without `--brief`, the sign for
+   each join or break stands between its own two vowels. Vowels never join across a consonant. Only
+   tested: which letters are vowels or silent, whether a word ends in a vowel, which vowels make a
+   diphthong, where a run of consonants divides, the punctuation and pauses that are printed between
+   words, and that a reading can be pasted back in.
 6. **Rhyme.** Across the whole poem, two lines get the same letter, small or capital, if and only
    if the same sounds were found at the ends of their last words. So it is for assonance. Finding
    those sounds is only tested, and so are the order of the letters, the capitals, and the `-` for
@@ -157,6 +173,14 @@ Rules 1, 3 and 4 are proved for halves and beats too:
   which vowels are stressed, which of two equal readings is printed, and the stresses that are
   listed under OFF BEAT.
 
+With **`--brief`** (rule 10), it's proved that the same reading is chosen, that a line's count and
+notes are the same, and that so is the text of a line that doesn't fit. A brief reading has all the
+line's letters in order, and each license and the cut have the sign that they have in the full one.
+The other dots, and the other signs where vowels meet between words, are left out unless the line
+is found to be misread without them. That's checked on every call, by reading the brief text back.
+Only tested: that check, which signs are then put back, that they're enough, and that the brief text
+can always be read back. If it ever couldn't, the program would stop with an error.
+
 It's also proved that each line of verse is checked once, in order, against the length for its place
 in its stanza, that the two totals count those lines, and that no index or sum in the program's own
 code can crash it. That leaves out the libraries, and running out of memory.
@@ -164,8 +188,8 @@ code can crash it. That leaves out the libraries, and running out of memory.
 The proofs begin at a line's characters, after the text is split into lines, invisible characters
 are dropped and accents are composed. They end before the report is laid out. Those steps are only
 tested, and so are telling verse from titles and ornaments, parting the stanzas, going round the
-list of lengths, the options and the exit codes. Rules 8 and 9 are only tested, and the speed in
-rule 9 was measured by hand. No rule above relies on a check at run time.
+list of lengths, the options and the exit codes. Rules 8, 9 and 11 are only tested, and their speeds
+were measured by hand. No other rule above relies on a check at run time.
 
 The tests use classic poems, compare the searches with trying every way to say or cut a line,
 compare the report's letters with a plain model, and read generated lines' printed readings back in.
