@@ -120,78 +120,83 @@ So numerals in small letters (*xvi*), VI in a line of capitals, and abbreviation
 
 ## What's proved, and what's tested
 
-Each of these is proved for every poem and length. The numbers are those of the rules in NOTES.md.
+What's called proved here holds for every poem and length. The numbers are those of the rules in
+NOTES.md.
 
-1. **Marks.** Each mark inside or between words is found, and is obeyed between the two vowels
-   where it was written, or else the line isn't counted. No other place is treated as marked. Only
-   tested: which characters are marks, which can be inside a word, which ü is a diaeresis, which
-   diaeresis is a break between words, and that a join, or a `·` inside a word, is only refused
-   when it can't be obeyed.
-2. **The ending.** A line's last stress is its last word's stressed vowel. The line gains one if
-   that's in its last syllable, and loses one if it's in the third from last. A word is stressed on
-   a written accent, or else on its last or second from last syllable as its ending requires. Only
-   tested: the list of those endings, which vowel of a diphthong takes the stress, and whether an
-   accented word in -mente is an adverb.
+**Every rule below depends on these steps, which are only tested:**
+
+- Reading the input: the options, splitting the text into lines, dropping invisible characters,
+  composing accents, and telling verse from titles and ornaments.
+- Choosing what a line is checked for: parting the stanzas, going round the list of lengths, and
+  sending the line to the check for its length, its halves or its beats.
+- Spanish spelling: which characters are letters, marks or punctuation, which can be inside a word,
+  which letters are vowels or silent, how open each vowel is, which vowels make a diphthong, and
+  whether a word ends in a vowel. A slip here could give a wrong count despite the proofs.
+- Writing the report: its layout, the wording of the notes, the words that they quote, and the exit
+  code.
+
+**These are proved:**
+
+1. **Marks.** Each mark inside or between words is obeyed just where it was written, or else the
+   line isn't counted. No other place is treated as marked. Only tested: which ü is a diaeresis,
+   which diaeresis is a break between words, and that a join, or a `·` inside a word, is only
+   refused when it can't be obeyed.
+2. **The ending.** A line gains one if its last word is stressed on the line's last syllable, and
+   loses one if on the third from last. A word is stressed on its written accent, or else on its
+   last or second from last syllable, as its ending requires. Only tested: the list of those
+   endings, which vowel of a diphthong takes the stress, and whether an accented word in -mente is
+   an adverb.
 3. **A line that fits** has exactly the length that was asked for, and no reading of that length is
    less forced. Its text, its count and the names of its licenses all come from that one reading.
-   Only tested: which license a place needs, the order of the licenses' weights, and the words that
-   are quoted after a license's name. Halves and beats are below.
-4. **A line that doesn't fit** is called too short or too long only if every reading is, and it's
-   passed to the report as it was written. A reading may join or part any two vowels that have no
-   consonant or mark between them, with one limit: a vowel between two more open ones, like the í
-   of *caía*, has to part from one of them, unless only diphthongs and the poet's joins hold them
-   together. A reading may part on either side, and the side that the program picks loses no length
-   and makes none more forced. A line is never left uncounted if it has only letters, blanks and
-   punctuation, and has words that each have a vowel and aren't Roman numerals or listed
-   abbreviations. Only tested: how open each vowel is, and the note under the line, with its "it
-   counts".
-5. **A printed reading** has all the line's letters in order, and without `--brief`, the sign for
-   each join or break stands between its own two vowels. Vowels never join across a consonant. Only
-   tested: which letters are vowels or silent, whether a word ends in a vowel, which vowels make a
-   diphthong, where a run of consonants divides, the punctuation and pauses that are printed between
-   words, and that a reading can be pasted back in.
-6. **Rhyme.** Across the whole poem, two lines get the same letter, small or capital, if and only
-   if the same sounds were found at the ends of their last words. So it is for assonance. Finding
-   those sounds is only tested, and so are the order of the letters, the capitals, and the `-` for
-   a line with no rhyme.
+   Only tested: which license a place needs, and the order of the licenses' weights.
+4. **A line that doesn't fit** isn't rewritten, and is called too short or too long only if every
+   reading is. A reading may join or part any two vowels that have no consonant or mark between
+   them. The one limit is that a vowel between two more open ones, like the í of *caía*, has to part
+   from one or the other, unless only diphthongs and the poet's joins hold them together. A line of
+   just words, blanks and punctuation is always counted, unless rule 7 applies. Only tested: the
+   numbers in the note under the line.
+5. **A printed reading** has all the line's letters in order, and never joins vowels across a
+   consonant. Without `--brief`, the sign for each join or break stands between its own two vowels.
+   Only tested: where a run of consonants divides, and the spaces, punctuation and pauses that are
+   printed between words.
+6. **Rhyme.** Anywhere in the poem, two lines get the same letter, small or capital, if and only if
+   the same sounds were found at their ends. The same goes for assonance. Only tested: finding those
+   sounds, and so whether two words really rhyme. So are the order of the letters, the capitals, and
+   the `-` for a line with no rhyme.
 7. **Words to write out.** A line with a Roman numeral, a listed abbreviation or a word with no
-   vowel gets no count and no rhyme letter. The first such word is the one that's reported, unless
-   the line has a join at its edge or can't be split into words, as when it has a digit. The
-   numerals are exactly those described above. Only tested: which abbreviations are on the list, the
-   wording of the note, and that it quotes the word as written.
+   vowel gets no count and no rhyme letter. The numerals are exactly those described above. Only
+   tested: which abbreviations are on the list, and that the note names the first such word.
 
 Rules 1, 3 and 4 are proved for halves and beats too:
 
 - **Halves.** A line fits if and only if its halves can have their lengths at some permitted cut.
-  The reading that's printed obeys the marks, has the least total weight, and has the earliest cut
-  of equals. The permitted cuts are just those described above, and so are the lines that are
-  refused for their `||`. Only tested: finding `||` in the text, which words are unstressed, that a
-  half's vowels meet as they would in a line of their own, and the counts under NO FIT.
-- **Beats.** A line fits if and only if some reading that obeys the marks has 11 and the beats,
-  whichever side its closed vowels part on, and no such reading is less forced than the one that's
-  printed. A line that can't have 11 gets the answer that it would without `--rhythm`. Only tested:
-  which vowels are stressed, which of two equal readings is printed, and the stresses that are
-  listed under OFF BEAT.
+  The reading that's printed obeys the marks and is the least forced, with the earliest cut if
+  there's a tie. The permitted cuts, and the lines that are refused for their `||`, are just those
+  described above. Only tested: finding `||` in the text, which words are unstressed, that a half's
+  vowels meet as they would in a line of their own, and the counts under NO FIT.
+- **Beats.** A line fits if and only if some reading that obeys the marks has 11 and the beats, and
+  no such reading is less forced than the one that's printed. A line that can't have 11 gets the
+  answer that it would without `--rhythm`. Only tested: which vowels are stressed, which of two
+  equal readings is printed, and the stresses that are listed under OFF BEAT.
 
-With **`--brief`** (rule 10), it's proved that the same reading is chosen, that a line's count and
-notes are the same, and that so is the text of a line that doesn't fit. A brief reading has all the
-line's letters in order, and each license and the cut have the sign that they have in the full one.
-The other dots, and the other signs where vowels meet between words, are left out unless the line
-is found to be misread without them. That's checked on every call, by reading the brief text back.
-Only tested: that check, which signs are then put back, that they're enough, and that the brief text
-can always be read back. If it ever couldn't, the program would stop with an error.
+These are proved as well:
 
-It's also proved that each line of verse is checked once, in order, against the length for its place
-in its stanza, that the two totals count those lines, and that no index or sum in the program's own
-code can crash it. That leaves out the libraries, and running out of memory.
+- **`--brief`** (rule 10) changes nothing but the text of a line that fits, and the same reading is
+  chosen. Each license and the cut keep their signs. The other dots, and the other signs where
+  vowels meet between words, are left out unless the program finds that the line would be misread.
+  It checks that on every call, by reading the brief text back. Only tested: that check, and that
+  the signs it puts back are enough. They may be more than the line needs. If a brief text ever
+  couldn't be read back, the program would stop with an error.
+- **No line of verse is skipped.** Each is checked once, in order, and both totals under the report
+  count those lines.
+- **No index or sum in the program's own code can crash it.** That leaves out the libraries, and
+  running out of memory.
 
-The proofs begin at a line's characters, after the text is split into lines, invisible characters
-are dropped and accents are composed. They end before the report is laid out. Those steps are only
-tested, and so are telling verse from titles and ornaments, parting the stanzas, going round the
-list of lengths, the options and the exit codes. Rules 8, 9 and 11 are only tested, and their speeds
-were measured by hand. No other rule above relies on a check at run time.
+**These are only tested:** that a printed reading, full or brief, can be pasted back (rule 8), and
+that having halves, beats and `--brief` changes no answer when they aren't asked for (rules 9 and
+11). Speeds were measured by hand.
 
 The tests use classic poems, compare the searches with trying every way to say or cut a line,
 compare the report's letters with a plain model, and read generated lines' printed readings back in.
 
-NOTES.md has the open questions, and the finer rules.
+NOTES.md has the open questions and the finer rules, and REVIEWS.md has what reviews have found.
