@@ -46,3 +46,66 @@ mislead, with no warning. They're at `-n 8` unless another length is given.
   wrong options, a folder, empty input, and the report piped back in.
 - 300,000 lines (6 s with `--rhythm --brief`), 161,051 different rhymes, and a line of 350,000 words
   (about a second each).
+
+## 2027-01-09, of d242cd0
+
+This second review looked where the first didn't: at which license a place needs, and at the parts
+of halves and beats that are only tested. Two small bugs were found. The code hasn't changed since
+the first review, so its bug is still open.
+
+### Bug: a y before *hüir* isn't a glide, so the line counts one too few
+
+With `-n 8 --brief`:
+
+    ya no puedo verte y hüir
+    no puedo verte y hüir
+
+- **The right answer** is that the first line counts 9, and fits only with `forced join: verte‿y`,
+  and that the second fits with no license. NOTES.md says that a y between vowels is a glide, which
+  the vowel before doesn't normally join, and the diaeresis makes the u a full vowel. Both lines do
+  get those answers with *hundir* for *hüir*.
+- **The program** passes the first with no license and no warning, by saying `te‿y‿hü` as one
+  syllable, and does so with `hu·ir` too. It gives the second a license that it doesn't need,
+  `hiatus: verte | y`.
+
+### Bug: the written accent of an adverb in -mente is weighed as unstressed
+
+With `-n 11 --brief`, with or without `--rhythm`:
+
+    el poeta miró fríamente el mar
+
+- **The right answer** is `el po~eta miró fríamente el mar`, which has the beats too. NOTES.md ranks
+  a synaeresis with a stressed open vowel (poe·ta) as milder than one with a stressed closed vowel
+  (día), and rule 3 asks for the least forced. `el poeta miró fría nieve y mar` does get `po~eta`.
+- **The program prints** `el poeta miró frí~amente el mar`, as though the í had no stress.
+- So it is with a hiatus. At `-n 8`, `te amaba íntimamente` gets `te | amaba`, between unstressed
+  vowels, while `te amaba íntima fuente` gets the milder `amaba | íntima`.
+- The count is right, and only the reading and its license are wrong. NOTES.md does say that such an
+  adverb is stressed on "men", but under Beats it also gives it the stress of the part before, so
+  with `--rhythm` one vowel is both stressed and unstressed. If that's meant, NOTES.md should say so.
+
+### Gaps for the owner to decide on
+
+Both follow from going by spelling alone, so they aren't bugs. They're at `-n 8`.
+
+- **Capitals written without accents are misread, with no warning.** `ERES TU MI DULCE MARIA` fits
+  with no license, though with its accents it's too long. `ERES LA LUZ DE MI DIA` is counted as 7+1,
+  and doesn't rhyme with *guía*.
+- **Splitting *cuando* is taken for a usual diaeresis,** like su·a·ve, though it's listed as an
+  unstressed word. `cuando te espera el pueblo` is read with `cu·ando`, while the same line with
+  *donde* gets `te | espera`.
+
+### What was tried
+
+- 8,000 generated lines at seven pairs of halves, with no `||`, against each half run as a line of
+  its own at every cut. The verdicts, readings, licenses, weak cuts and NO FIT counts all agreed.
+- 80,000 generated lines with and without `--rhythm`, against stresses that were worked out apart
+  from the program. Every reading that fit had its beats, and every OFF BEAT note listed the right
+  stresses. Where the plain reading had the beats already, the changes that were looked at were all
+  between equal readings (`caí~a`, `ca~ía`), as NOTES.md allows.
+- Six liras by Fray Luis and San Juan at `-n 7,11,7,7,11 --rhythm`, which all fit, and 19 lines of
+  eight with dialect, dialogue and capitals.
+- A link, a pipe given as the file, a file name that isn't UTF-8, input cut off inside a letter, a
+  byte order mark, a repeated option, closed input and output, and a full disk.
+- Lines of 240,000 and 300,000 words with halves of up to 200,000, one of them a single run of
+  vowels, and a word of 9,000 vowels. Each took under a second.
