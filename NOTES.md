@@ -2,12 +2,7 @@
 
 ## Open questions
 
-- **Should a brief reading still paste back?** The ticket leaves out every sign that has no license,
-  but `te | adora mi alma` would then be read another way, and `la_hiedra del muro` wouldn't fit 5.
-  Rule 8 is kept, so such a line shows the signs that it needs, though they're no licenses. Most are
-  my own marks, but a few aren't, like the first bar of `blanca | y | alta`.
-- **Should `--brief` hide my `~`, and my `|` at a consonant or at a line's edge?** They stay, since
-  the ticket only leaves out dots, and signs where vowels meet between words.
+None.
 
 ## Rules that must always hold
 
@@ -120,5 +115,6 @@
 - But pasted back, it has to join and part the same vowels, and need no license. If it wouldn't,
   signs are put back where it would be misread: first my marks, and then any others. If that's still
   not enough, the line has a sign wherever vowels meet, except in a plain diphthong.
+- My `~` always stays, and so does my `|` at a consonant or at a line's edge.
 - A `·` that only says where consonants divide (sub·rayar) is left out.
 - A diaeresis is part of its letter, so it stays, and needs no dot beside it (süave).
