@@ -683,6 +683,77 @@ test "--brief shows a forced join" with scenarios {
   })
 }
 
+test "a synaeresis before -mente weighs what it would without that ending" with scenarios {
+  input = """
+    el poeta miró fríamente el mar
+    el poeta miró fría nieve y mar
+    miró fríamente la luz del altar
+    """
+  stdout = """
+    line  count      rhyme  reading
+       1  11 (10+1)  A      el po~eta miró fríamente el mar
+                              synaeresis: po~eta
+       2  11 (10+1)  A      el po~eta miró fría nieve y mar
+                              synaeresis: po~eta
+       3  11 (10+1)  A      miró frí~amente la luz del altar
+                              synaeresis: frí~amente
+
+    Rhyme: AAA
+    Lines that fit: 3 of 3
+
+    """
+  with_tool(() => {
+    expect run_command("-n 11 --brief", input: input) == CommandResult { stdout }
+  })
+}
+
+test "a hiatus or a diaeresis is milder at the stress before -mente" with scenarios {
+  input = """
+    te amaba íntimamente
+    yo te amaba hondamente
+    te amaba suavemente
+    te amaba eternamente
+    """
+  stdout = """
+    line  count      rhyme  reading
+       1  8          a      te amaba | íntimamente
+                              hiatus: amaba | íntimamente
+       2  8          a      yo te amaba | hondamente
+                              hiatus: amaba | hondamente
+       3  8          a      te amaba su·avemente
+                              diaeresis: su·avemente
+       4  8          a      te | amaba eternamente
+                              hiatus: te | amaba
+
+    Rhyme: aaaa
+    Lines that fit: 4 of 4
+
+    """
+  with_tool(() => {
+    expect run_command("-n 8 --brief", input: input) == CommandResult { stdout }
+  })
+}
+
+test "--rhythm weighs a word in -mente in the same way" with scenarios {
+  input = """
+    el poeta miró fríamente el mar
+    y te cantará eternamente el pueblo
+    """
+  stdout = """
+    line  count      rhyme  reading
+       1  11 (10+1)  -      el po~eta miró fríamente el mar
+                              synaeresis: po~eta
+       2  11         -      y te cantará eternamente el pueblo
+
+    Rhyme: --
+    Lines that fit: 2 of 2
+
+    """
+  with_tool(() => {
+    expect run_command("-n 11 --rhythm --brief", input: input) == CommandResult { stdout }
+  })
+}
+
 test "a poem can't send commands to the terminal" with scenarios {
   with_tool(() => {
     output = run_command("-n 8", input: "sol\t\u{1b}[2J").stdout
