@@ -1,3 +1,6 @@
+import random
+import ./phrases
+
 fn natural_length(text: Str) -> Int { read(text).line.natural_reading().length() }
 
 // The gaps at which two vowels meet.
@@ -111,6 +114,33 @@ test "a license inside a word depends on its vowels and its stress" {
   expect meetings(each("poeta", "ahora", "caos")) == [:free(:stressed_synaeresis)]
   expect meetings(each("día", "país")) == [:free(:harsh_synaeresis)]
   expect meetings("mi hueso")[0] == :free(:glide_join)
+}
+
+test "a license is weighed by the stresses that the line has for its beats" (seed: u64) {
+  var rng = random.new(seed)
+  text = phrases.generate(edit rng, 1 + rng.below(8)).text()
+  verse = read(text) catch :nothing_to_join(_) | :two_marks(_) { return }
+  is_stressed = stresses.in_line(verse.spelled)
+  for at, gap in verse.open.line.gaps {
+    :free(license) = gap else continue
+    (before, after) = (is_stressed[at], is_stressed[at + 1])
+    match license {
+      :hiatus_before_last_stress => expect at + 1 == verse.line.stress
+      :hiatus_before_stress => expect after
+      :hiatus_after_stress => expect before and not after
+      :unstressed_hiatus | :unstressed_synaeresis => expect not before and not after
+      :stressed_synaeresis | :harsh_synaeresis => expect before or after
+      else => {}
+    }
+  }
+}
+
+test "a place before -mente weighs what it would in that part alone" {
+  start = each("", "s", "gl", "cas", "h")
+  first = each("a", "e", "i", "o", "u", "í", "é")
+  second = each("a", "e", "i", "o", "u", "í", "á", "ha")
+  part = "{start}{first}{second}{each("", "l", "s", "ve", "tica")}"
+  expect read("{part}mente").open.line.gaps.starts_with(read(part).open.line.gaps)
 }
 
 test "a diaeresis is a mark, except in güe and güi" {
