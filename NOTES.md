@@ -2,7 +2,10 @@
 
 ## Open questions
 
-None.
+- **What does the e·he of *vehementemente* weigh?** A word in -mente is weighed by the stresses that
+  it has for beats, and this one has none on "ve". But *vehemente* alone does, so the place doesn't
+  weigh what it would in that part alone. The beats decide, and it's a synaeresis of unstressed
+  vowels. Only a word that ends in -mente twice is affected.
 
 ## Rules that must always hold
 
@@ -40,6 +43,9 @@ None.
   between unstressed vowels; and any other diaeresis (ci·e·lo, Di·os).
 - It's shortened by a synaeresis of unstressed vowels (leo·par·do), with a stressed open vowel
   (poe·ta) or with a stressed closed one (día), and last by joining to a glide (mi‿hue·so).
+- In weighing licenses, a word in -mente has the stresses that it has for beats, with or without
+  `--rhythm` or a written accent. A place before -mente weighs what it would in that part alone
+  (su·avemente), and a hiatus before that part's stress is one before a stress (amaba | hondamente).
 - Of equally forced licenses, the earliest in the line is taken, unless that's where a closed vowel
   has to part (ve·í~a más). Any number may be taken.
 - A y between vowels, and the i or u of hie-, hue- and hui-, are glides: the vowel before doesn't
@@ -50,8 +56,8 @@ None.
   the first. That parting needs no license.
 - A syllable doesn't close and open again unless the poet marks it. So "la hiedra del muro" and "ya
   he amado tanto" are too long for 5 without `la_hiedra` and `ya_he_amado`.
-- The last word of a line or a half is always stressed, even if it's "de". An adverb in -mente is
-  stressed on "men", but a verb with -te keeps its accent (cólmente).
+- The last word of a line or a half is always stressed, even if it's "de". An adverb in -mente
+  ends and rhymes on the stress of "men", but a verb with -te keeps its accent (cólmente).
 - A mark never moves a word's stress or changes its rhyme. The ü of güe and güi isn't a mark.
 - A diaeresis never moves the stress, and stands only on i or u. So "oïr" is stressed on the o, and
   "poëta" isn't counted.

@@ -85,7 +85,8 @@ These words are unstressed, ignoring capitals, `·` and `~`, unless they end a l
 
 Spelling alone decides. So the verbs *para* and *como* and the nouns *sobre* and *sino* are taken as
 unstressed, and *bajo* and *nuestro* always as stressed. A word in -mente also has the stress of the
-part before, even if it's no adverb (*clemente*).
+part before, even if it's no adverb (*clemente*). Licenses are weighed by these same stresses, with
+or without `--rhythm`.
 
 ## Brief readings
 

@@ -14,17 +14,21 @@ const unstressed_words = Set.of(
 // Even these are stressed at the end of a line or a half.
 pub fn is_unstressed(word: Word) -> Bool { unstressed_words.has(word.letters) }
 
-// If the word ends in -mente, returns the letter that the part before would be stressed on alone.
-fn stress_before_mente(word: Word) -> Size? {
+// Returns the part before -mente as a word of its own, if it has a stress. Its vowels are the whole
+// word's first ones.
+pub fn stressed_stem(word: Word) -> Word? {
   stem = try spelling.read(try word.letters.strip_suffix(['m', 'e', 'n', 't', 'e']))
-  if is_unstressed(stem) { none } else { stem.vowels[stem.stress].at }
+  if is_unstressed(stem) { none } else { stem }
 }
 
-fn in_word(word: Word, is_last: Bool) -> List<Bool> {
+// For each of a word's vowels, whether it's stressed.
+pub fn in_word(word: Word, is_last: Bool) -> List<Bool> {
+  claim result.size == word.vowels.size
+
   has_stress = is_last or not is_unstressed(word)
-  second = stress_before_mente(word)
+  second = stressed_stem(word)?.stress
   List.filled_by(word.vowels.size, vowel => {
-    has_stress and vowel == word.stress or second == some(word.vowels[vowel].at)
+    has_stress and vowel == word.stress or second == some(vowel)
   })
 }
 

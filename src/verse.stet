@@ -161,15 +161,18 @@ fn add_gaps(
     }))
   }
 
+  stem = stresses.stressed_stem(spelled[index])
   for vowel in 1..spelled[index].vowels.size {
     invariant gaps.size == seams.size == (old gaps).size + vowel - Int(index == 0)
 
     onset = spelled[index].vowels[vowel].onset
     letter = inner[vowel]?.before_letter else spelled[index].syllable_start(vowel)
     seams.push(Seam { word: index, letter, onset })
-    gaps.push(
-      gap_for(inner[vowel]?.mark, onset, word.text, () => license_inside(spelled[index], vowel))
-    )
+    gaps.push(gap_for(inner[vowel]?.mark, onset, word.text, () => {
+      // A place before -mente weighs what it would in that part alone.
+      if stem is some(part) and vowel < part.vowels.size { return license_inside(part, vowel) }
+      license_inside(spelled[index], vowel)
+    }))
   }
 }
 
@@ -308,10 +311,6 @@ fn onset_across(
   if spelled[index].letters == ['y'] and leans_on_next { :glide } else { :hiatus }
 }
 
-fn is_stressed(word: spelling.Word, vowel: Size) -> Bool {
-  vowel == word.stress and not stresses.is_unstressed(word)
-}
-
 // The license that would keep two words apart. A line's last word is always stressed.
 fn license_across(
   left: spelling.Word,
@@ -321,8 +320,8 @@ fn license_across(
 ) -> License {
   if is_last and right.stress == 0 { return :hiatus_before_last_stress }
   if space.has_punctuation() { return :hiatus_at_punctuation }
-  if is_stressed(right, 0) { return :hiatus_before_stress }
-  if is_stressed(left, left.vowels.size - 1) { return :hiatus_after_stress }
+  if stresses.in_word(right, is_last)[0] { return :hiatus_before_stress }
+  if stresses.in_word(left, false)[left.vowels.size - 1] { return :hiatus_after_stress }
   :unstressed_hiatus
 }
 

@@ -19,6 +19,10 @@ repeat 100001 'ala ' > long_line
 "$PROGRAM" -n 100001 long_word > out
 tail -n 1 out | grep -qx 'Lines that fit: 1 of 1'
 
+# One word in -mente with 100,000 places to join before that ending.
+{ repeat 100001 'a'; echo mente; } > long_adverb
+"$PROGRAM" -n 100003 long_adverb > out
+
 # One line of 100,000 VIs, which are words unless there's a small letter after them all.
 repeat 100000 'VI ' > capitals
 "$PROGRAM" -n 100001 capitals > out
