@@ -754,6 +754,36 @@ test "--rhythm weighs a word in -mente in the same way" with scenarios {
   })
 }
 
+test "cuando and guarda are only parted if nothing milder fits, or the poet says so"
+    with scenarios {
+  input = """
+    cuando te espera el pueblo
+    guarda tu hermoso manto
+    Triana te espera en vela
+    cuando llegue la noche
+    cu·ando te espera el pueblo
+    """
+  stdout = """
+    line  count      rhyme  reading
+       1  8          a      cuando te | espera el pueblo
+                              hiatus: te | espera
+       2  8          -      guarda tu | hermoso manto
+                              hiatus: tu | hermoso
+       3  8          -      Tri·ana te espera en vela
+                              diaeresis: Tri·ana
+       4  8          -      cu·ando llegue la noche
+                              diaeresis: cu·ando
+       5  8          a      cu·ando te espera el pueblo
+
+    Rhyme: a---a
+    Lines that fit: 5 of 5
+
+    """
+  with_tool(() => {
+    expect run_command("-n 8 --brief", input: input) == CommandResult { stdout }
+  })
+}
+
 test "a poem can't send commands to the terminal" with scenarios {
   with_tool(() => {
     output = run_command("-n 8", input: "sol\t\u{1b}[2J").stdout
