@@ -4,7 +4,8 @@ import random
 const vocabulary = """
   a y o e oh hoy rey muy mi la que de el donde sol alma aire día veía caía oí dio está poeta héroe
   aéreo suave süave hueso hiedra huida ahora gloria Dios Europa aleluia po~eta cru·el mï noche
-  Virgen lágrima dulcemente eternamente fríamente íntimamente hondamente realmente ¡ay! tú,
+  Virgen lágrima dulcemente eternamente fríamente íntimamente hondamente realmente
+  cuando guarda ¡ay! tú,
   """.words()
   .list()
 

@@ -104,7 +104,7 @@ test "a word to write out is judged on the whole line, and not on its half" {
 }
 
 // Those of the unstressed words that a generated phrase may have.
-const small_words = "a y o e mi la que de el donde".words().list()
+const small_words = "a y o e mi la que de el donde cuando".words().list()
 
 fn without_punctuation(text: Str) -> Text {
   words.text_of(text.char_list().filter(c => c is not ',' | '-' | '¡' | '!'))

@@ -116,6 +116,23 @@ test "a license inside a word depends on its vowels and its stress" {
   expect meetings("mi hueso")[0] == :free(:glide_join)
 }
 
+// Ways to begin a stressed diphthong, by what it weighs to part them from an a, an i or an o.
+const easily_parted = "su ru du ju chu cru glu clu ci gi qui gui vi".words().list()
+const hardly_parted = "cu gu qu gü qü CU Gu".words().list()
+
+test "a diaeresis is usual or harsh by how the diphthong begins, wherever it is in the word" {
+  start = each(easily_parted + hardly_parted)
+  vowel = each("a", "á", "o", "i", "í")
+  word = "{each("", "a", "lin", "des")}{start}{vowel}{each("ta", "ndo", "damente")}"
+
+  // A word has no such place if its u is silent (guita), or is the poet's diaeresis (güata).
+  for gap in read(word).open.line.gaps {
+    if gap is :free(license) and license.is_diaeresis() {
+      expect license == if easily_parted.has(start) { :usual_diaeresis } else { :harsh_diaeresis }
+    }
+  }
+}
+
 test "a license is weighed by the stresses that the line has for its beats" (seed: u64) {
   var rng = random.new(seed)
   text = phrases.generate(edit rng, 1 + rng.below(8)).text()
@@ -126,7 +143,7 @@ test "a license is weighed by the stresses that the line has for its beats" (see
     (before, after) = (is_stressed[at], is_stressed[at + 1])
     match license {
       :hiatus_before_last_stress => expect at + 1 == verse.line.stress
-      :hiatus_before_stress => expect after
+      :hiatus_before_stress | :usual_diaeresis => expect after
       :hiatus_after_stress => expect before and not after
       :unstressed_hiatus | :unstressed_synaeresis => expect not before and not after
       :stressed_synaeresis | :harsh_synaeresis => expect before or after
