@@ -41,6 +41,8 @@
 - From mildest to most forced, a line is lengthened by: a hiatus before its last stress, at
   punctuation, or before another stress; a usual diaeresis (su·a·ve); a hiatus after a stress, or
   between unstressed vowels; and any other diaeresis (ci·e·lo, Di·os).
+- Parting a u or ü from the next vowel, just after c, g or q (cu·an·do, lin·gü·is·ta), is never a
+  usual diaeresis. It weighs as ci·e·lo does.
 - It's shortened by a synaeresis of unstressed vowels (leo·par·do), with a stressed open vowel
   (poe·ta) or with a stressed closed one (día), and last by joining to a glide (mi‿hue·so).
 - In weighing licenses, a word in -mente has the stresses that it has for beats, with or without

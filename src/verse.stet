@@ -341,6 +341,10 @@ fn license_inside(word: spelling.Word, vowel: Size) -> License {
   first = word.vowels[vowel - 1].sound
   second = word.vowels[vowel].sound
   if word.vowels[vowel].onset is :diphthong {
+    // Nobody says cu·an·do or gu·ar·da.
+    letter_before = word.letters.get(word.vowels[vowel - 1].at - 1)
+    if first is :u and letter_before is some('c' | 'g' | 'q') { return :harsh_diaeresis }
+
     // Poets often write su·a·ve and glo·ri·o·so, but hardly ever ci·e·lo, a·i·re or Di·os.
     is_usual = word.stress == vowel and second is not :e and not word.has_one_syllable()
     return if is_usual { :usual_diaeresis } else { :harsh_diaeresis }
