@@ -784,6 +784,30 @@ test "cuando and guarda are only parted if nothing milder fits, or the poet says
   })
 }
 
+test "a y before hüir or hu·ir is a glide, but not before huir" with scenarios {
+  input = """
+    ya no puedo verte y hüir
+    no puedo verte y hüir
+    no puedo verte y hu·ir
+    ya no puedo verte y huir
+    """
+  stdout = """
+    line  count      rhyme  reading
+       1  8 (7+1)    a      ya no pue·do ver·te‿y‿hü·ir
+                              forced join: verte‿y
+       2  8 (7+1)    a      no pue·do ver·te | y‿hü·ir
+       3  8 (7+1)    a      no pue·do ver·te | y‿hu·ir
+       4  8 (7+1)    a      ya no pue·do ver·te‿y | huir
+
+    Rhyme: aaaa
+    Lines that fit: 4 of 4
+
+    """
+  with_tool(() => {
+    expect run_command("-n 8", input: input) == CommandResult { stdout }
+  })
+}
+
 test "a poem can't send commands to the terminal" with scenarios {
   with_tool(() => {
     output = run_command("-n 8", input: "sol\t\u{1b}[2J").stdout
