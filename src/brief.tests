@@ -57,6 +57,12 @@ test "a parting stays if the license beside it would let it close" {
   expect shown("la huida", "4") == "la | hu·ida"
 }
 
+test "a y before an unmarked glide keeps just the signs that it needs, if a license parts that" {
+  expect shown("no puedo verte y huida", "8") == "no puedo verte y | hu·ida"
+  expect shown("no puedo verte_y huida", "8") == "no puedo verte y | hu·ida"
+  expect shown("mi casa te ve | y huida", "9") == "mi casa te ve | y | hu·ida"
+}
+
 test "a weak cut is shown as a cut, and hyphens and apostrophes as they're written" {
   expect shown("suave de ¡mi alma!", "5+3") == "su·ave de || ¡mi | alma!"
   expect shown("qu'el hispano-árabe", "5") == "qu'el hispano-árabe"

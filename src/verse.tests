@@ -174,6 +174,34 @@ test "a diaeresis with no vowel beside it in its word parts it from the next wor
   expect read("mï_alma") fails Problem.two_marks("alma")
 }
 
+// Words whose first vowel a mark has made a full one, and the same with a consonant to do that.
+const parted_glides = [
+  ("hüir", "hundir"),
+  ("hu·ir", "hundir"),
+  ("huïr", "hundir"),
+  ("HÜ·IDA", "hundida"),
+  ("hu·í·a", "hundía"),
+  ("hu·eso", "humero"),
+  ("hïelo", "hilero"),
+  ("hi·ato", "hilado"),
+]
+
+test "a glide that a mark makes a full vowel meets the words before as any vowel does" (seed: u64) {
+  var rng = random.new(seed)
+  opening = phrases.generate(edit rng, 1 + rng.below(3)).text()
+  for between in [" ", "_", " | ", " y ", " y_", "_y ", " | y ", " y | ", ", y y ", " o "] {
+    for (parted, plain) in parted_glides {
+      expected = read("{opening}{between}{plain}") catch :nothing_to_join(_) | :two_marks(_) {
+        continue
+      }
+
+      count = expected.seams.size + 1 - expected.last_word().vowels.size
+      expect read("{opening}{between}{parted}").open.line.gaps[..count]
+        == expected.open.line.gaps[..count]
+    }
+  }
+}
+
 test "a mark never moves the stress" {
   expect natural_length("Sïon") == 3
   expect natural_length("glo·ri·a") == 2
