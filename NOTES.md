@@ -51,7 +51,8 @@
 - Of equally forced licenses, the earliest in the line is taken, unless that's where a closed vowel
   has to part (ve·í~a más). Any number may be taken.
 - A y between vowels, and the i or u of hie-, hue- and hui-, are glides: the vowel before doesn't
-  normally join them.
+  normally join them. But my mark makes that i or u a full vowel (hüir, hu·ir), and a y before it
+  then behaves as it does before any other vowel.
 - A closed vowel between more open ones never joins both (blanca | o‿azul), unless the poet says
   so. They part after the last stress if they can (ca~í·a). Or else they part where they're apart
   anyway and a join would be most forced, or failing that between the words, and of equal places at
@@ -121,8 +122,9 @@
 - A brief reading has the sign of each license, and the `||` of a line in halves. It leaves out the
   other dots, and the other signs where vowels meet between words, even my own.
 - But pasted back, it has to join and part the same vowels, and need no license. If it wouldn't,
-  signs are put back where it would be misread: first my marks, and then any others. If that's still
-  not enough, the line has a sign wherever vowels meet, except in a plain diphthong.
+  signs are put back where it would be misread: first a break before a glide that a license parts
+  (verte y | hu·ida), then my marks, and then any others. If that's still not enough, the line has a
+  sign wherever vowels meet, except in a plain diphthong.
 - My `~` always stays, and so does my `|` at a consonant or at a line's edge.
 - A `·` that only says where consonants divide (sub·rayar) is left out.
 - A diaeresis is part of its letter, so it stays, and needs no dot beside it (süave).

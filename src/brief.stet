@@ -16,6 +16,26 @@ pub fn show(line: Verse, reading: Reading, cut: Size?) -> Text {
   notation.write_with(line, seam_signs(line, reading, cut, gaps_to_restore(line, reading, cut)))
 }
 
+// Signs come back in turns, since losing one may be why the gap beside it is misread.
+type Turn =
+  | before_glide  // a break before a glide that a license makes a full vowel: verte y | hu·ida
+  | poets_mark
+  | other
+
+fn turn_of(line: Verse, reading: Reading, at: Size) -> Turn {
+  require at < line.seams.size == reading.choices.size
+
+  choice = reading.choices[at]
+  is_before_diaeresis = reading.choices.get(at + 1) is some(next)
+    and next.license() is some(license)
+    and license.is_diaeresis()
+  if line.seams[at].onset is :glide and not choice.is_joined and is_before_diaeresis {
+    return :before_glide
+  }
+
+  if choice.gap is :marked(_) { :poets_mark } else { :other }
+}
+
 // For each gap, whether its sign has to be put back for the line to be read in the same way.
 fn gaps_to_restore(line: Verse, reading: Reading, cut: Size?) -> List<Bool> {
   proved require has_seam_for_each_choice(line, reading)
@@ -23,24 +43,23 @@ fn gaps_to_restore(line: Verse, reading: Reading, cut: Size?) -> List<Bool> {
 
   // No sign is put back in a line that can do without them all.
   spec nowhere = List.filled(line.seams.size, false)
-  spec briefest = notation.write_with(line, seam_signs(line, reading, cut, nowhere))
-  claim if not misread_gaps(briefest, reading, cut).has(true) { not result.has(true) }
+  claim if not misread_gaps(line, reading, cut, nowhere).has(true) { not result.has(true) }
 
-  // The poet's marks come back first, since losing one may be why the gap beside it is misread.
   var is_restored = List.filled(line.seams.size, false)
-  for round in 0..3 {
-    invariant if round == 0 {
-      is_restored == nowhere
-    } else {
-      misread_gaps(briefest, reading, cut).has(true)
-    }
+  var misread = misread_gaps(line, reading, cut, is_restored)
+  if not misread.has(true) { return is_restored }
 
-    text = notation.write_with(line, seam_signs(line, reading, cut, is_restored))
-    misread = misread_gaps(text, reading, cut)
+  for turn in Turn.all {
+    invariant is_restored.size == misread.size == line.seams.size
+
+    wanted = List.filled_by(line.seams.size, at => {
+      is_restored[at] or misread[at] and Int(turn_of(line, reading, at)) <= Int(turn)
+    })
+
+    if wanted == is_restored { continue }
+    is_restored = wanted
+    misread = misread_gaps(line, reading, cut, is_restored)
     if not misread.has(true) { return is_restored }
-    for at, choice in reading.choices {
-      if misread[at] and (choice.gap is :marked(_) or round > 0) { is_restored[at] = true }
-    }
   }
 
   // In a long run of vowels, each sign may only move the trouble to the next gap, and to follow it
@@ -86,10 +105,12 @@ fn is_routine(seam: Seam, choice: Choice) -> Bool {
   if seam.is_between_words() { seam.onset is not :consonant } else { not choice.is_joined }
 }
 
-// For each of the reading's gaps, whether the text would be said otherwise there.
-fn misread_gaps(text: Str, reading: Reading, cut: Size?) -> List<Bool> {
+// For each gap, whether the brief text would be said otherwise there, with those signs put back.
+fn misread_gaps(line: Verse, reading: Reading, cut: Size?, is_restored: [Bool]) -> List<Bool> {
+  proved require has_seam_for_each_choice(line, reading) and is_restored.size == line.seams.size
   claim result.size == reading.choices.size
 
+  text = notation.write_with(line, seam_signs(line, reading, cut, is_restored))
   said = without_licenses(text, cut is not none) catch _ { panic("a reading can be counted") }
   if said.choices.size != reading.choices.size { panic("a reading has its line's vowels") }
   List.filled_by(

@@ -108,8 +108,7 @@ fn cut_before(line: Verse, index: Size, at: Size) -> Cut {
   first_vowel = at + 1 - last_word.vowels.size
   var ending = copy line.open.line.gaps[max(first_vowel - 1, 0)..at]
   if first_vowel > 0 and ending[0] is :free(_) {
-    is_parted = ending.get(1) is some(:marked(:split))
-    ending[0] = :free(line.license_if_last(index - 1, is_parted))
+    ending[0] = :free(line.license_if_last(index - 1))
   }
 
   is_weak = stresses.is_unstressed(last_word) and line.written.words[index].space_before.cuts == 0

@@ -147,8 +147,7 @@ fn add_gaps(
   word = written[index]
   inner = inner_marks(word, spelled[index])
   if index > 0 {
-    is_parted = inner.size > 1 and inner[1]?.mark is some(:split)
-    onset = onset_across(written, spelled, index, is_parted)
+    onset = onset_across(written, spelled, index)
     is_last = index == spelled.size - 1
     mark = mark_across(written, spelled, index)
     if word.space_before.mark is some(:join) and mark is some(:split) {
@@ -283,32 +282,38 @@ fn gap_for(mark: Mark?, onset: Onset, place: Str, license: fn() -> License) -> G
   }
 }
 
-// How the word at `index` begins after the word before it. `is_parted` says whether the poet has
-// separated its first two vowels.
-fn onset_across(
-  written: [words.Word],
-  spelled: [spelling.Word],
-  index: Size,
-  is_parted: Bool,
-) -> Onset {
+// How a word begins, with its marks. A glide that the poet separates from the next vowel is a full
+// vowel again: hüir, hu·ir.
+fn first_onset(word: words.Word, spelled: spelling.Word) -> Onset {
+  claim (result is :consonant) == (spelled.vowels[0].onset is :consonant)
+
+  onset = spelled.vowels[0].onset
+  if onset is not :glide { return onset }
+  is_parted = spelled.has_diaeresis(0)
+    or spelled.has_diaeresis(1)
+    or word.marks.any(inner => inner.mark is :split and inner.before_letter == spelled.vowels[1].at)
+  if is_parted { :hiatus } else { :glide }
+}
+
+// How the word at `index` begins after the word before it.
+fn onset_across(written: [words.Word], spelled: [spelling.Word], index: Size) -> Onset {
   require 1 <= index < spelled.size == written.size
 
   left = spelled[index - 1]
-  onset = spelled[index].vowels[0].onset
+  onset = first_onset(written[index], spelled[index])
   if not left.ends_in_vowel() or onset is :consonant { return :consonant }
-
-  // A glide that's separated from the next vowel is a vowel again: la hüida.
-  if onset is :glide and not is_parted { return :glide }
+  if onset is :glide { return :glide }
 
   // A y between two vowels is said as a consonant: "muy alto", "tú y él".
   if left.letters.last() is some('y') and left.vowels.last()?.onset is some(:diphthong) {
     return :glide
   }
 
-  leans_on_next = spelled.get(index + 1) is some(next)
-    and next.vowels[0].onset is :hiatus
+  leans_on_next = spelled[index].letters == ['y']
+    and spelled.get(index + 1) is some(next)
+    and first_onset(written[index + 1], next) is :hiatus
     and mark_across(written, spelled, index + 1) is not some(:split)
-  if spelled[index].letters == ['y'] and leans_on_next { :glide } else { :hiatus }
+  if leans_on_next { :glide } else { :hiatus }
 }
 
 // The license that would keep two words apart. A line's last word is always stressed.
@@ -326,11 +331,11 @@ fn license_across(
 }
 
 // The license at the free gap before the word at `index`, if the line ended with that word.
-pub fn Verse.license_if_last(self, index: Size, is_parted: Bool) -> License {
+pub fn Verse.license_if_last(self, index: Size) -> License {
   require 1 <= index < @spelled.size
 
   written = @written.words[..index + 1]
-  if onset_across(written, @spelled[..index + 1], index, is_parted) is :glide { return :glide_join }
+  if onset_across(written, @spelled[..index + 1], index) is :glide { return :glide_join }
   license_across(@spelled[index - 1], written[index].space_before, @spelled[index], true)
 }
 
