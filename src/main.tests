@@ -808,6 +808,27 @@ test "a y before hüir or hu·ir is a glide, but not before huir" with scenarios
   })
 }
 
+test "aleluïa rhymes with tuya, as aleluia does" with scenarios {
+  input = """
+    cantemos el aleluïa
+    que toda la gloria es tuya
+    cantemos el aleluia
+    """
+  stdout = """
+    line  count      rhyme  reading
+       1  8 (9-1)    a      can·te·mos el a·le·lu·ï·a
+       2  8          a      que to·da la glo·ria‿es tu·ya
+       3  8          a      can·te·mos el a·le·lu·ia
+
+    Rhyme: aaa
+    Lines that fit: 3 of 3
+
+    """
+  with_tool(() => {
+    expect run_command("-n 8", input: input) == CommandResult { stdout }
+  })
+}
+
 test "a poem can't send commands to the terminal" with scenarios {
   with_tool(() => {
     output = run_command("-n 8", input: "sol\t\u{1b}[2J").stdout

@@ -24,6 +24,10 @@ test "full rhyme goes by sound from the stressed vowel, and not by spelling" {
 
 expect full_sound(word("aleluia"), :castilian) == full_sound(word("tuya"), :castilian)
 
+test "an i between vowels rhymes with y, even with a diaeresis" {
+  expect_families("aleluïa tuya, paranoïa joya, Maïa playa", w => full_sound(w, :castilian))
+}
+
 test "between any two vowels, each way to spell a sound rhymes with the others" {
   spellings = each(["y", "ll", "i", "hi"], ["u", "hu"], ["b", "v"])
   before = each("a", "e", "o", "ú")
