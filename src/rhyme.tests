@@ -1,3 +1,7 @@
+import random
+import ./verse
+import ./words
+
 fn word(text: Str) -> Word { spelling.read(text.char_list()) else panic("no vowel") }
 
 // Words between two commas have to have the same sound, and no others may have it.
@@ -88,6 +92,42 @@ test "assonance takes the stressed vowel and the last one" {
       """,
     w => assonance(w),
   )
+}
+
+// Returns none if the line isn't counted.
+fn rhymes_of(line: Str) -> List<Text>? {
+  last = verse.read(line).last_word() catch _ { return none }
+  [full_sound(last, :castilian), full_sound(last, :seseo), assonance(last)]
+}
+
+// The word with each mark that may stand at or before that letter.
+fn with_each_mark(letters: [Char], at: Size) -> List<Text> {
+  (before, after) = (words.text_of(letters[..at]), words.text_of(letters[at + 1..]))
+  var marked: List<Text> = ["{before}·{letters[at]}{after}", "{before}~{letters[at]}{after}"]
+
+  // The ü of güe and güi is spelling, and not a mark.
+  if letters[at] == 'u' and not spelling.is_silent_u(letters, at) {
+    marked.push("{before}ü{after}")
+  }
+
+  if letters[at] == 'i' { marked.append(["{before}ï{after}", "{before}Ï{after}"]) }
+  marked
+}
+
+const pieces = "a e o i i i u u u á í y h gu qu c g s n ll ' mente".words().list()
+
+test "a mark never changes a word's rhyme, whichever it is and wherever it stands" (seed: u64) {
+  var rng = random.new(seed)
+  for size in 1..9 {
+    plain = List.filled_by(size, _ => pieces[rng.below(pieces.size)]).join("")
+    letters = plain.trim_chars("'").char_list()
+    expected = rhymes_of(plain) else continue
+    var lines: List<Text> = ["la_{plain}", "la | {plain}", "{plain} |", "mï {plain}"]
+    for at in 0..letters.size { lines.append(with_each_mark(letters, at)) }
+    for line in lines {
+      if rhymes_of(line) is some(found) { expect (line, found) == (line, expected) }
+    }
+  }
 }
 
 fn pattern(endings: [Text?], length: Int) -> Text {
