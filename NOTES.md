@@ -26,6 +26,7 @@
    neither, and as quickly.
 10. `--brief` changes only how a reading is printed, never which one is chosen.
 11. Without `--brief`, every answer is what it would be if there were no such option, and as quick.
+12. A mark never changes a word's rhyme, whichever mark it is and wherever it stands.
 
 ## Other rules
 
@@ -61,7 +62,7 @@
   he amado tanto" are too long for 5 without `la_hiedra` and `ya_he_amado`.
 - The last word of a line or a half is always stressed, even if it's "de". An adverb in -mente
   ends and rhymes on the stress of "men", but a verb with -te keeps its accent (cólmente).
-- A mark never moves a word's stress or changes its rhyme. The ü of güe and güi isn't a mark.
+- A mark never moves a word's stress. The ü of güe and güi isn't a mark.
 - A diaeresis never moves the stress, and stands only on i or u. So "oïr" is stressed on the o, and
   "poëta" isn't counted.
 - A diaeresis with no vowel beside it in its word is a break between words (mï | alma, la | ïra).
@@ -81,7 +82,7 @@
   get theirs. Capitals are for lines that should have nine syllables or more, adding up any
   halves, and after z comes a2.
 - In full rhyme, b and v sound alike, and so do j and a soft g, z and a soft c, and ll, y and an i
-  between vowels (aleluia, tuya).
+  between vowels (aleluia, aleluïa, tuya).
 - With `--seseo`, an s just before a z or a soft c makes one sound with it (fasces, haces). An ss or
   a zz is still two sounds, and an x keeps its own s before a soft c.
 - A line is printed as written except for control characters, which become �.

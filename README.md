@@ -193,9 +193,9 @@ These are proved as well:
 - **No index or sum in the program's own code can crash it.** That leaves out the libraries, and
   running out of memory.
 
-**These are only tested:** that a printed reading, full or brief, can be pasted back (rule 8), and
-that having halves, beats and `--brief` changes no answer when they aren't asked for (rules 9 and
-11). Speeds were measured by hand.
+**These are only tested:** that a printed reading, full or brief, can be pasted back (rule 8), that
+having halves, beats and `--brief` changes no answer when they aren't asked for (rules 9 and 11),
+and that a mark never changes a word's rhyme (rule 12). Speeds were measured by hand.
 
 The tests use classic poems, compare the searches with trying every way to say or cut a line,
 compare the report's letters with a plain model, and read generated lines' printed readings back in.

@@ -19,7 +19,7 @@ fn sound_at(word: Word, at: Size, accent: Accent) -> Text {
   require at < word.letters.size
 
   letters = word.letters
-  if letters[at] == 'i' and word.is_glide_at(at) { return "y" }
+  if letters[at] is 'i' | 'ï' and word.is_glide_at(at) { return "y" }
   if spelling.vowel_sound(letters, at) is some(sound) { return sound.name }
   if spelling.is_silent(letters[at]) or spelling.is_silent_u(letters, at) { return "" }
 
