@@ -829,6 +829,34 @@ test "aleluïa rhymes with tuya, as aleluia does" with scenarios {
   })
 }
 
+test "a break beside the silent u of gu or qu isn't counted, but others among consonants are"
+    with scenarios {
+  input = """
+    cuando llegu·e la mañana
+    aq·uí te espera Triana
+    cuando lle·gue la mañana
+    ruega por nos·otros, Madre
+    te canto con vergü·enza
+    """
+  stdout = """
+    line  count      rhyme  reading
+       1  UNCOUNTED  ?      cuando llegu·e la mañana
+                              can't be counted: the separation in "llegu·e" isn't between two syllables
+       2  UNCOUNTED  ?      aq·uí te espera Triana
+                              can't be counted: the separation in "aq·uí" isn't between two syllables
+       3  8          -      cuan·do lle·gue la ma·ña·na
+       4  8          -      rue·ga por nos·o·tros, Ma·dre
+       5  8          -      te can·to con ver·gü·en·za
+
+    Rhyme: ??---
+    Lines that fit: 3 of 5
+
+    """
+  with_tool(() => {
+    expect run_command("-n 8", input: input) == CommandResult { exit_code: 1, stdout }
+  })
+}
+
 test "a poem can't send commands to the terminal" with scenarios {
   with_tool(() => {
     output = run_command("-n 8", input: "sol\t\u{1b}[2J").stdout
