@@ -219,6 +219,7 @@ fn inner_marks(word: words.Word, spelled: spelling.Word) -> List<words.InnerMark
     every vowel in 1..result.size { is_mark_before(result[vowel], word, spelled, vowel) }
   }
 
+  claim if succeeds { keeps_silent_us(word, spelled) }
   claim if word.marks.is_empty() { succeeds }
 
   var found: List<words.InnerMark?> = List.filled(spelled.vowels.size, none)

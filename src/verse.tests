@@ -221,6 +221,39 @@ test "a mark that can't be obeyed is refused" {
   expect read("sü~ave") fails Problem.two_marks("sü~ave")
 }
 
+const pieces = "a e i o u ü í h gu qu g q n s l ' qu' gu'".words().list()
+
+fn generate_word(edit rng: random.Rng, piece_count: Size) -> Text {
+  "a" + List.filled_by(piece_count, _ => pieces[rng.below(pieces.size)]).join("") + "a"
+}
+
+fn vowels_in(letters: [Char]) -> Int { spelling.read(letters)?.vowels.size else 0 }
+
+// The u of llegu or uí would be heard, and so the two sides would have a vowel too many.
+test "a break in a word is accepted just if its two sides can be said apart" (seed: u64) {
+  var rng = random.new(seed)
+  letters = generate_word(edit rng, 1 + rng.below(5)).char_list()
+  for at in 1..letters.size {
+    (before, after) = (letters[..at], letters[at..])
+    marked = "{words.text_of(before)}·{words.text_of(after)}"
+    if vowels_in(before) + vowels_in(after) == vowels_in(letters) {
+      expect read(marked) succeeds
+    } else {
+      expect read(marked) fails Problem.nothing_to_separate(quoted) and quoted == marked
+    }
+  }
+}
+
+test "a word is only divided where the poet could put a break" (seed: u64) {
+  var rng = random.new(seed)
+  line = read(generate_word(edit rng, 1 + rng.below(5)))
+  letters = line.last_word().letters
+  for seam in line.seams {
+    expect vowels_in(letters[..seam.letter]) + vowels_in(letters[seam.letter..])
+      == vowels_in(letters)
+  }
+}
+
 expect read("el Sr. cura") fails Problem.no_vowel("Sr")
 expect read("|") fails Problem.no_words
 

@@ -65,6 +65,17 @@ spec fn has_place_for_each_mark(word: words.Word, spelled: spelling.Word) -> Boo
   }
 }
 
+// No break takes a silent u from its g or q, or from the letter that makes it silent.
+spec fn keeps_silent_us(word: words.Word, spelled: spelling.Word) -> Bool {
+  every inner in word.marks {
+    inner.mark is :join or every at in 0..spelled.letters.size {
+      if spelling.is_silent_u(spelled.letters, at) {
+        inner.before_letter != at and inner.before_letter != at + 1
+      }
+    }
+  }
+}
+
 // The gap has a mark just if the poet put that mark before the vowel.
 spec fn is_gap_before(
   gap: Gap,
@@ -98,6 +109,7 @@ spec fn has_marks_of(
   0 <= first
     and first + spelled[index].vowels.size <= gaps.size + 1
     and has_place_for_each_mark(written[index], spelled[index])
+    and keeps_silent_us(written[index], spelled[index])
     and every vowel in 0..spelled[index].vowels.size {
       first + vowel == 0 or is_gap_before(gaps[first + vowel - 1], written, spelled, index, vowel)
     }
