@@ -69,6 +69,9 @@
 - A line can't be counted if it has a digit, a letter or sign that isn't Spanish, a word with no
   vowel (Sr.), a join across a consonant or at its edge, or clashing marks in one place. The other
   lines are still counted.
+- Nor can it be counted if a `·` stands just before or just after the silent u of gu or qu
+  (llegu·e, aq·uí). Any other `·` among the consonants between two vowels is obeyed, even where
+  spelling would divide elsewhere (nos·otros).
 - Of several words to write out, the first is named, as it's written. One with no vowel (XX, Sr) is
   reported as having none. A `·` or `~` inside a word doesn't change what kind it is.
 - A line gets one message. A digit, a sign that isn't Spanish, `_` and `|` in one place, or a join

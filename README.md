@@ -54,6 +54,8 @@ after `| head`, it stops quietly with 141.
 `mi·Dios` and `pa'ti` are each stressed as one word. Punctuation alone doesn't stop a join. A
 reading is printed in these same marks, so it can be pasted back into the poem to fix it for good.
 
+A `·` can't stand beside the silent u of gu or qu, so a line with `llegu·e` or `aq·uí` isn't counted.
+
 A diaeresis never moves the stress, and stands only on i or u. So write `oír` and `po·eta`, not
 `oïr` and `poëta`.
 
@@ -139,9 +141,9 @@ NOTES.md.
 **These are proved:**
 
 1. **Marks.** Each mark inside or between words is obeyed just where it was written, or else the
-   line isn't counted. No other place is treated as marked. Only tested: which ü is a diaeresis,
-   which diaeresis is a break between words, and that a join, or a `·` inside a word, is only
-   refused when it can't be obeyed.
+   line isn't counted. No other place is treated as marked. A line with a `·` beside a silent u is
+   never counted. Only tested: which u is silent, which ü is a diaeresis, which diaeresis is a break
+   between words, and that a join, or a `·` inside a word, is only refused when it can't be obeyed.
 2. **The ending.** A line gains one if its last word is stressed on the line's last syllable, and
    loses one if on the third from last. A word is stressed on its written accent, or else on its
    last or second from last syllable, as its ending requires. Only tested: the list of those

@@ -5,7 +5,7 @@ const vocabulary = """
   a y o e oh hoy rey muy mi la que de el donde sol alma aire día veía caía oí dio está poeta héroe
   aéreo suave süave hueso hiedra huida ahora gloria Dios Europa aleluia po~eta cru·el mï noche
   Virgen lágrima dulcemente eternamente fríamente íntimamente hondamente realmente
-  cuando guarda hüir hu·ida ¡ay! tú,
+  cuando guarda hüir hu·ida pa'qu'el ¡ay! tú,
   """.words()
   .list()
 

@@ -53,6 +53,7 @@ test "a dip leaves its milder join free" {
 test "the u of qu' is never a syllable" {
   expect check("qu'el alma", 4).verdict == :too_short(3)
   expect check("porqu'un día", 4).notes == []
+  expect check("pa'qu'el alma", 4).text == "pa'·qu'el al·ma"
   expect check("est'alma", 3).text == "es·t'al·ma"
 }
 

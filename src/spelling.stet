@@ -267,8 +267,18 @@ pub fn Word.syllable_start(self, vowel: Size) -> Size {
     if @letters[from + count..at].all(letter => is_silent(letter)) { at = from + count }
   }
 
+  // A silent u keeps the apostrophe that stands for its e: pa'·qu'el.
+  if is_silent_u(@letters, at - 2) { return at - 3 }
+
   is_pair = is_silent_u(@letters, at - 1) or are_inseparable(@letters[at - 2], @letters[at - 1])
   if is_pair { at - 2 } else { at - 1 }
+}
+
+// Would a break before that letter stand just before or just after a silent u?
+pub fn Word.is_beside_silent_u(self, at: Size) -> Bool {
+  require 1 <= at < @letters.size
+
+  is_silent_u(@letters, at - 1) or is_silent_u(@letters, at)
 }
 
 // The ü of güe and güi is ordinary spelling, and only says that the u is heard.

@@ -234,6 +234,10 @@ fn inner_marks(word: words.Word, spelled: spelling.Word) -> List<words.InnerMark
       }
     }
 
+    if inner.mark is :split and spelled.is_beside_silent_u(inner.before_letter) {
+      fail Problem.nothing_to_separate(word.text)
+    }
+
     if found[vowel] is not none { fail Problem.two_marks(word.text) }
     found[vowel] = inner
   }

@@ -217,6 +217,8 @@ test "a mark that can't be obeyed is refused" {
   expect read("qu~e") fails Problem.nothing_to_join("qu~e")
   expect read("so·l") fails Problem.nothing_to_separate("so·l")
   expect read("s·ol") fails Problem.nothing_to_separate("s·ol")
+  expect read("lle·gu·e") fails Problem.nothing_to_separate("lle·gu·e")
+  expect read("PORQU·'EL") fails Problem.nothing_to_separate("PORQU·'EL")
   expect read("po~·eta") fails Problem.two_marks("po~·eta")
   expect read("sü~ave") fails Problem.two_marks("sü~ave")
 }
