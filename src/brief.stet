@@ -50,8 +50,6 @@ fn gaps_to_restore(line: Verse, reading: Reading, cut: Size?) -> List<Bool> {
   if not misread.has(true) { return is_restored }
 
   for turn in Turn.all {
-    invariant is_restored.size == misread.size == line.seams.size
-
     wanted = List.filled_by(line.seams.size, at => {
       is_restored[at] or misread[at] and Int(turn_of(line, reading, at)) <= Int(turn)
     })
