@@ -21,10 +21,13 @@ pub fn stressed_stem(word: Word) -> Word? {
   if is_unstressed(stem) { none } else { stem }
 }
 
-// For each of a word's vowels, whether it's stressed.
-pub fn in_word(word: Word, is_last: Bool) -> List<Bool> {
-  claim result.size == word.vowels.size
+// Is the vowel stressed, if its word isn't the line's last?
+pub fn is_stressed(word: Word, vowel: Size) -> Bool {
+  if vowel == word.stress { not is_unstressed(word) } else { stressed_stem(word)?.stress == vowel }
+}
 
+// The same for all the word's vowels, with the stem read only once.
+fn in_word(word: Word, is_last: Bool) -> List<Bool> {
   has_stress = is_last or not is_unstressed(word)
   second = stressed_stem(word)?.stress
   List.filled_by(word.vowels.size, vowel => {
@@ -36,7 +39,7 @@ pub fn in_word(word: Word, is_last: Bool) -> List<Bool> {
 pub fn in_line(words: [Word]) -> List<Bool> {
   claim result.size == words.sum(word => word.vowels.size)
 
-  var is_stressed = List<Bool>()
-  for index, word in words { is_stressed.append(in_word(word, index == words.size - 1)) }
-  is_stressed
+  var found = List<Bool>()
+  for index, word in words { found.append(in_word(word, index == words.size - 1)) }
+  found
 }

@@ -330,8 +330,8 @@ fn license_across(
 ) -> License {
   if is_last and right.stress == 0 { return :hiatus_before_last_stress }
   if space.has_punctuation() { return :hiatus_at_punctuation }
-  if stresses.in_word(right, is_last)[0] { return :hiatus_before_stress }
-  if stresses.in_word(left, false)[left.vowels.size - 1] { return :hiatus_after_stress }
+  if stresses.is_stressed(right, 0) { return :hiatus_before_stress }
+  if stresses.is_stressed(left, left.vowels.size - 1) { return :hiatus_after_stress }
   :unstressed_hiatus
 }
 
