@@ -54,7 +54,8 @@ after `| head`, it stops quietly with 141.
 `mi·Dios` and `pa'ti` are each stressed as one word. Punctuation alone doesn't stop a join. A
 reading is printed in these same marks, so it can be pasted back into the poem to fix it for good.
 
-A `·` can't stand beside the silent u of gu or qu, so a line with `llegu·e` or `aq·uí` isn't counted.
+A `·` can't stand beside the silent u of gu or qu, so a line with `llegu·e` or `aq·uí` isn't
+counted.
 
 A diaeresis never moves the stress, and stands only on i or u. So write `oír` and `po·eta`, not
 `oïr` and `poëta`.

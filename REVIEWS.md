@@ -1,5 +1,8 @@
 # Reviews
 
+The three bugs below are fixed, and so is the gap about *cuando*. The owner has chosen to keep the
+other gaps.
+
 ## 2027-01-09, of a494639
 
 One small bug was found, in rhyme. None was found in the counts, halves, beats or `--brief`.
