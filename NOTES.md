@@ -1,12 +1,5 @@
 # Notes
 
-## Open questions
-
-- **What does the e·he of *vehementemente* weigh?** A word in -mente is weighed by the stresses that
-  it has for beats, and this one has none on "ve". But *vehemente* alone does, so the place doesn't
-  weigh what it would in that part alone. The beats decide, and it's a synaeresis of unstressed
-  vowels. Only a word that ends in -mente twice is affected.
-
 ## Rules that must always hold
 
 1. My joins and breaks are never overridden. If one can't be obeyed, I'm told.
@@ -22,11 +15,8 @@
 7. A line with a Roman numeral or a listed abbreviation is never given a count or a rhyme letter,
    and I'm told what to write out.
 8. Pasted back, a printed reading fits in the same way.
-9. A line that's checked without halves or beats gets the answer that it would if the program had
-   neither, and as quickly.
-10. `--brief` changes only how a reading is printed, never which one is chosen.
-11. Without `--brief`, every answer is what it would be if there were no such option, and as quick.
-12. A mark never changes a word's rhyme, whichever mark it is and wherever it stands.
+9. `--brief` changes only how a reading is printed, never which one is chosen.
+10. A mark never changes a word's rhyme, whichever mark it is and wherever it stands.
 
 ## Other rules
 
@@ -49,6 +39,7 @@
 - In weighing licenses, a word in -mente has the stresses that it has for beats, with or without
   `--rhythm` or a written accent. A place before -mente weighs what it would in that part alone
   (su·avemente), and a hiatus before that part's stress is one before a stress (amaba | hondamente).
+  Where the two disagree the beats decide, so the e·he of *vehementemente* is unstressed.
 - Of equally forced licenses, the earliest in the line is taken, unless that's where a closed vowel
   has to part (ve·í~a más). Any number may be taken.
 - A y between vowels, and the i or u of hie-, hue- and hui-, are glides: the vowel before doesn't

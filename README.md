@@ -185,7 +185,7 @@ Rules 1, 3 and 4 are proved for halves and beats too:
 
 These are proved as well:
 
-- **`--brief`** (rule 10) changes nothing but the text of a line that fits, and the same reading is
+- **`--brief`** (rule 9) changes nothing but the text of a line that fits, and the same reading is
   chosen. Each license and the cut keep their signs. The other dots, and the other signs where
   vowels meet between words, are left out unless the program finds that the line would be misread.
   It checks that on every call, by reading the brief text back. Only tested: that check, and that
@@ -197,10 +197,10 @@ These are proved as well:
   running out of memory.
 
 **These are only tested:** that a printed reading, full or brief, can be pasted back (rule 8), that
-having halves, beats and `--brief` changes no answer when they aren't asked for (rules 9 and 11),
-and that a mark never changes a word's rhyme (rule 12). Speeds were measured by hand.
+having halves, beats and `--brief` changes no answer when they aren't asked for,
+and that a mark never changes a word's rhyme (rule 10). Speeds were measured by hand.
 
 The tests use classic poems, compare the searches with trying every way to say or cut a line,
 compare the report's letters with a plain model, and read generated lines' printed readings back in.
 
-NOTES.md has the open questions and the finer rules, and REVIEWS.md has what reviews have found.
+NOTES.md has the finer rules, and REVIEWS.md has what reviews have found.
