@@ -12,40 +12,45 @@ import ./verse { Verse }
 
 pub const length = 11
 
-pub type Line {
+// A line's gaps, with and without their walls, and all its stresses.
+pub type StressedLine {
   pub readonly open: OpenLine,
   pub readonly walled: meter.Line,
   pub readonly is_stressed: List<Bool>,  // for each vowel
 } where is_stressed.size == open.openness.size == walled.gaps.size + 1
   claim dips.only_adds_walls(@walled, @open.line)
 
-pub fn Line.new(verse: Verse) -> Line {
+pub fn StressedLine.new(verse: Verse) -> StressedLine {
   proved require verse.is_consistent()
   claim result.open == verse.open and result.walled == verse.line
 
-  Line { open: verse.open, walled: verse.line, is_stressed: stresses.in_line(verse.spelled) }
+  StressedLine {
+    open: verse.open,
+    walled: verse.line,
+    is_stressed: stresses.in_line(verse.spelled),
+  }
 }
 
 // Does that syllable hold a stressed vowel? `choices` may be just a reading's first ones.
-spec fn Line.is_stressed_on(self, choices: [Choice], syllable: Int) -> Bool {
+spec fn StressedLine.is_stressed_on(self, choices: [Choice], syllable: Int) -> Bool {
   any vowel in 0..min(choices.size, @walled.stress) + 1 {
     @is_stressed[vowel] and meter.split_count(choices[..vowel]) + 1 == syllable
   }
 }
 
-spec fn Line.has_beats(self, choices: [Choice]) -> Bool {
+spec fn StressedLine.has_beats(self, choices: [Choice]) -> Bool {
   @is_stressed_on(choices, 6) or @is_stressed_on(choices, 4) and @is_stressed_on(choices, 8)
 }
 
 // The reading obeys the marks, parts each dip wherever it likes, and has the length and the beats.
-pub spec fn Line.is_fitted_by(self, reading: Reading) -> Bool {
+pub spec fn StressedLine.is_fitted_by(self, reading: Reading) -> Bool {
   dips.is_way_to_say(reading, @open, @walled)
     and reading.length() == 11
     and @has_beats(reading.choices)
 }
 
 // The numbers of the syllables that hold a stressed vowel.
-pub fn Line.stressed_syllables(self, reading: Reading) -> List<Int> {
+pub fn StressedLine.stressed_syllables(self, reading: Reading) -> List<Int> {
   require reading.choices.size == @walled.gaps.size
 
   var found = List<Int>(), syllable = 1
@@ -91,7 +96,7 @@ fn numbered(number: Int) -> State {
 fn State.fits(self) -> Bool { @syllable == last_syllable and @beats is :enough }
 
 // A reading may join across a dip's wall, but parting there needs no license.
-fn Line.choice(self, at: Size, is_joined: Bool) -> Choice {
+fn StressedLine.choice(self, at: Size, is_joined: Bool) -> Choice {
   require at < @walled.gaps.size
 
   Choice { gap: if is_joined { @open.line.gaps[at] } else { @walled.gaps[at] }, is_joined }
@@ -99,7 +104,7 @@ fn Line.choice(self, at: Size, is_joined: Bool) -> Choice {
 
 // The state at the vowel after the gap. Returns none if the choice isn't allowed, or makes the line
 // too long.
-fn Line.after(self, state: State, at: Size, is_joined: Bool) -> State? {
+fn StressedLine.after(self, state: State, at: Size, is_joined: Bool) -> State? {
   require at < @walled.gaps.size
 
   gap = @open.line.gaps[at]
@@ -116,7 +121,7 @@ fn Line.after(self, state: State, at: Size, is_joined: Bool) -> State? {
 // For each state at some vowel, the least force with which the rest of the line can fit.
 type Forces = [Int?; state_count]
 
-fn Line.force_by(self, state: State, at: Size, is_joined: Bool, later: Forces) -> Int? {
+fn StressedLine.force_by(self, state: State, at: Size, is_joined: Bool, later: Forces) -> Int? {
   require at < @walled.gaps.size
   proved require @are_least_forces(later, at + 1)
   claim result == @least_force_by(state, at, is_joined)
@@ -133,7 +138,7 @@ fn is_join_better(gap: meter.Gap, if_joined: Int?, if_parted: Int?) -> Bool {
 }
 
 // For each gap and state, whether it's best to join. Returns none if no reading fits.
-fn Line.plan(self) -> List<[Bool; state_count]>? {
+fn StressedLine.plan(self) -> List<[Bool; state_count]>? {
   claim (result is none) == (@least_force(start, 0) is none)
   claim if result is some(found) {
     found.size == @walled.gaps.size and every at, row in found { @are_best_joins(row, at) }
@@ -173,7 +178,7 @@ fn Line.plan(self) -> List<[Bool; state_count]>? {
 }
 
 // Returns the least forced reading that has both the length and the beats, if there is one.
-pub fn Line.best_reading(self) -> Reading? {
+pub fn StressedLine.best_reading(self) -> Reading? {
   claim if result is some(best) { @is_fitted_by(best) }
   claim every other: Reading {
     if @is_fitted_by(other) {

@@ -5,7 +5,7 @@ import ./verse
 
 fn scanned(text: Str) -> Text {
   read = verse.read(text)
-  reading = Line(read).best_reading() else return "none"
+  reading = StressedLine(read).best_reading() else return "none"
   ([notation.show(read, reading)] + notation.licenses(read, reading)).join("; ")
 }
 
@@ -59,7 +59,7 @@ fn has_whole_dip(open: OpenLine, joins: [Bool]) -> Bool {
 }
 
 // Tries both choices at every free gap, and returns the joins of the best reading that fits.
-fn by_trying_every_reading(line: Line) -> List<Bool>? {
+fn by_trying_every_reading(line: StressedLine) -> List<Bool>? {
   gaps = line.open.line.gaps
   var fitting = List<(Int, List<Bool>, List<Bool>)>()
   for bits in 0..1 << gaps.count(gap => gap is :free(_)) {
@@ -102,7 +102,7 @@ test "the search agrees with trying every reading" (seed: u64) {
   }
 
   if read.open.line.gaps.count(gap => gap is :free(_)) > 10 { return }  // too many to try
-  line = Line(read)
+  line = StressedLine(read)
   expect line.best_reading().map(reading => reading.choices.map(choice => choice.is_joined))
     == by_trying_every_reading(line)
 }

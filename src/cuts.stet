@@ -2,7 +2,7 @@
 import ./halves { Cut }
 import ./stresses
 import ./verse { Verse, vowel_count }
-import ./words { Problem, Word, Words }
+import ./words { Problem, WrittenWord, Words }
 
 // The line has more than one ||, or has one at its edge.
 pub spec fn has_misplaced_cut(written: Words) -> Bool {
@@ -36,7 +36,7 @@ fn word_after_cut(written: Words) -> Size? {
 }
 
 // A line is cut at the poet's ||, or else between any two words that the poet hasn't joined.
-spec fn may_cut_before(index: Int, written: [Word]) -> Bool {
+spec fn may_cut_before(index: Int, written: [WrittenWord]) -> Bool {
   1 <= index < written.size
     and written[index].space_before.mark is not some(:join)
     and (written[index].space_before.cuts > 0 or written.all(word => word.space_before.cuts == 0))

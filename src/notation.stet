@@ -1,7 +1,7 @@
 // Writes a reading out in the poets' own marks, so that it can be pasted back into a poem.
 import ./meter { Choice, Reading }
 import ./verse { Seam, Verse, are_in_order, comes_before }
-import ./words { Space, Word, text_of }
+import ./words { Space, WrittenWord, text_of }
 
 pub spec fn has_seam_for_each_choice(verse: Verse, reading: Reading) -> Bool {
   verse.seams.size == reading.choices.size and are_in_order(verse.seams, verse.written.words)
@@ -36,7 +36,7 @@ pub fn write_with(verse: Verse, signs: [Text]) -> Text {
 }
 
 // The letters of the first `count` words, in order, each after the sign of the seam that's at it.
-spec fn spelled_out(written: [Word], count: Int, seams: [Seam], signs: [Text]) -> [u8] {
+spec fn spelled_out(written: [WrittenWord], count: Int, seams: [Seam], signs: [Text]) -> [u8] {
   require 0 <= count <= written.size and seams.size == signs.size
 
   if count == 0 { return [] }
@@ -59,7 +59,7 @@ spec fn letters_out(letters: [Char], word: Int, seams: [Seam], signs: [Text]) ->
   letters_out(letters[..at], word, seams, signs) + sign + "{last}".bytes
 }
 
-fn add_letters(edit shown: Text, written: [Word], seams: [Seam], signs: [Text]) {
+fn add_letters(edit shown: Text, written: [WrittenWord], seams: [Seam], signs: [Text]) {
   proved require are_in_order(seams, written) and seams.size == signs.size
   claim shown.bytes == (old shown).bytes + spelled_out(written, written.size, seams, signs)
 

@@ -5,20 +5,20 @@ import unicode
 import ./lengths { Lengths, Measure }
 import ./rhyme { Accent, Role }
 import ./scan { Style }
-import ./spelling { Word }
+import ./spelling { SpelledWord }
 import ./words
 
-pub data Line {
-  number: Int,      // in the file, from 1
-  length: Measure,  // that it should have
+pub data CheckedLine {
+  number: Int,       // in the file, from 1
+  measure: Measure,  // that it should have
   finding: scan.Finding,
   rhyme: Role = :unknown,
   assonance: Role = :unknown,
 }
 
-pub fn Line.fits(self) -> Bool { @finding.verdict is :fits(_, _) | :fits_in_halves(_) }
+pub fn CheckedLine.fits(self) -> Bool { @finding.verdict is :fits(_, _) | :fits_in_halves(_) }
 
-pub type Poem { pub readonly stanzas: List<List<Line>> }
+pub type Poem { pub readonly stanzas: List<List<CheckedLine>> }
   claim all_lines(@stanzas).size <= Size.max_items()  // so counting them can't overflow
 
 pub fn Poem.line_count(self) -> Int {
@@ -59,14 +59,16 @@ fn lines_of(text: Str) -> List<Str> {
 
 fn is_verse(line: Str) -> Bool { not words.is_remark(line) and not words.is_blank(line) }
 
-spec fn all_lines(stanzas: [List<Line>]) -> [Line] { stanzas.flat_map(stanza => stanza) }
+spec fn all_lines(stanzas: [List<CheckedLine>]) -> [CheckedLine] {
+  stanzas.flat_map(stanza => stanza)
+}
 
-fn full_sound(word: Word?, accent: Accent) -> Text? { rhyme.full_sound(try word, accent) }
+fn full_sound(word: SpelledWord?, accent: Accent) -> Text? { rhyme.full_sound(try word, accent) }
 
-fn assonance(word: Word?) -> Text? { rhyme.assonance(try word) }
+fn assonance(word: SpelledWord?) -> Text? { rhyme.assonance(try word) }
 
 // Over the whole poem, each line has the roles that its own last word gives it.
-spec fn has_rhymes(lines: [Line], accent: Accent) -> Bool {
+spec fn has_rhymes(lines: [CheckedLine], accent: Accent) -> Bool {
   last_words = lines.map(line => line.finding.last_word)
   rhyme.are_roles_for(
     lines.map(line => line.rhyme),
@@ -79,13 +81,13 @@ spec fn has_rhymes(lines: [Line], accent: Accent) -> Bool {
 }
 
 // The finding is that of the text which the line's number names.
-spec fn is_checked(line: Line, texts: [Str], style: Style) -> Bool {
+spec fn is_checked(line: CheckedLine, texts: [Str], style: Style) -> Bool {
   1 <= line.number <= texts.size
-    and line.finding == scan.check_for(texts[line.number - 1], line.length, style)
+    and line.finding == scan.check_for(texts[line.number - 1], line.measure, style)
 }
 
 // They're the lines of verse among the first `count` texts, each once and in order.
-spec fn are_verses_of(lines: [Line], texts: [Str], count: Int, style: Style) -> Bool {
+spec fn are_verses_of(lines: [CheckedLine], texts: [Str], count: Int, style: Style) -> Bool {
   count <= texts.size
     and every at, line in lines {
       line.number <= count
@@ -98,9 +100,9 @@ spec fn are_verses_of(lines: [Line], texts: [Str], count: Int, style: Style) -> 
     }
 }
 
-spec fn have_lengths(stanzas: [List<Line>], wanted: Lengths) -> Bool {
+spec fn have_lengths(stanzas: [List<CheckedLine>], wanted: Lengths) -> Bool {
   every stanza in stanzas {
-    every position, line in stanza { line.length == wanted.at(position) }
+    every position, line in stanza { line.measure == wanted.at(position) }
   }
 }
 
@@ -109,7 +111,7 @@ pub fn check(text: Str, wanted: Lengths, accent: Accent, style: Style) -> Poem {
   claim have_lengths(result.stanzas, wanted)
   claim has_rhymes(all_lines(result.stanzas), accent)
 
-  var stanzas = List<List<Line>>(), is_in_stanza = false
+  var stanzas = List<List<CheckedLine>>(), is_in_stanza = false
   texts = lines_of(text)
   for index, line in texts {
     invariant are_verses_of(all_lines(stanzas), texts, index, style)
@@ -125,8 +127,13 @@ pub fn check(text: Str, wanted: Lengths, accent: Accent, style: Style) -> Poem {
     if not is_in_stanza { stanzas.push([]) }
     is_in_stanza = true
     edit stanza = stanzas[stanzas.size - 1]
-    length = wanted.at(stanza.size)
-    checked = Line { number: index + 1, length, finding: scan.check_for(line, length, style) }
+    measure = wanted.at(stanza.size)
+    checked = CheckedLine {
+      number: index + 1,
+      measure,
+      finding: scan.check_for(line, measure, style),
+    }
+
     spec added = checked
     stanza.push(checked)
     prove all_lines(stanzas) == before + [added]
@@ -137,7 +144,7 @@ pub fn check(text: Str, wanted: Lengths, accent: Accent, style: Style) -> Poem {
 }
 
 // Rhymes carry across stanzas, as they do in a sonnet.
-fn find_rhymes(edit stanzas: List<List<Line>>, accent: Accent) {
+fn find_rhymes(edit stanzas: List<List<CheckedLine>>, accent: Accent) {
   claim has_rhymes(all_lines(stanzas), accent)
   claim differ_only_in_roles(all_lines(stanzas), all_lines(old stanzas))
   claim stanzas.size == (old stanzas).size
@@ -171,7 +178,7 @@ fn find_rhymes(edit stanzas: List<List<Line>>, accent: Accent) {
   prove given.map(line => line.finding.last_word) == last_words
 }
 
-fn give_roles(edit stanza: List<Line>, rhymes: [Role], assonances: [Role]) {
+fn give_roles(edit stanza: List<CheckedLine>, rhymes: [Role], assonances: [Role]) {
   require stanza.size == rhymes.size == assonances.size
   claim have_roles(stanza, old stanza, rhymes, assonances)
 

@@ -14,7 +14,7 @@ test "blank lines, ornaments and remarks part the stanzas, and lines keep their 
 
 test "a list of lengths goes round, and starts again in each stanza" {
   stanzas = checked("sol\n7\nmar\n\nluz\npaz", "7,5").stanzas
-  expect stanzas.map(stanza => stanza.map(line => line.length.total())) == [[7, 5, 7], [7, 5]]
+  expect stanzas.map(stanza => stanza.map(line => line.measure.total())) == [[7, 5, 7], [7, 5]]
 }
 
 test "a word processor's line break ends a line, and a title too" {
@@ -59,9 +59,9 @@ test "a title is still a title after the byte order mark of a second file" {
 }
 
 // All that's found, but for the text, since a line that doesn't fit is shown as it was written.
-fn findings(text: Str) -> List<List<Line>> {
+fn findings(text: Str) -> List<List<CheckedLine>> {
   checked(text, "2,3").stanzas.map(stanza => {
-    stanza.map(line => Line { ..line, finding: scan.Finding { ..line.finding, text: "" } })
+    stanza.map(line => CheckedLine { ..line, finding: scan.Finding { ..line.finding, text: "" } })
   })
 }
 

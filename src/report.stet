@@ -1,5 +1,5 @@
 // Lays out a checked poem for the editor to read.
-import ./poem { Line, Poem }
+import ./poem { CheckedLine, Poem }
 import ./rhyme { Role }
 import ./scan { Verdict }
 
@@ -8,7 +8,7 @@ pub fn write(checked: Poem) -> Text {
   for stanza in checked.stanzas {
     for line in stanza {
       count = count_cell(line.finding.verdict)
-      label = line.rhyme.label(line.length.total())
+      label = line.rhyme.label(line.measure.total())
       report.add(row("{line.number}", count, label, line.finding.text))
       for note in line.finding.notes { report.add(row("", "", "", "  {note}")) }
     }
@@ -24,9 +24,9 @@ pub fn write(checked: Poem) -> Text {
   report
 }
 
-fn pattern(checked: Poem, role_of: fn(Line) -> Role) -> Text {
+fn pattern(checked: Poem, role_of: fn(CheckedLine) -> Role) -> Text {
   checked.stanzas
-    .map(stanza => stanza.map(line => role_of(line).label(line.length.total())).join(""))
+    .map(stanza => stanza.map(line => role_of(line).label(line.measure.total())).join(""))
     .join(" ")
 }
 

@@ -1,11 +1,11 @@
 // Says which words rhyme, and gives each rhyme in a poem its letter.
-import ./spelling { Word }
+import ./spelling { SpelledWord }
 
 // With seseo, as in much of Seville, z and a soft c are said like s, so cruz rhymes with Jesús.
 pub type Accent = castilian | seseo
 
 // Returns every sound from the stressed vowel on. Words with the same sounds rhyme fully.
-pub fn full_sound(word: Word, accent: Accent) -> Text {
+pub fn full_sound(word: SpelledWord, accent: Accent) -> Text {
   var sounds = ""
   for at in word.vowels[word.stress].at..word.letters.size {
     sounds.add(sound_at(word, at, accent))
@@ -15,7 +15,7 @@ pub fn full_sound(word: Word, accent: Accent) -> Text {
 }
 
 // A pair such as ll, qu, or with seseo the sc of fasces, has its sound at its first letter.
-fn sound_at(word: Word, at: Size, accent: Accent) -> Text {
+fn sound_at(word: SpelledWord, at: Size, accent: Accent) -> Text {
   require at < word.letters.size
 
   letters = word.letters
@@ -47,7 +47,7 @@ fn sound_at(word: Word, at: Size, accent: Accent) -> Text {
 
 // Returns the stressed vowel, and the last syllable's if that comes later. Words with the same two
 // are assonant. In the last syllable, an i passes for an e and a u for an o.
-pub fn assonance(word: Word) -> Text {
+pub fn assonance(word: SpelledWord) -> Text {
   stressed = word.vowels[word.stress].sound
   last = match word.sound_after_stress() {
     none => ""

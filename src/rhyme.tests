@@ -2,10 +2,10 @@ import random
 import ./verse
 import ./words
 
-fn word(text: Str) -> Word { spelling.read(text.char_list()) else panic("no vowel") }
+fn word(text: Str) -> SpelledWord { spelling.read(text.char_list()) else panic("no vowel") }
 
 // Words between two commas have to have the same sound, and no others may have it.
-fn expect_families(families: Str, sound_of: fn(Word) -> Text) {
+fn expect_families(families: Str, sound_of: fn(SpelledWord) -> Text) {
   var seen = Set<Text>()
   for family in families.split(',') {
     sounds = Set.of(family.words().map(text => sound_of(word(text))))

@@ -7,7 +7,7 @@ import ./halves { Division, Halves }
 import ./lengths { Measure }
 import ./meter { Length, Reading }
 import ./notation
-import ./spelling
+import ./spelling { SpelledWord }
 import ./verse
 import ./words { Problem }
 
@@ -27,7 +27,7 @@ pub data Finding {
   verdict: Verdict,
   text: Text,  // the reading if the line fits, or else the line itself
   notes: List<Text>,
-  last_word: spelling.Word? = none,  // none if the line is unreadable
+  last_word: SpelledWord? = none,  // none if the line is unreadable
 }
 
 spec fn is_least_forced(best: Reading, read: verse.Verse) -> Bool {
@@ -218,18 +218,19 @@ fn check_beats(text: Str, style: Style = :full) -> Finding {
 
   // It's off the beat only if no way to say it fits, and then it isn't rewritten.
   claim if verse.read(text) returns read and result.verdict is not :fits(_, _) {
-    result.text == text and every other: Reading { not beats.Line(read).is_fitted_by(other) }
+    result.text == text
+      and every other: Reading { not beats.StressedLine(read).is_fitted_by(other) }
   }
 
   // The text, the licenses and the count are all those of one reading, and none is less forced.
   claim if verse.read(text) returns read and result.verdict is :fits(_, _) {
-    beats.Line(read).best_reading() is some(best)
+    beats.StressedLine(read).best_reading() is some(best)
       and result == fitting(read, best, style)
       and read.can_be_said_as(best)
       and obeys_marks(best, read)
-      and beats.Line(read).is_fitted_by(best)
+      and beats.StressedLine(read).is_fitted_by(best)
       and every other: Reading {
-        if beats.Line(read).is_fitted_by(other) {
+        if beats.StressedLine(read).is_fitted_by(other) {
           meter.total_force(best.choices) <= meter.total_force(other.choices)
         }
       }
@@ -237,7 +238,7 @@ fn check_beats(text: Str, style: Style = :full) -> Finding {
 
   line = verse.read(text) catch problem { return uncounted(text, problem) }
   plain = line.line.best_reading(beats.length)
-  with_stresses = beats.Line(line)
+  with_stresses = beats.StressedLine(line)
 
   // The walls lose no length, so a line that can have the beats has 11 without them.
   prove every other: Reading {

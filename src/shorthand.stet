@@ -1,6 +1,6 @@
 // Tells which words aren't said as they're spelled, so that the poet has to write them out.
 import unicode
-import ./words { Word }
+import ./words { WrittenWord }
 
 // How a decimal digit is written, with the letters for one, five and ten of its place.
 spec fn roman_digit(digit: Int, one: Char, five: Char, ten: Char) -> [Char] {
@@ -33,14 +33,14 @@ spec fn is_standard_form(letters: [Char]) -> Bool {
 }
 
 // MI and DI are always words, and so is VI in a line that has no small letter.
-pub spec fn stands_for_number(letters: [Char], line: [Word]) -> Bool {
+pub spec fn stands_for_number(letters: [Char], line: [WrittenWord]) -> Bool {
   is_standard_form(letters)
     and letters != ['M', 'I']
     and letters != ['D', 'I']
     and (letters != ['V', 'I'] or any word in line { word.letters.any(c => unicode.is_lower(c)) })
 }
 
-pub fn has_small_letter(line: [Word]) -> Bool {
+pub fn has_small_letter(line: [WrittenWord]) -> Bool {
   line.any(word => word.letters.any(c => unicode.is_lower(c)))
 }
 

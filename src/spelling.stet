@@ -26,7 +26,8 @@ pub data Vowel {
   onset: Onset,
 }
 
-pub type Word {
+// A word as its spelling says it, whatever marks the poet has put in it.
+pub type SpelledWord {
   pub readonly letters: List<Char>,  // in lower case
   pub readonly vowels: List<Vowel>,
   pub readonly stress: Size,  // the place of the stressed vowel among `vowels`
@@ -89,7 +90,7 @@ pub spec fn has_no_vowel(letters: [Char]) -> Bool {
 }
 
 // Returns none if there's no vowel to say, as in "Sr".
-pub fn read(written: [Char]) -> Word? {
+pub fn read(written: [Char]) -> SpelledWord? {
   claim if result is some(word) { word.letters == written.map(c => unicode.lower_char(c)) }
   claim (result is none) == has_no_vowel(written.map(c => unicode.lower_char(c)))
 
@@ -109,7 +110,7 @@ pub fn read(written: [Char]) -> Word? {
 
   if vowels.is_empty() { return none }
   stress = find_stress(letters, vowels)
-  Word { letters, vowels, stress }
+  SpelledWord { letters, vowels, stress }
 }
 
 fn plain_sound(letter: Char?) -> Sound? {
@@ -254,7 +255,7 @@ fn are_inseparable(first: Char, second: Char) -> Bool {
 }
 
 // Returns the letter at which a syllable begins, if this vowel is the first one in it.
-pub fn Word.syllable_start(self, vowel: Size) -> Size {
+pub fn SpelledWord.syllable_start(self, vowel: Size) -> Size {
   require 1 <= vowel < @vowels.size
   claim @vowels[vowel - 1].at < result <= @vowels[vowel].at
 
@@ -275,14 +276,14 @@ pub fn Word.syllable_start(self, vowel: Size) -> Size {
 }
 
 // Would a break before that letter stand just before or just after a silent u?
-pub fn Word.is_beside_silent_u(self, at: Size) -> Bool {
+pub fn SpelledWord.is_beside_silent_u(self, at: Size) -> Bool {
   require 1 <= at < @letters.size
 
   is_silent_u(@letters, at - 1) or is_silent_u(@letters, at)
 }
 
 // The ü of güe and güi is ordinary spelling, and only says that the u is heard.
-pub fn Word.has_diaeresis(self, vowel: Size) -> Bool {
+pub fn SpelledWord.has_diaeresis(self, vowel: Size) -> Bool {
   require vowel < @vowels.size
 
   at = @vowels[vowel].at
@@ -290,7 +291,7 @@ pub fn Word.has_diaeresis(self, vowel: Size) -> Bool {
 }
 
 // Does the vowel have a diaeresis, though none of the word's vowels is beside it to part from?
-pub fn Word.has_lone_diaeresis(self, vowel: Size) -> Bool {
+pub fn SpelledWord.has_lone_diaeresis(self, vowel: Size) -> Bool {
   require vowel < @vowels.size
 
   @has_diaeresis(vowel)
@@ -299,21 +300,23 @@ pub fn Word.has_lone_diaeresis(self, vowel: Size) -> Bool {
 }
 
 // Is that letter an i or a u that's said like a consonant, as in aleluia?
-pub fn Word.is_glide_at(self, at: Size) -> Bool {
+pub fn SpelledWord.is_glide_at(self, at: Size) -> Bool {
   @vowels.get(@vowels.partition_point(vowel => vowel.at < at)) is some(found)
     and found.at == at
     and found.onset is :glide
 }
 
 // Returns the main vowel of the last syllable, or none if that's the stressed syllable.
-pub fn Word.sound_after_stress(self) -> Sound? {
+pub fn SpelledWord.sound_after_stress(self) -> Sound? {
   if @vowels[@stress + 1..].all(vowel => vowel.onset is :diphthong) { return none }
   syllables = main_vowels(@letters, @vowels)
   @vowels[syllables[syllables.size - 1]].sound
 }
 
-pub fn Word.has_one_syllable(self) -> Bool { @vowels[1..].all(vowel => vowel.onset is :diphthong) }
+pub fn SpelledWord.has_one_syllable(self) -> Bool {
+  @vowels[1..].all(vowel => vowel.onset is :diphthong)
+}
 
-pub fn Word.ends_in_vowel(self) -> Bool {
+pub fn SpelledWord.ends_in_vowel(self) -> Bool {
   @letters[@vowels[@vowels.size - 1].at + 1..].all(letter => is_silent(letter))
 }

@@ -1,5 +1,5 @@
 // Says which of a line's vowels are stressed. Spelling alone decides.
-import ./spelling { Word }
+import ./spelling { SpelledWord }
 
 // Articles, pronouns and other small words that lean on their neighbors.
 const unstressed_words = Set.of(
@@ -12,22 +12,22 @@ const unstressed_words = Set.of(
 )
 
 // Even these are stressed at the end of a line or a half.
-pub fn is_unstressed(word: Word) -> Bool { unstressed_words.has(word.letters) }
+pub fn is_unstressed(word: SpelledWord) -> Bool { unstressed_words.has(word.letters) }
 
 // Returns the part before -mente as a word of its own, if it has a stress. Its vowels are the whole
 // word's first ones.
-pub fn stressed_stem(word: Word) -> Word? {
+pub fn stressed_stem(word: SpelledWord) -> SpelledWord? {
   stem = try spelling.read(try word.letters.strip_suffix(['m', 'e', 'n', 't', 'e']))
   if is_unstressed(stem) { none } else { stem }
 }
 
 // Is the vowel stressed, if its word isn't the line's last?
-pub fn is_stressed(word: Word, vowel: Size) -> Bool {
+pub fn is_stressed(word: SpelledWord, vowel: Size) -> Bool {
   if vowel == word.stress { not is_unstressed(word) } else { stressed_stem(word)?.stress == vowel }
 }
 
 // The same for all the word's vowels, with the stem read only once.
-fn in_word(word: Word, is_last: Bool) -> List<Bool> {
+fn in_word(word: SpelledWord, is_last: Bool) -> List<Bool> {
   has_stress = is_last or not is_unstressed(word)
   second = stressed_stem(word)?.stress
   List.filled_by(word.vowels.size, vowel => {
@@ -36,7 +36,7 @@ fn in_word(word: Word, is_last: Bool) -> List<Bool> {
 }
 
 // For each of a line's vowels, whether it's stressed.
-pub fn in_line(words: [Word]) -> List<Bool> {
+pub fn in_line(words: [SpelledWord]) -> List<Bool> {
   claim result.size == words.sum(word => word.vowels.size)
 
   var found = List<Bool>()

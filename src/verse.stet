@@ -5,9 +5,9 @@ import unicode
 import ./dips
 import ./meter { Gap, License, Mark }
 import ./shorthand
-import ./spelling { Onset }
+import ./spelling { Onset, SpelledWord }
 import ./stresses
-import ./words { Problem }
+import ./words { Problem, WrittenWord }
 
 // Where a gap lies in the written line, and what spelling alone says of it.
 pub data Seam {
@@ -20,13 +20,13 @@ pub fn Seam.is_between_words(self) -> Bool { @letter == 0 }
 
 pub data Verse {
   written: words.Words,
-  spelled: List<spelling.Word>,  // one for each written word
+  spelled: List<SpelledWord>,  // one for each written word
   open: dips.OpenLine,
   line: meter.Line,   // `open`, with its dips walled off
   seams: List<Seam>,  // one for each of the line's gaps
 } where spelled.size == written.words.size > 0
 
-pub fn Verse.last_word(self) -> spelling.Word { @spelled[@spelled.size - 1] }
+pub fn Verse.last_word(self) -> SpelledWord { @spelled[@spelled.size - 1] }
 
 pub fn read(text: Str) -> Verse {
   // Ordinary words are never refused, and the words that are counted are the written ones.
@@ -119,8 +119,8 @@ pub fn read(text: Str) -> Verse {
 fn add_gaps(
   edit gaps: List<Gap>,
   edit seams: List<Seam>,
-  written: [words.Word],
-  spelled: [spelling.Word],
+  written: [WrittenWord],
+  spelled: [SpelledWord],
   index: Size,
 ) {
   require index < written.size == spelled.size and gaps.size == seams.size
@@ -177,7 +177,7 @@ fn add_gaps(
 
 // Spells out each word. It refuses a line that has none, has a join at either end, or has a word
 // that isn't said as it's spelled.
-fn spell(written: words.Words) -> List<spelling.Word> {
+fn spell(written: words.Words) -> List<SpelledWord> {
   claim if succeeds { result.size > 0 and are_spellings_of(result, written.words) }
   claim if succeeds {
     not has_join_at_an_end(written) and are_said_as_spelled(written.words)
@@ -195,7 +195,7 @@ fn spell(written: words.Words) -> List<spelling.Word> {
   }
 
   has_small_letter = shorthand.has_small_letter(written.words)
-  var spelled = List<spelling.Word>()
+  var spelled = List<SpelledWord>()
   for index, word in written.words {
     invariant every done in 0..index { is_said_as_spelled(written.words[done], written.words) }
 
@@ -210,7 +210,7 @@ fn spell(written: words.Words) -> List<spelling.Word> {
 
 // Returns the mark, if any, between each vowel of a word and the vowel before it. A diaeresis
 // separates its vowel from those on both sides.
-fn inner_marks(word: words.Word, spelled: spelling.Word) -> List<words.InnerMark?> {
+fn inner_marks(word: WrittenWord, spelled: SpelledWord) -> List<words.InnerMark?> {
   claim if succeeds {
     result.size == spelled.vowels.size and has_place_for_each_mark(word, spelled)
   }
@@ -257,7 +257,7 @@ fn inner_marks(word: words.Word, spelled: spelling.Word) -> List<words.InnerMark
 
 // Returns the mark, if any, between the word at `index` and the word before it. A diaeresis that
 // has nothing to part inside its word is a break there: mï alma.
-fn mark_across(written: [words.Word], spelled: [spelling.Word], index: Size) -> Mark? {
+fn mark_across(written: [WrittenWord], spelled: [SpelledWord], index: Size) -> Mark? {
   require 1 <= index < spelled.size == written.size
 
   left = spelled[index - 1]
@@ -289,7 +289,7 @@ fn gap_for(mark: Mark?, onset: Onset, place: Str, license: fn() -> License) -> G
 
 // How a word begins, with its marks. A glide that the poet separates from the next vowel is a full
 // vowel again: hüir, hu·ir.
-fn first_onset(word: words.Word, spelled: spelling.Word) -> Onset {
+fn first_onset(word: WrittenWord, spelled: SpelledWord) -> Onset {
   claim (result is :consonant) == (spelled.vowels[0].onset is :consonant)
 
   onset = spelled.vowels[0].onset
@@ -301,7 +301,7 @@ fn first_onset(word: words.Word, spelled: spelling.Word) -> Onset {
 }
 
 // How the word at `index` begins after the word before it.
-fn onset_across(written: [words.Word], spelled: [spelling.Word], index: Size) -> Onset {
+fn onset_across(written: [WrittenWord], spelled: [SpelledWord], index: Size) -> Onset {
   require 1 <= index < spelled.size == written.size
 
   left = spelled[index - 1]
@@ -323,9 +323,9 @@ fn onset_across(written: [words.Word], spelled: [spelling.Word], index: Size) ->
 
 // The license that would keep two words apart. A line's last word is always stressed.
 fn license_across(
-  left: spelling.Word,
+  left: SpelledWord,
   space: words.Space,
-  right: spelling.Word,
+  right: SpelledWord,
   is_last: Bool,
 ) -> License {
   if is_last and right.stress == 0 { return :hiatus_before_last_stress }
@@ -345,7 +345,7 @@ pub fn Verse.license_if_last(self, index: Size) -> License {
 }
 
 // The license that would reverse what spelling does between a vowel and the one before it.
-fn license_inside(word: spelling.Word, vowel: Size) -> License {
+fn license_inside(word: SpelledWord, vowel: Size) -> License {
   require 1 <= vowel < word.vowels.size
 
   first = word.vowels[vowel - 1].sound

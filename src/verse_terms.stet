@@ -17,15 +17,15 @@ pub spec fn Verse.is_consistent(self) -> Bool {
 }
 
 // The line's vowels are numbered from 0, and the gap before the vowel n is the gap n - 1.
-pub spec fn vowel_count(spelled: [spelling.Word]) -> Int { spelled.sum(word => word.vowels.size) }
+pub spec fn vowel_count(spelled: [SpelledWord]) -> Int { spelled.sum(word => word.vowels.size) }
 
-spec fn are_spellings_of(spelled: [spelling.Word], written: [words.Word]) -> Bool {
+spec fn are_spellings_of(spelled: [SpelledWord], written: [WrittenWord]) -> Bool {
   spelled.size == written.size and every index, word in written {
     spelled[index].letters == word.letters.map(c => unicode.lower_char(c))
   }
 }
 
-spec fn is_just_before(letter: Int, spelled: spelling.Word, vowel: Int) -> Bool {
+spec fn is_just_before(letter: Int, spelled: SpelledWord, vowel: Int) -> Bool {
   1 <= vowel < spelled.vowels.size
     and spelled.vowels[vowel - 1].at < letter <= spelled.vowels[vowel].at
 }
@@ -33,8 +33,8 @@ spec fn is_just_before(letter: Int, spelled: spelling.Word, vowel: Int) -> Bool 
 // Did the poet put this mark between the word at `index` and the word before it? A diaeresis that
 // has nothing to part inside its word is a break there.
 spec fn is_marked_across(
-  written: [words.Word],
-  spelled: [spelling.Word],
+  written: [WrittenWord],
+  spelled: [SpelledWord],
   index: Int,
   mark: Mark,
 ) -> Bool {
@@ -47,7 +47,7 @@ spec fn is_marked_across(
 }
 
 // Did the poet put this mark between the word's vowel and the one before it?
-spec fn is_marked(word: words.Word, spelled: spelling.Word, vowel: Int, mark: Mark) -> Bool {
+spec fn is_marked(word: WrittenWord, spelled: SpelledWord, vowel: Int, mark: Mark) -> Bool {
   require 1 <= vowel < spelled.vowels.size
 
   if mark is :split and (spelled.has_diaeresis(vowel - 1) or spelled.has_diaeresis(vowel)) {
@@ -59,14 +59,14 @@ spec fn is_marked(word: words.Word, spelled: spelling.Word, vowel: Int, mark: Ma
   }
 }
 
-spec fn has_place_for_each_mark(word: words.Word, spelled: spelling.Word) -> Bool {
+spec fn has_place_for_each_mark(word: WrittenWord, spelled: SpelledWord) -> Bool {
   every inner in word.marks {
     any vowel in 1..spelled.vowels.size { is_just_before(inner.before_letter, spelled, vowel) }
   }
 }
 
 // No break takes a silent u from its g or q, or from the letter that makes it silent.
-spec fn keeps_silent_us(word: words.Word, spelled: spelling.Word) -> Bool {
+spec fn keeps_silent_us(word: WrittenWord, spelled: SpelledWord) -> Bool {
   every inner in word.marks {
     inner.mark is :join or every at in 0..spelled.letters.size {
       if spelling.is_silent_u(spelled.letters, at) {
@@ -79,8 +79,8 @@ spec fn keeps_silent_us(word: words.Word, spelled: spelling.Word) -> Bool {
 // The gap has a mark just if the poet put that mark before the vowel.
 spec fn is_gap_before(
   gap: Gap,
-  written: [words.Word],
-  spelled: [spelling.Word],
+  written: [WrittenWord],
+  spelled: [SpelledWord],
   index: Int,
   vowel: Int,
 ) -> Bool {
@@ -100,8 +100,8 @@ spec fn is_gap_before(
 spec fn has_marks_of(
   gaps: [Gap],
   first: Int,
-  written: [words.Word],
-  spelled: [spelling.Word],
+  written: [WrittenWord],
+  spelled: [SpelledWord],
   index: Int,
 ) -> Bool {
   require 0 <= index < spelled.size == written.size
@@ -116,7 +116,7 @@ spec fn has_marks_of(
 }
 
 // Each of the word's seams is after one vowel and no later than the next, or else at its start.
-spec fn has_seams_of(seams: [Seam], first: Int, spelled: [spelling.Word], index: Int) -> Bool {
+spec fn has_seams_of(seams: [Seam], first: Int, spelled: [SpelledWord], index: Int) -> Bool {
   require 0 <= index < spelled.size
 
   0 <= first
@@ -126,7 +126,7 @@ spec fn has_seams_of(seams: [Seam], first: Int, spelled: [spelling.Word], index:
     }
 }
 
-spec fn is_seam_before(seam: Seam, spelled: [spelling.Word], index: Int, vowel: Int) -> Bool {
+spec fn is_seam_before(seam: Seam, spelled: [SpelledWord], index: Int, vowel: Int) -> Bool {
   require 0 <= index < spelled.size and 0 <= vowel < spelled[index].vowels.size
 
   has_consonant = spelled[index].vowels[vowel].onset is :consonant
@@ -152,7 +152,7 @@ pub spec fn comes_before(seam: Seam, word: Int, letter: Int) -> Bool {
 }
 
 // Each seam is at a letter other than the line's first, and comes after those before it.
-pub spec fn are_in_order(seams: [Seam], written: [words.Word]) -> Bool {
+pub spec fn are_in_order(seams: [Seam], written: [WrittenWord]) -> Bool {
   every at, seam in seams {
     seam.word < written.size
       and seam.letter < written[seam.word].letters.size
@@ -165,14 +165,14 @@ spec fn has_join_at_an_end(written: words.Words) -> Bool {
   written.words.first()?.space_before.mark is some(:join) or written.ending.mark is some(:join)
 }
 
-spec fn is_said_as_spelled(word: words.Word, line: [words.Word]) -> Bool {
+spec fn is_said_as_spelled(word: WrittenWord, line: [WrittenWord]) -> Bool {
   small = word.letters.map(c => unicode.lower_char(c))
   not spelling.has_no_vowel(small)
     and not shorthand.stands_for_number(word.letters, line)
     and not shorthand.stands_for_longer_word(small)
 }
 
-spec fn are_said_as_spelled(line: [words.Word]) -> Bool {
+spec fn are_said_as_spelled(line: [WrittenWord]) -> Bool {
   every word in line { is_said_as_spelled(word, line) }
 }
 
@@ -182,14 +182,14 @@ spec fn has_word_to_write_out(written: words.Words) -> Bool {
 }
 
 // The problem quotes the word as it's written, and says what kind it is.
-spec fn names_word(problem: Problem, word: words.Word, line: [words.Word]) -> Bool {
+spec fn names_word(problem: Problem, word: WrittenWord, line: [WrittenWord]) -> Bool {
   small = word.letters.map(c => unicode.lower_char(c))
   if spelling.has_no_vowel(small) { return problem == :no_vowel(word.text) }
   shorthand.stands_for_number(word.letters, line) and problem == :numeral(word.text)
     or shorthand.stands_for_longer_word(small) and problem == :abbreviation(word.text)
 }
 
-spec fn names_first_to_write_out(problem: Problem, line: [words.Word]) -> Bool {
+spec fn names_first_to_write_out(problem: Problem, line: [WrittenWord]) -> Bool {
   any index, word in line {
     names_word(problem, word, line)
       and every before in 0..index { is_said_as_spelled(line[before], line) }
@@ -204,6 +204,6 @@ spec fn is_ordinary(written: words.Words) -> Bool {
     and every word in written.words { has_no_join_or_inner_mark(word) }
 }
 
-spec fn has_no_join_or_inner_mark(word: words.Word) -> Bool {
+spec fn has_no_join_or_inner_mark(word: WrittenWord) -> Bool {
   word.space_before.mark is not some(:join) and word.marks.is_empty()
 }

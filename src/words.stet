@@ -42,7 +42,8 @@ pub fn Space.has_punctuation(self) -> Bool { not @text.is_blank() }
 
 pub data InnerMark { before_letter: Size, mark: Mark }
 
-pub data Word {
+// A word as the poet wrote it.
+pub data WrittenWord {
   space_before: Space,
   text: Text,           // as written, with its marks
   letters: List<Char>,  // as written, without them
@@ -50,7 +51,7 @@ pub data Word {
   source: ProofOnly<List<Char>>,  // the characters that it was read from
 }
 
-pub data Words { words: List<Word>, ending: Space }
+pub data Words { words: List<WrittenWord>, ending: Space }
 
 table mark_of(c: Char) -> Mark? {
   '_' or '‿' or '~' => :join
@@ -104,13 +105,13 @@ spec fn are_marks_in(marks: [InnerMark], chars: [Char]) -> Bool {
     }
 }
 
-spec fn is_read_word(word: Word) -> Bool {
+spec fn is_read_word(word: WrittenWord) -> Bool {
   is_read_space(word.space_before)
     and word.letters == letters_in(word.source)
     and are_marks_in(word.marks, word.source)
 }
 
-spec fn source_of(words: [Word]) -> [Char] {
+spec fn source_of(words: [WrittenWord]) -> [Char] {
   words.flat_map(word => word.space_before.source + word.source)
 }
 
@@ -138,7 +139,7 @@ pub fn split(line: Str) -> Words {
   }
 
   chars = visible_chars(line)
-  var words = List<Word>(), rest = chars[..]
+  var words = List<WrittenWord>(), rest = chars[..]
   while rest.find_where(c => spelling.is_letter(c)) is some(start) {
     invariant source_of(words) + rest == chars
 
@@ -202,7 +203,7 @@ fn read_space(chars: [Char], place: Str) -> Space {
   space
 }
 
-fn read_word(before: [Char], chars: [Char]) -> Word {
+fn read_word(before: [Char], chars: [Char]) -> WrittenWord {
   proved require not before.any(c => spelling.is_letter(c))
   claim if succeeds {
     result.space_before.source == before and result.source == chars and is_read_word(result)
@@ -212,7 +213,7 @@ fn read_word(before: [Char], chars: [Char]) -> Word {
 
   text = text_of(chars)
   space_before = read_space(before, text)
-  var word = Word { space_before, text, letters: [], marks: [], source: proof_only(chars) }
+  var word = WrittenWord { space_before, text, letters: [], marks: [], source: proof_only(chars) }
   for at, c in chars {
     invariant word.letters == letters_in(chars[..at])
     invariant every inner in word.marks {

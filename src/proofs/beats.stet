@@ -2,7 +2,7 @@
 part of beats
 
 // The least force with which a reading can go on to fit, from that state at the vowel `at`.
-spec fn Line.least_force(self, state: State, at: Int) -> Int? {
+spec fn StressedLine.least_force(self, state: State, at: Int) -> Int? {
   require 0 <= at <= @walled.gaps.size
   decreases 2 * (@walled.gaps.size - at) + 1
   claim if result is some(force) {
@@ -18,7 +18,7 @@ spec fn Line.least_force(self, state: State, at: Int) -> Int? {
   min(joined, parted)
 }
 
-spec fn Line.least_force_by(self, state: State, at: Int, is_joined: Bool) -> Int? {
+spec fn StressedLine.least_force_by(self, state: State, at: Int, is_joined: Bool) -> Int? {
   require 0 <= at < @walled.gaps.size
   decreases 2 * (@walled.gaps.size - at)
   claim if result is some(force) {
@@ -29,26 +29,26 @@ spec fn Line.least_force_by(self, state: State, at: Int, is_joined: Bool) -> Int
   meter.force_of(@choice(at, is_joined)) + try @least_force(next, at + 1)
 }
 
-spec fn Line.are_least_forces(self, forces: Forces, at: Int) -> Bool {
+spec fn StressedLine.are_least_forces(self, forces: Forces, at: Int) -> Bool {
   0 <= at <= @walled.gaps.size
     and every state: State { forces[state.number()] == @least_force(state, at) }
 }
 
-spec fn Line.are_best_joins(self, joins: [Bool; state_count], at: Int) -> Bool {
+spec fn StressedLine.are_best_joins(self, joins: [Bool; state_count], at: Int) -> Bool {
   0 <= at < @walled.gaps.size and every state: State {
     @least_force_by(state, at, joins[state.number()]) == @least_force(state, at)
   }
 }
 
 // They're the first choices of some reading, which may ignore a wall.
-spec fn Line.are_first_choices(self, choices: [Choice]) -> Bool {
+spec fn StressedLine.are_first_choices(self, choices: [Choice]) -> Bool {
   choices.size <= @walled.gaps.size and every at, choice in choices {
     meter.is_allowed(choice)
       and (choice.gap == @open.line.gaps[at] or choice.gap == @walled.gaps[at])
   }
 }
 
-spec fn Line.state_after(self, choices: [Choice]) -> State? {
+spec fn StressedLine.state_after(self, choices: [Choice]) -> State? {
   require choices.size <= @walled.gaps.size
 
   last = choices.last() else return start
@@ -56,7 +56,7 @@ spec fn Line.state_after(self, choices: [Choice]) -> State? {
   @after(try @state_after(choices[..at]), at, last.is_joined)
 }
 
-proof fn states_are_true(line: Line, choices: [Choice]) {
+proof fn states_are_true(line: StressedLine, choices: [Choice]) {
   require line.are_first_choices(choices)
 
   spec syllable = meter.split_count(choices[..min(choices.size, line.walled.stress)]) + 1
@@ -80,7 +80,7 @@ proof fn states_are_true(line: Line, choices: [Choice]) {
   }
 }
 
-proof fn no_less_forced(line: Line, choices: [Choice]) {
+proof fn no_less_forced(line: StressedLine, choices: [Choice]) {
   require line.are_first_choices(choices)
   claim if line.state_after(choices) is some(state)
       and line.least_force(state, choices.size) is some(rest) {

@@ -3,8 +3,8 @@ part of verse
 
 spec fn is_mark_before(
   found: words.InnerMark?,
-  word: words.Word,
-  spelled: spelling.Word,
+  word: WrittenWord,
+  spelled: SpelledWord,
   vowel: Int,
 ) -> Bool {
   require 1 <= vowel < spelled.vowels.size
@@ -18,7 +18,7 @@ spec fn is_mark_before(
 spec fn has_just(
   found: [words.InnerMark?],
   marks: [words.InnerMark],
-  spelled: spelling.Word,
+  spelled: SpelledWord,
 ) -> Bool {
   found.size == spelled.vowels.size
     and every vowel, place in found {
@@ -31,7 +31,7 @@ spec fn has_just(
     }
 }
 
-proof fn one_level_for_each_vowel(spelled: [spelling.Word]) {
+proof fn one_level_for_each_vowel(spelled: [SpelledWord]) {
   claim spelled.flat_map(word => word.vowels.map(vowel => vowel.sound.openness)).size
     == vowel_count(spelled)
 
