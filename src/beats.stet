@@ -18,15 +18,15 @@ pub type StressedLine {
   pub readonly walled: meter.Line,
   pub readonly is_stressed: List<Bool>,  // for each vowel
 } where is_stressed.size == open.openness.size == walled.gaps.size + 1
-  claim dips.only_adds_walls(@walled, @open.line)
+  claim dips.only_adds_walls(@walled, @open)
 
 pub fn StressedLine.new(verse: Verse) -> StressedLine {
   proved require verse.is_consistent()
-  claim result.open == verse.open and result.walled == verse.line
+  claim result.open == verse.open and result.walled == verse.walled
 
   StressedLine {
     open: verse.open,
-    walled: verse.line,
+    walled: verse.walled,
     is_stressed: stresses.in_line(verse.spelled),
   }
 }
@@ -99,7 +99,7 @@ fn State.fits(self) -> Bool { @syllable == last_syllable and @beats is :enough }
 fn StressedLine.choice(self, at: Size, is_joined: Bool) -> Choice {
   require at < @walled.gaps.size
 
-  Choice { gap: if is_joined { @open.line.gaps[at] } else { @walled.gaps[at] }, is_joined }
+  Choice { gap: if is_joined { @open.gaps[at] } else { @walled.gaps[at] }, is_joined }
 }
 
 // The state at the vowel after the gap. Returns none if the choice isn't allowed, or makes the line
@@ -107,7 +107,7 @@ fn StressedLine.choice(self, at: Size, is_joined: Bool) -> Choice {
 fn StressedLine.after(self, state: State, at: Size, is_joined: Bool) -> State? {
   require at < @walled.gaps.size
 
-  gap = @open.line.gaps[at]
+  gap = @open.gaps[at]
   if gap is not :free(_) and is_joined != gap.is_naturally_joined() { return none }
   mouth = try @open.mouth_after(state.mouth, at, is_joined)
 
@@ -167,7 +167,7 @@ fn StressedLine.plan(self) -> List<[Bool; state_count]>? {
 
       if_joined = @force_by(numbered(number), at, true, later)
       if_parted = @force_by(numbered(number), at, false, later)
-      row[number] = is_join_better(@open.line.gaps[at], if_joined, if_parted)
+      row[number] = is_join_better(@open.gaps[at], if_joined, if_parted)
       forces[number] = if row[number] { if_joined } else { if_parted }
     }
 
@@ -213,5 +213,5 @@ pub fn StressedLine.best_reading(self) -> Reading? {
   }
 
   proof states_are_true(self, choices)
-  Reading { choices, stress: @open.line.stress }
+  Reading { choices, stress: @open.stress }
 }

@@ -48,7 +48,7 @@ fn has_whole_dip(open: OpenLine, joins: [Bool]) -> Bool {
       floor = open.openness[from + 1..to + 1]
       is_dip = floor.all(level => level == floor[0])
         and min(open.openness[from], open.openness[to + 1]) > floor[0]
-      gaps = open.line.gaps[from..to + 1]
+      gaps = open.gaps[from..to + 1]
       if is_dip and gaps.any(gap => gap is :free(license) and license.title != "diaeresis") {
         return true
       }
@@ -60,7 +60,7 @@ fn has_whole_dip(open: OpenLine, joins: [Bool]) -> Bool {
 
 // Tries both choices at every free gap, and returns the joins of the best reading that fits.
 fn by_trying_every_reading(line: StressedLine) -> List<Bool>? {
-  gaps = line.open.line.gaps
+  gaps = line.open.gaps
   var fitting = List<(Int, List<Bool>, List<Bool>)>()
   for bits in 0..1 << gaps.count(gap => gap is :free(_)) {
     var joins = List<Bool>(), is_second_best = List<Bool>(), force = 0, rest = bits
@@ -101,7 +101,7 @@ test "the search agrees with trying every reading" (seed: u64) {
     return
   }
 
-  if read.open.line.gaps.count(gap => gap is :free(_)) > 10 { return }  // too many to try
+  if read.open.gaps.count(gap => gap is :free(_)) > 10 { return }  // too many to try
   line = StressedLine(read)
   expect line.best_reading().map(reading => reading.choices.map(choice => choice.is_joined))
     == by_trying_every_reading(line)

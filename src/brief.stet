@@ -119,7 +119,7 @@ fn misread_gaps(line: Verse, reading: Reading, cut: Size?, is_restored: [Bool]) 
 
 fn without_licenses(text: Str, has_halves: Bool) -> Reading {
   pasted = verse.read(text)
-  if not has_halves { return pasted.line.natural_reading() }
+  if not has_halves { return pasted.walled.natural_reading() }
   [cut] = cuts.permitted(pasted) else panic("a reading's || fixes its cut")
   first = halves.first_half(pasted.open, cut).walled().natural_reading()
   second = halves.second_half(pasted.open, cut).walled().natural_reading()

@@ -70,7 +70,7 @@ pub fn permitted(line: Verse) -> List<Cut> {
 
   // No cut parts what the poet has joined.
   claim if succeeds {
-    every cut in result { line.line.gaps[cut.at] is not :marked(:join) }
+    every cut in result { line.walled.gaps[cut.at] is not :marked(:join) }
   }
 
   fixed = word_after_cut(line.written)
@@ -106,7 +106,7 @@ fn cut_before(line: Verse, index: Size, at: Size) -> Cut {
 
   last_word = line.spelled[index - 1]
   first_vowel = at + 1 - last_word.vowels.size
-  var ending = copy line.open.line.gaps[max(first_vowel - 1, 0)..at]
+  var ending = copy line.open.gaps[max(first_vowel - 1, 0)..at]
   if first_vowel > 0 and ending[0] is :free(_) {
     ending[0] = :free(line.license_if_last(index - 1))
   }

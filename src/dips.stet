@@ -5,7 +5,8 @@ part proofs/dips, proofs/mouth, proofs/parts
 import ./meter { Choice, Gap, Line, Reading }
 
 // A line whose dips have no walls yet, and how far the mouth opens for each of its vowels.
-pub data OpenLine { line: Line, openness: List<Int> } where openness.size == line.gaps.size + 1
+pub data OpenLine { gaps: List<Gap>, stress: Size, openness: List<Int> }
+  where stress <= gaps.size and openness.size == gaps.size + 1
 
 // The mouth closes across the gap `fall`, and stays as it is until it opens across the gap `rise`.
 pub data Dip { fall: Size, rise: Size }
@@ -30,19 +31,18 @@ spec fn is_parted(dip: Dip, choices: [Choice]) -> Bool {
 
 pub spec fn parts_every_dip(choices: [Choice], open: OpenLine) -> Bool {
   every dip: Dip {
-    if is_dip(dip, open.openness) and must_part(dip, open.line.gaps) { is_parted(dip, choices) }
+    if is_dip(dip, open.openness) and must_part(dip, open.gaps) { is_parted(dip, choices) }
   }
 }
 
 // The reading obeys the marks and parts each dip, but anywhere that it likes. It may use a wall,
 // since parting there needs no license, or else ignore it.
 pub spec fn is_way_to_say(reading: Reading, open: OpenLine, walled: Line) -> Bool {
-  reading.stress == open.line.stress
-    and reading.choices.size == open.line.gaps.size == walled.gaps.size
+  reading.stress == open.stress
+    and reading.choices.size == open.gaps.size == walled.gaps.size
     and parts_every_dip(reading.choices, open)
     and every at, choice in reading.choices {
-      meter.is_allowed(choice)
-        and (choice.gap == open.line.gaps[at] or choice.gap == walled.gaps[at])
+      meter.is_allowed(choice) and (choice.gap == open.gaps[at] or choice.gap == walled.gaps[at])
     }
 }
 
@@ -124,10 +124,10 @@ pub type Mouth = open | closed | must_part
 
 // Follows a reading across one gap. Returns none if that leaves a dip whole that has to part.
 pub fn OpenLine.mouth_after(self, mouth: Mouth, at: Size, is_joined: Bool) -> Mouth? {
-  require at < @line.gaps.size
+  require at < @gaps.size
 
   if not is_joined { return :open }
-  can_part = @line.gaps[at] is :free(license) and not license.is_diaeresis()
+  can_part = @gaps[at] is :free(license) and not license.is_diaeresis()
   (before, after) = (@openness[at], @openness[at + 1])
   if after < before {
     return if can_part { :must_part } else { :closed }
@@ -156,47 +156,47 @@ fn suitability(gap: Gap, is_after_stress: Bool) -> Int {
 
 // Returns the first of the most suitable gaps. Returns none if the dip is parted already, or if the
 // poet has joined every gap in it that isn't a diphthong.
-fn place_for_wall(line: Line, dip: Dip) -> Size? {
-  require dip.fall < dip.rise < line.gaps.size
-  claim if result is some(at) { is_best_place(at, dip, line) and line.gaps[at] is :free(_) }
+fn place_for_wall(open: OpenLine, dip: Dip) -> Size? {
+  require dip.fall < dip.rise < open.gaps.size
+  claim if result is some(at) { is_best_place(at, dip, open) and open.gaps[at] is :free(_) }
   claim every at in dip.fall..dip.rise + 1 {
-    if is_best_place(at, dip, line) and line.gaps[at] is :free(_) { result == some(at) }
+    if is_best_place(at, dip, open) and open.gaps[at] is :free(_) { result == some(at) }
   }
 
-  claim if result is none and must_part(dip, line.gaps) { is_closed(dip, line.gaps) }
+  claim if result is none and must_part(dip, open.gaps) { is_closed(dip, open.gaps) }
 
   var best: Size? = none, best_score = 0
   for at in dip.fall..dip.rise + 1 {
-    invariant every earlier in dip.fall..at { score_at(earlier, line) <= best_score }
+    invariant every earlier in dip.fall..at { score_at(earlier, open) <= best_score }
     invariant if best is some(place) {
       dip.fall <= place < at
-        and score_at(place, line) == best_score > 0
-        and every earlier in dip.fall..place { score_at(earlier, line) < best_score }
+        and score_at(place, open) == best_score > 0
+        and every earlier in dip.fall..place { score_at(earlier, open) < best_score }
     } else {
       best_score == 0
     }
 
-    score = suitability(line.gaps[at], at >= line.stress)
+    score = suitability(open.gaps[at], at >= open.stress)
     if score > best_score {
       best = at
       best_score = score
     }
   }
 
-  if best is some(at) and line.gaps[at] is :free(_) { at } else { none }
+  if best is some(at) and open.gaps[at] is :free(_) { at } else { none }
 }
 
 // Nothing changes, except that some free gaps become walls.
-pub spec fn only_adds_walls(walled: Line, line: Line) -> Bool {
-  walled.stress == line.stress
-    and walled.gaps.size == line.gaps.size
-    and every at, gap in line.gaps {
+pub spec fn only_adds_walls(walled: Line, open: OpenLine) -> Bool {
+  walled.stress == open.stress
+    and walled.gaps.size == open.gaps.size
+    and every at, gap in open.gaps {
       walled.gaps[at] == gap or gap is :free(_) and walled.gaps[at] is :wall
     }
 }
 
 pub fn OpenLine.walled(self) -> Line {
-  claim only_adds_walls(result, @line)
+  claim only_adds_walls(result, self)
 
   // Each dip's wall depends on nothing outside that dip.
   claim every at, gap in result.gaps { gap == walled_gap(at, self) }
@@ -211,24 +211,24 @@ pub fn OpenLine.walled(self) -> Line {
     if is_way_to_say(other, self, result) { is_matched(other, result) }
   }
 
-  var gaps = @line.gaps
+  var gaps = @gaps
   dips = find_dips(@openness)
   for index, dip in dips {
     invariant has_only_best_walls(gaps, self)
     invariant every done in dips[..index] {
       every at in done.fall..done.rise + 1 {
-        if is_best_place(at, done, @line) and @line.gaps[at] is :free(_) { gaps[at] is :wall }
+        if is_best_place(at, done, self) and @gaps[at] is :free(_) { gaps[at] is :wall }
       }
     }
 
     invariant every done in dips[..index] {
-      if must_part(done, @line.gaps) { is_closed(done, gaps) }
+      if must_part(done, @gaps) { is_closed(done, gaps) }
     }
 
-    if place_for_wall(@line, dip) is some(at) { gaps[at] = :wall }
+    if place_for_wall(self, dip) is some(at) { gaps[at] = :wall }
   }
 
-  walled = Line { gaps, stress: @line.stress }
+  walled = Line { gaps, stress: @stress }
   prove every other: Reading {
     if is_way_to_say(other, self, walled) { is_matched(other, walled) }
   } by {

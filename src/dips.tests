@@ -14,7 +14,7 @@ fn has_unsayable_syllable(open: OpenLine, joins: [Bool]) -> Bool {
       is_dip = floor.all(level => level == floor[0])
         and open.openness[from] > floor[0]
         and open.openness[to + 1] > floor[0]
-      can_part = open.line.gaps[from..to + 1].any(gap => {
+      can_part = open.gaps[from..to + 1].any(gap => {
         gap is :free(license) and license.title != "diaeresis"
       })
 
@@ -32,7 +32,7 @@ fn every_way_to_say(open: OpenLine, walled: Line) -> List<(Int, Int)> {
   for bits in 0..(1 << walled.gaps.size) {
     joins = List.filled_by(walled.gaps.size, at => ((bits >> at) & 1) == 1)
     var force = 0, is_allowed = not has_unsayable_syllable(open, joins)
-    for at, gap in open.line.gaps {
+    for at, gap in open.gaps {
       match gap {
         :marked(:join) => if not joins[at] { is_allowed = false }
         :marked(:split) | :wall => if joins[at] { is_allowed = false }
@@ -42,7 +42,7 @@ fn every_way_to_say(open: OpenLine, walled: Line) -> List<(Int, Int)> {
       }
     }
 
-    length = joins[..open.line.stress].count(is_joined => not is_joined) + 2
+    length = joins[..open.stress].count(is_joined => not is_joined) + 2
     if is_allowed { found.push((length, force)) }
   }
 
@@ -66,8 +66,11 @@ test "walls lose nothing, beside trying every way to say a line" (
   steps: Steps,
   tail: u8,
 ) {
-  line = Line { gaps: steps.map(step => step.gap), stress: max(steps.size - Int(tail % 4), 0) }
-  expect_no_loss(OpenLine { line, openness: [first] + steps.map(step => step.openness) })
+  expect_no_loss(OpenLine {
+    gaps: steps.map(step => step.gap),
+    stress: max(steps.size - Int(tail % 4), 0),
+    openness: [first] + steps.map(step => step.openness),
+  })
 }
 
 test "walls lose nothing in any dip of two or three gaps, wherever the stress is" {
@@ -82,13 +85,12 @@ test "walls lose nothing in any dip of two or three gaps, wherever the stress is
   for fall in kinds {
     for rise in kinds {
       for stress in 0..3 {
-        expect_no_loss(OpenLine { line: Line { gaps: [fall, rise], stress }, openness: [3, 1, 2] })
+        expect_no_loss(OpenLine { gaps: [fall, rise], stress, openness: [3, 1, 2] })
       }
 
       for level in kinds {
         for stress in 0..4 {
-          line = Line { gaps: [fall, level, rise], stress }
-          expect_no_loss(OpenLine { line, openness: [3, 2, 2, 3] })
+          expect_no_loss(OpenLine { gaps: [fall, level, rise], stress, openness: [3, 2, 2, 3] })
         }
       }
     }

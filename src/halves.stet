@@ -2,7 +2,7 @@
 part proofs/halves
 
 import ./dips { Dip, OpenLine }
-import ./meter { Choice, Gap, Length, Line, Reading }
+import ./meter { Choice, Gap, Length, Reading }
 import ./tally { Tally, Totals }
 
 // The lengths that the halves should have.
@@ -29,8 +29,8 @@ pub spec fn are_cuts_of(cuts: [Cut], open: OpenLine) -> Bool {
 }
 
 pub spec fn is_cut_of(cut: Cut, open: OpenLine) -> Bool {
-  cut.at < open.line.stress and every index, gap in cut.ending {
-    in_line = open.line.gaps[cut.at - cut.ending.size + index]
+  cut.at < open.stress and every index, gap in cut.ending {
+    in_line = open.gaps[cut.at - cut.ending.size + index]
     gap == in_line or gap is :free(_) and in_line is :free(_)
   }
 }
@@ -44,21 +44,21 @@ fn Cut.choice(self) -> Choice {
 
 // It leaves out the vowels before `from`.
 pub fn first_half(open: OpenLine, cut: Cut, from: Size = 0) -> OpenLine {
-  require cut.at < open.line.stress and from <= cut.shared_gaps()
+  require cut.at < open.stress and from <= cut.shared_gaps()
 
-  gaps = open.line.gaps[from..cut.shared_gaps()] + cut.ending
-  OpenLine {
-    line: Line { gaps, stress: cut.stress - from },
-    openness: open.openness[from..cut.at + 1],
-  }
+  gaps = open.gaps[from..cut.shared_gaps()] + cut.ending
+  OpenLine { gaps, stress: cut.stress - from, openness: open.openness[from..cut.at + 1] }
 }
 
 pub fn second_half(open: OpenLine, cut: Cut) -> OpenLine {
-  require cut.at < open.line.stress
+  require cut.at < open.stress
 
   start = cut.at + 1
-  line = Line { gaps: open.line.gaps[start..], stress: open.line.stress - start }
-  OpenLine { line, openness: open.openness[start..] }
+  OpenLine {
+    gaps: open.gaps[start..],
+    stress: open.stress - start,
+    openness: open.openness[start..],
+  }
 }
 
 // One way to say a line in halves.
@@ -66,7 +66,7 @@ pub data Division { cut: Cut, first: Reading, second: Reading }
 
 // Each half obeys its marks, parts its dips wherever it likes, and has its length.
 pub spec fn Division.fits(self, open: OpenLine, wanted: Halves) -> Bool {
-  @cut.at < open.line.stress
+  @cut.at < open.stress
     and is_way_to_count(@first, first_half(open, @cut), wanted.first)
     and is_way_to_count(@second, second_half(open, @cut), wanted.second)
 }
@@ -96,7 +96,7 @@ pub fn Division.reading(self) -> Reading {
 }
 
 fn divide(open: OpenLine, cut: Cut, wanted: Halves) -> Division {
-  require cut.at < open.line.stress
+  require cut.at < open.stress
   claim result.cut == cut
   claim every other: Division {
     if other.cut == cut and other.fits(open, wanted) {
@@ -117,7 +117,7 @@ fn Survey.new(open: OpenLine) -> Survey {
   claim result.is_of(open)
 
   Survey {
-    open: Totals(open.line.gaps),
+    open: Totals(open.gaps),
     walled: Totals(open.walled().gaps),
     dip_of_vowel: open.dip_of_each_vowel(),
   }
@@ -126,7 +126,7 @@ fn Survey.new(open: OpenLine) -> Survey {
 // The ending is walled anew, along with a dip that runs into it. If the cut breaks that dip, it
 // has no wall.
 fn Survey.first_tally(self, open: OpenLine, cut: Cut) -> Tally {
-  proved require @is_of(open) and cut.at < open.line.stress
+  proved require @is_of(open) and cut.at < open.stress
   claim are_counted_gaps(result.gaps, first_half(open, cut))
 
   shared = cut.shared_gaps()
@@ -151,11 +151,11 @@ fn Survey.first_tally(self, open: OpenLine, cut: Cut) -> Tally {
 
 // A dip that the cut breaks has no wall.
 fn Survey.second_tally(self, open: OpenLine, cut: Cut) -> Tally {
-  proved require @is_of(open) and cut.at < open.line.stress
+  proved require @is_of(open) and cut.at < open.stress
   claim are_counted_gaps(result.gaps, second_half(open, cut))
 
   start = cut.at + 1
-  stress = open.line.stress
+  stress = open.stress
   walled_from = if @dip_of_vowel[start] is some(dip) { min(dip.rise + 1, stress) } else { start }
 
   var tally = Tally()
@@ -167,7 +167,7 @@ fn Survey.second_tally(self, open: OpenLine, cut: Cut) -> Tally {
 
 // Returns none if the line can't have those halves at that cut.
 fn Survey.least_force(self, open: OpenLine, cut: Cut, wanted: Halves) -> Int? {
-  proved require @is_of(open) and cut.at < open.line.stress
+  proved require @is_of(open) and cut.at < open.stress
 
   spec best = divide(open, cut, wanted)
   claim result == if best.fits(open, wanted) { some(best.force()) } else { none }

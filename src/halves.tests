@@ -42,7 +42,7 @@ test "the nearest counts miss by least in total, at the earliest of equal cuts" 
 
 fn expect_tally_of(found: Tally, half: OpenLine) {
   var tally = Tally()
-  for gap in half.walled().gaps[..half.line.stress] { tally.add(gap) }
+  for gap in half.walled().gaps[..half.stress] { tally.add(gap) }
   expect found.splits == tally.splits and found.licenses == tally.licenses
 }
 

@@ -3,7 +3,7 @@ import ./spelling
 
 fn scanned(text: Str, length: meter.Length) -> Text {
   line = verse.read(text)
-  reading = line.line.best_reading(length)
+  reading = line.walled.best_reading(length)
   expect reading.length() == length
   ([show(line, reading)] + licenses(line, reading)).join("; ")
 }
@@ -87,7 +87,7 @@ test "a reading keeps the letters and marks, and reads back as itself" (
   }
 
   line = verse.read(text) catch :nothing_to_join(_) { return }
-  reading = line.line.best_reading(max(line.line.natural_reading().length() + change, 1))
+  reading = line.walled.best_reading(max(line.walled.natural_reading().length() + change, 1))
   shown = show(line, reading)
 
   expect letters_of(shown) == letters_of(text)
@@ -99,7 +99,7 @@ test "a reading keeps the letters and marks, and reads back as itself" (
   }
 
   again = verse.read(shown)
-  plain = again.line.natural_reading()
+  plain = again.walled.natural_reading()
   expect plain.length() == reading.length() and plain.syllables() == reading.syllables()
   expect show(again, plain) == shown
 }

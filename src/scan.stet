@@ -39,7 +39,7 @@ spec fn is_least_forced(best: Reading, read: verse.Verse) -> Bool {
 }
 
 spec fn obeys_marks(reading: Reading, read: verse.Verse) -> Bool {
-  reading.choices.size == read.line.gaps.size and every at, gap in read.line.gaps {
+  reading.choices.size == read.walled.gaps.size and every at, gap in read.walled.gaps {
     if gap is :marked(mark) { reading.choices[at].is_joined == (mark is :join) }
   }
 }
@@ -101,7 +101,7 @@ fn check(text: Str, length: Length, style: Style = :full) -> Finding {
   // The verdict is true of every way to say the line, wherever its dips are parted.
   claim if verse.read(text) returns read {
     match result.verdict {
-      :fits(found, _) => found == length and read.line.best_reading(length).length() == length
+      :fits(found, _) => found == length and read.walled.best_reading(length).length() == length
       :too_short(most) => most < length and every other: Reading {
         if read.can_be_said_as(other) { other.length() <= most }
       }
@@ -115,12 +115,12 @@ fn check(text: Str, length: Length, style: Style = :full) -> Finding {
   // "At most" and "at least" name a length that the line can really have.
   claim if verse.read(text) returns read
       and result.verdict is :too_short(nearest) | :too_long(nearest) {
-    read.line.best_reading(length).length() == nearest
+    read.walled.best_reading(length).length() == nearest
   }
 
   // The text, the licenses and the count are all those of one reading, and none is less forced.
   claim if verse.read(text) returns read and result.verdict is :fits(_, syllables) {
-    spec best = read.line.best_reading(length)
+    spec best = read.walled.best_reading(length)
     result.text == show(read, best, style)
       and result.notes == notation.licenses(read, best)
       and syllables == best.syllables()
@@ -128,11 +128,11 @@ fn check(text: Str, length: Length, style: Style = :full) -> Finding {
   }
 
   line = verse.read(text) catch problem { return uncounted(text, problem) }
-  reading = line.line.best_reading(length)
+  reading = line.walled.best_reading(length)
   found = reading.length()
   if found == length { return fitting(line, reading, style) }
 
-  natural = line.line.natural_reading().length()
+  natural = line.walled.natural_reading().length()
   if found < length {
     note = "too short for {length}: it counts {natural}, and at most {found} if forced"
     Finding { verdict: :too_short(found), text, notes: [note], last_word: line.last_word() }
@@ -209,7 +209,7 @@ fn check_beats(text: Str, style: Style = :full) -> Finding {
   // A line that can't be read, or can't have 11, gets the answer that it would without beats.
   claim if verse.read(text) fails problem { result == uncounted(text, problem) }
   claim if verse.read(text) returns read {
-    if read.line.best_reading(11).length() != 11 {
+    if read.walled.best_reading(11).length() != 11 {
       result == check(text, 11, style)
     } else {
       result.verdict is :fits(11, _) | :off_beat and result.last_word == some(read.last_word())
@@ -237,14 +237,14 @@ fn check_beats(text: Str, style: Style = :full) -> Finding {
   }
 
   line = verse.read(text) catch problem { return uncounted(text, problem) }
-  plain = line.line.best_reading(beats.length)
+  plain = line.walled.best_reading(beats.length)
   with_stresses = beats.StressedLine(line)
 
   // The walls lose no length, so a line that can have the beats has 11 without them.
   prove every other: Reading {
     if with_stresses.is_fitted_by(other) { plain.length() == beats.length }
   } by {
-    prove if with_stresses.is_fitted_by(other) { dips.is_matched(other, line.line) }
+    prove if with_stresses.is_fitted_by(other) { dips.is_matched(other, line.walled) }
   }
 
   if plain.length() != beats.length { return check(text, beats.length, style) }

@@ -22,8 +22,8 @@ pub data Verse {
   written: words.Words,
   spelled: List<SpelledWord>,  // one for each written word
   open: dips.OpenLine,
-  line: meter.Line,   // `open`, with its dips walled off
-  seams: List<Seam>,  // one for each of the line's gaps
+  walled: meter.Line,  // `open`, with its dips walled off
+  seams: List<Seam>,   // one for each of the line's gaps
 } where spelled.size == written.words.size > 0
 
 pub fn Verse.last_word(self) -> SpelledWord { @spelled[@spelled.size - 1] }
@@ -45,8 +45,8 @@ pub fn read(text: Str) -> Verse {
 
   // There's a gap between each vowel and the next, and the stress is at the last word's.
   claim if succeeds {
-    result.line.gaps.size == result.seams.size == vowel_count(result.spelled) - 1
-      and result.line.stress
+    result.walled.gaps.size == result.seams.size == vowel_count(result.spelled) - 1
+      and result.walled.stress
         == vowel_count(result.spelled[..result.spelled.size - 1]) + result.last_word().stress
   }
 
@@ -54,7 +54,7 @@ pub fn read(text: Str) -> Verse {
   claim if succeeds {
     every index in 0..result.spelled.size {
       has_marks_of(
-        result.line.gaps,
+        result.walled.gaps,
         vowel_count(result.spelled[..index]),
         result.written.words,
         result.spelled,
@@ -73,15 +73,13 @@ pub fn read(text: Str) -> Verse {
     }
   }
 
-  claim if succeeds {
-    are_walled_at_consonants(result.open.line.gaps, result.seams)
-  }
+  claim if succeeds { are_walled_at_consonants(result.open.gaps, result.seams) }
 
   // The dips are those of the line's own vowels, and their walls lose no reading.
   claim if succeeds {
     result.open.openness
         == result.spelled.flat_map(word => word.vowels.map(vowel => vowel.sound.openness))
-      and result.line == result.open.walled()
+      and result.walled == result.open.walled()
   }
 
   claim if succeeds { result.is_consistent() }
@@ -110,9 +108,9 @@ pub fn read(text: Str) -> Verse {
   stress = gaps.size - (last_word.vowels.size - 1 - last_word.stress)
   openness = spelled.flat_map(word => word.vowels.map(vowel => vowel.sound.openness))
   proof one_level_for_each_vowel(spelled)
-  open = dips.OpenLine { line: meter.Line { gaps, stress }, openness }
-  line = open.walled()
-  Verse { written, spelled, open, line, seams }
+  open = dips.OpenLine { gaps, stress, openness }
+  walled = open.walled()
+  Verse { written, spelled, open, walled, seams }
 }
 
 // Adds the gap before each vowel of the word at `index`. The line's first vowel has none.

@@ -1,14 +1,14 @@
 import random
 import ./phrases
 
-fn natural_length(text: Str) -> Int { read(text).line.natural_reading().length() }
+fn natural_length(text: Str) -> Int { read(text).walled.natural_reading().length() }
 
 // The gaps at which two vowels meet.
 fn meetings(text: Str) -> List<Gap> {
   verse = read(text)
   var found = List<Gap>()
   for at, seam in verse.seams {
-    if seam.onset is not :consonant { found.push(verse.line.gaps[at]) }
+    if seam.onset is not :consonant { found.push(verse.walled.gaps[at]) }
   }
 
   found
@@ -126,7 +126,7 @@ test "a diaeresis is usual or harsh by how the diphthong begins, wherever it is 
   word = "{each("", "a", "lin", "des")}{start}{vowel}{each("ta", "ndo", "damente")}"
 
   // A word has no such place if its u is silent (guita), or is the poet's diaeresis (güata).
-  for gap in read(word).open.line.gaps {
+  for gap in read(word).open.gaps {
     if gap is :free(license) and license.is_diaeresis() {
       expect license == if easily_parted.has(start) { :usual_diaeresis } else { :harsh_diaeresis }
     }
@@ -138,11 +138,11 @@ test "a license is weighed by the stresses that the line has for its beats" (see
   text = phrases.generate(edit rng, 1 + rng.below(8)).text()
   verse = read(text) catch :nothing_to_join(_) | :two_marks(_) { return }
   is_stressed = stresses.in_line(verse.spelled)
-  for at, gap in verse.open.line.gaps {
+  for at, gap in verse.open.gaps {
     :free(license) = gap else continue
     (before, after) = (is_stressed[at], is_stressed[at + 1])
     match license {
-      :hiatus_before_last_stress => expect at + 1 == verse.line.stress
+      :hiatus_before_last_stress => expect at + 1 == verse.walled.stress
       :hiatus_before_stress | :usual_diaeresis => expect after
       :hiatus_after_stress => expect before and not after
       :unstressed_hiatus | :unstressed_synaeresis => expect not before and not after
@@ -157,7 +157,7 @@ test "a place before -mente weighs what it would in that part alone" {
   first = each("a", "e", "i", "o", "u", "í", "é")
   second = each("a", "e", "i", "o", "u", "í", "á", "ha")
   part = "{start}{first}{second}{each("", "l", "s", "ve", "tica")}"
-  expect read("{part}mente").open.line.gaps.starts_with(read(part).open.line.gaps)
+  expect read("{part}mente").open.gaps.starts_with(read(part).open.gaps)
 }
 
 test "a diaeresis is a mark, except in güe and güi" {
@@ -196,8 +196,7 @@ test "a glide that a mark makes a full vowel meets the words before as any vowel
       }
 
       count = expected.seams.size + 1 - expected.last_word().vowels.size
-      expect read("{opening}{between}{parted}").open.line.gaps[..count]
-        == expected.open.line.gaps[..count]
+      expect read("{opening}{between}{parted}").open.gaps[..count] == expected.open.gaps[..count]
     }
   }
 }

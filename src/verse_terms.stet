@@ -2,17 +2,17 @@
 part of verse
 
 pub spec fn Verse.can_be_said_as(self, reading: meter.Reading) -> Bool {
-  dips.is_way_to_say(reading, @open, @line)
+  dips.is_way_to_say(reading, @open, @walled)
 }
 
 // What code that's given a Verse relies on.
 pub spec fn Verse.is_consistent(self) -> Bool {
-  dips.only_adds_walls(@line, @open.line)
-    and @line.gaps.size == @seams.size == vowel_count(@spelled) - 1
+  dips.only_adds_walls(@walled, @open)
+    and @walled.gaps.size == @seams.size == vowel_count(@spelled) - 1
     and are_in_order(@seams, @written.words)
-    and @line.stress == vowel_count(@spelled[..@spelled.size - 1]) + @last_word().stress
+    and @walled.stress == vowel_count(@spelled[..@spelled.size - 1]) + @last_word().stress
     and every index in 0..@spelled.size {
-      has_marks_of(@line.gaps, vowel_count(@spelled[..index]), @written.words, @spelled, index)
+      has_marks_of(@walled.gaps, vowel_count(@spelled[..index]), @written.words, @spelled, index)
     }
 }
 

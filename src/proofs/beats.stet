@@ -43,8 +43,7 @@ spec fn StressedLine.are_best_joins(self, joins: [Bool; state_count], at: Int) -
 // They're the first choices of some reading, which may ignore a wall.
 spec fn StressedLine.are_first_choices(self, choices: [Choice]) -> Bool {
   choices.size <= @walled.gaps.size and every at, choice in choices {
-    meter.is_allowed(choice)
-      and (choice.gap == @open.line.gaps[at] or choice.gap == @walled.gaps[at])
+    meter.is_allowed(choice) and (choice.gap == @open.gaps[at] or choice.gap == @walled.gaps[at])
   }
 }
 

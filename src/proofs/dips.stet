@@ -7,25 +7,23 @@ spec fn is_closed(dip: Dip, gaps: [Gap]) -> Bool {
   any at in dip.fall..dip.rise + 1 { gaps.get(at) is some(:wall | :marked(:split)) }
 }
 
-spec fn score_at(at: Int, line: Line) -> Int {
-  if 0 <= at < line.gaps.size { suitability(line.gaps[at], at >= line.stress) } else { 0 }
+spec fn score_at(at: Int, open: OpenLine) -> Int {
+  if 0 <= at < open.gaps.size { suitability(open.gaps[at], at >= open.stress) } else { 0 }
 }
 
-spec fn is_best_place(at: Int, dip: Dip, line: Line) -> Bool {
-  dip.fall <= at <= dip.rise and score_at(at, line) > 0 and every other in dip.fall..dip.rise + 1 {
-    score_at(other, line) <= score_at(at, line)
-      and if other < at { score_at(other, line) < score_at(at, line) }
+spec fn is_best_place(at: Int, dip: Dip, open: OpenLine) -> Bool {
+  dip.fall <= at <= dip.rise and score_at(at, open) > 0 and every other in dip.fall..dip.rise + 1 {
+    score_at(other, open) <= score_at(at, open)
+      and if other < at { score_at(other, open) < score_at(at, open) }
   }
 }
 
 spec fn is_place_for_wall(at: Int, open: OpenLine) -> Bool {
-  any dip: Dip {
-    is_dip(dip, open.openness) and is_best_place(at, dip, open.line)
-  }
+  any dip: Dip { is_dip(dip, open.openness) and is_best_place(at, dip, open) }
 }
 
 spec fn has_only_best_walls(gaps: [Gap], open: OpenLine) -> Bool {
-  gaps.size == open.line.gaps.size and every at, gap in open.line.gaps {
+  gaps.size == open.gaps.size and every at, gap in open.gaps {
     gaps[at] == gap or gaps[at] is :wall and gap is :free(_) and is_place_for_wall(at, open)
   }
 }
@@ -90,19 +88,19 @@ proof fn swap_with_wall(
 ) {
   require has_only_best_walls(walled.gaps, open)
   require is_way_to_say(other, open, walled) and keeps_walls_before(at, other, walled)
-  require is_dip(dip, open.openness) and is_best_place(at, dip, open.line)
+  require is_dip(dip, open.openness) and is_best_place(at, dip, open)
   require walled.gaps[at] is :wall and at < other.stress and other.choices[at].is_joined
   require dip.fall <= parted <= dip.rise and not other.choices[parted].is_joined
 
   spec half = with_choice(other, at, :wall, false)
-  spec moved = with_choice(half, parted, open.line.gaps[parted], true)
+  spec moved = with_choice(half, parted, open.gaps[parted], true)
   claim is_step(moved, other, open, walled, at)
 
-  prove open.line.gaps[parted] is :free(_) and parted < other.stress
+  prove open.gaps[parted] is :free(_) and parted < other.stress
 
   prove not is_place_for_wall(parted, open)
   change_one_choice(other, at, :wall, false)
-  change_one_choice(half, parted, open.line.gaps[parted], true)
+  change_one_choice(half, parted, open.gaps[parted], true)
 
   // The wall took the dip's most forced join, so the one that replaces it is no worse.
   prove meter.force_of(moved.choices[parted]) <= meter.force_of(other.choices[at])
@@ -125,7 +123,7 @@ proof fn move_to_one_wall(other: Reading, open: OpenLine, walled: Line, at: Int)
     take_wall(other, open, walled, at)
   } else {
     prove every dip: Dip {
-      if is_dip(dip, open.openness) and is_best_place(at, dip, open.line) {
+      if is_dip(dip, open.openness) and is_best_place(at, dip, open) {
         any moved: Reading { is_step(moved, other, open, walled, at) }
       }
     } by {
@@ -141,7 +139,7 @@ proof fn move_to_one_wall(other: Reading, open: OpenLine, walled: Line, at: Int)
 }
 
 proof fn move_to_walls(other: Reading, open: OpenLine, walled: Line, at: Int) {
-  require has_only_best_walls(walled.gaps, open) and walled.stress == open.line.stress and at >= 0
+  require has_only_best_walls(walled.gaps, open) and walled.stress == open.stress and at >= 0
   require is_way_to_say(other, open, walled) and keeps_walls_before(at, other, walled)
   decreases walled.gaps.size - at
   claim is_matched(other, walled)

@@ -3,7 +3,7 @@ part of dips
 
 // The mouth closed across the gap `fall`, and since then it's been level and all has been joined.
 spec fn is_closed_since(fall: Int, choices: [Choice], open: OpenLine) -> Bool {
-  0 <= fall < choices.size <= open.line.gaps.size
+  0 <= fall < choices.size <= open.gaps.size
     and open.openness[fall] > open.openness[fall + 1]
     and (every at in fall + 1..choices.size { open.openness[at] == open.openness[at + 1] })
     and every at in fall..choices.size { choices[at].is_joined }
@@ -22,21 +22,21 @@ pub spec fn is_mouth_after(mouth: Mouth, choices: [Choice], open: OpenLine) -> B
   } else {
     any fall in 0..choices.size {
       is_closed_since(fall, choices, open)
-        and (mouth is :must_part) == can_part_since(fall, choices.size, open.line.gaps)
+        and (mouth is :must_part) == can_part_since(fall, choices.size, open.gaps)
     }
   }
 }
 
 pub spec fn parts_dips_so_far(choices: [Choice], open: OpenLine) -> Bool {
   every dip: Dip {
-    if is_dip(dip, open.openness) and must_part(dip, open.line.gaps) and dip.rise < choices.size {
+    if is_dip(dip, open.openness) and must_part(dip, open.gaps) and dip.rise < choices.size {
       is_parted(dip, choices)
     }
   }
 }
 
 pub proof fn follow_mouth(open: OpenLine, mouth: Mouth, choices: [Choice]) {
-  require 0 < choices.size <= open.line.gaps.size
+  require 0 < choices.size <= open.gaps.size
 
   spec at = choices.size - 1
 
@@ -51,9 +51,9 @@ pub proof fn follow_mouth(open: OpenLine, mouth: Mouth, choices: [Choice]) {
   prove every fall in 0..at {
     if next is none
         and is_closed_since(fall, choices[..at], open)
-        and (mouth is :must_part) == can_part_since(fall, at, open.line.gaps) {
+        and (mouth is :must_part) == can_part_since(fall, at, open.gaps) {
       spec dip = Dip { fall, rise: at }
-      is_dip(dip, open.openness) and must_part(dip, open.line.gaps) and not is_parted(dip, choices)
+      is_dip(dip, open.openness) and must_part(dip, open.gaps) and not is_parted(dip, choices)
     }
   }
 }

@@ -2,13 +2,9 @@
 part of dips
 
 pub spec fn walled_gap(at: Int, open: OpenLine) -> Gap {
-  require 0 <= at < open.line.gaps.size
+  require 0 <= at < open.gaps.size
 
-  if open.line.gaps[at] is :free(_) and is_place_for_wall(at, open) {
-    :wall
-  } else {
-    open.line.gaps[at]
-  }
+  if open.gaps[at] is :free(_) and is_place_for_wall(at, open) { :wall } else { open.gaps[at] }
 }
 
 // The piece's vowels are those of the whole line, from the vowel `shift` on.
@@ -35,24 +31,23 @@ pub proof fn dips_are_apart(open: OpenLine, dip: Dip) {
 }
 
 proof fn same_dip(piece: OpenLine, whole: OpenLine, shift: Int, dip: Dip) {
-  require has_vowels_of(piece, whole, shift) and dip.fall < dip.rise < piece.line.gaps.size
+  require has_vowels_of(piece, whole, shift) and dip.fall < dip.rise < piece.gaps.size
   claim is_dip(dip, piece.openness) == is_dip(shifted(dip, shift), whole.openness)
 }
 
 // The piece's gaps in `from..to` are the whole line's, and on the same side of the stress.
 pub spec fn has_gaps_of(piece: OpenLine, whole: OpenLine, shift: Int, from: Int, to: Int) -> Bool {
   has_vowels_of(piece, whole, shift)
-    and 0 <= from <= to <= piece.line.gaps.size
+    and 0 <= from <= to <= piece.gaps.size
     and every at in from..to {
-      piece.line.gaps[at] == whole.line.gaps[shift + at]
-        and (at >= piece.line.stress) == (shift + at >= whole.line.stress)
+      piece.gaps[at] == whole.gaps[shift + at]
+        and (at >= piece.stress) == (shift + at >= whole.stress)
     }
 }
 
 proof fn same_place(piece: OpenLine, whole: OpenLine, shift: Int, dip: Dip, at: Int) {
   require dip.fall < dip.rise and has_gaps_of(piece, whole, shift, dip.fall, dip.rise + 1)
-  claim is_best_place(at, dip, piece.line)
-    == is_best_place(shift + at, shifted(dip, shift), whole.line)
+  claim is_best_place(at, dip, piece) == is_best_place(shift + at, shifted(dip, shift), whole)
 }
 
 proof fn same_wall(piece: OpenLine, whole: OpenLine, shift: Int, from: Int, to: Int, at: Int) {
@@ -61,7 +56,7 @@ proof fn same_wall(piece: OpenLine, whole: OpenLine, shift: Int, from: Int, to: 
   claim walled_gap(at, piece) == walled_gap(shift + at, whole)
 
   prove every dip: Dip {
-    if is_dip(dip, piece.openness) and is_best_place(at, dip, piece.line) {
+    if is_dip(dip, piece.openness) and is_best_place(at, dip, piece) {
       is_place_for_wall(shift + at, whole)
     }
   } by {
@@ -72,7 +67,7 @@ proof fn same_wall(piece: OpenLine, whole: OpenLine, shift: Int, from: Int, to: 
   }
 
   prove every dip: Dip {
-    if is_dip(dip, whole.openness) and is_best_place(shift + at, dip, whole.line) {
+    if is_dip(dip, whole.openness) and is_best_place(shift + at, dip, whole) {
       is_place_for_wall(at, piece)
     }
   } by {
@@ -94,7 +89,7 @@ pub proof fn same_walls(piece: OpenLine, whole: OpenLine, shift: Int, from: Int,
 // The piece has only some of the dip's vowels, so it has no dip there, and no wall.
 pub proof fn broken_dip(piece: OpenLine, whole: OpenLine, shift: Int, dip: Dip) {
   require has_vowels_of(piece, whole, shift) and is_dip(dip, whole.openness)
-  require dip.fall < shift or dip.rise >= shift + piece.line.gaps.size
+  require dip.fall < shift or dip.rise >= shift + piece.gaps.size
 
   claim every other: Dip {
     if is_dip(other, piece.openness) {
@@ -102,7 +97,7 @@ pub proof fn broken_dip(piece: OpenLine, whole: OpenLine, shift: Int, dip: Dip) 
     }
   }
 
-  claim every at, gap in piece.line.gaps {
+  claim every at, gap in piece.gaps {
     if dip.fall <= shift + at <= dip.rise { walled_gap(at, piece) == gap }
   }
 }
