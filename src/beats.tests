@@ -1,12 +1,12 @@
 import random
 import ./notation
 import ./phrases
-import ./verse
+import ./verse { Verse }
 
 fn scanned(text: Str) -> Text {
-  read = verse.read(text)
-  reading = StressedLine(read).best_reading() else return "none"
-  ([notation.show(read, reading)] + notation.licenses(read, reading)).join("; ")
+  verse = Verse.read(text)
+  reading = StressedLine(verse).best_reading() else return "none"
+  ([notation.show(verse, reading)] + notation.licenses(verse, reading)).join("; ")
 }
 
 test "a line needs a stress on 6, or on both 4 and 8" {
@@ -96,13 +96,13 @@ fn by_trying_every_reading(line: StressedLine) -> List<Bool>? {
 
 test "the search agrees with trying every reading" (seed: u64) {
   var rng = random.new(seed)
-  read = verse.read(phrases.generate(edit rng, 4 + rng.below(4)).text()) catch :nothing_to_join(_)
+  verse = Verse.read(phrases.generate(edit rng, 4 + rng.below(4)).text()) catch :nothing_to_join(_)
       | :two_marks(_) {
     return
   }
 
-  if read.open.gaps.count(gap => gap is :free(_)) > 10 { return }  // too many to try
-  line = StressedLine(read)
+  if verse.open.gaps.count(gap => gap is :free(_)) > 10 { return }  // too many to try
+  line = StressedLine(verse)
   expect line.best_reading().map(reading => reading.choices.map(choice => choice.is_joined))
     == by_trying_every_reading(line)
 }

@@ -7,13 +7,13 @@ import ./notation { has_seam_for_each_choice }
 import ./verse { Seam, Verse }
 
 // `cut` is the gap between the halves, if the line has them.
-pub fn show(line: Verse, reading: Reading, cut: Size?) -> Text {
-  proved require has_seam_for_each_choice(line, reading)
+pub fn show(verse: Verse, reading: Reading, cut: Size?) -> Text {
+  proved require has_seam_for_each_choice(verse, reading)
 
-  spec signs = seam_signs(line, reading, cut, gaps_to_restore(line, reading, cut))
-  claim notation.is_written_with(result, line, signs)
+  spec signs = seam_signs(verse, reading, cut, gaps_to_restore(verse, reading, cut))
+  claim notation.is_written_with(result, verse, signs)
 
-  notation.write_with(line, seam_signs(line, reading, cut, gaps_to_restore(line, reading, cut)))
+  notation.write_with(verse, seam_signs(verse, reading, cut, gaps_to_restore(verse, reading, cut)))
 }
 
 // Signs come back in turns, since losing one may be why the gap beside it is misread.
@@ -22,14 +22,14 @@ type Turn =
   | poets_mark
   | other
 
-fn turn_of(line: Verse, reading: Reading, at: Size) -> Turn {
-  require at < line.seams.size == reading.choices.size
+fn turn_of(verse: Verse, reading: Reading, at: Size) -> Turn {
+  require at < verse.seams.size == reading.choices.size
 
   choice = reading.choices[at]
   is_before_diaeresis = reading.choices.get(at + 1) is some(next)
     and next.license() is some(license)
     and license.is_diaeresis()
-  if line.seams[at].onset is :glide and not choice.is_joined and is_before_diaeresis {
+  if verse.seams[at].onset is :glide and not choice.is_joined and is_before_diaeresis {
     return :before_glide
   }
 
@@ -37,58 +37,58 @@ fn turn_of(line: Verse, reading: Reading, at: Size) -> Turn {
 }
 
 // For each gap, whether its sign has to be put back for the line to be read in the same way.
-fn gaps_to_restore(line: Verse, reading: Reading, cut: Size?) -> List<Bool> {
-  proved require has_seam_for_each_choice(line, reading)
-  claim result.size == line.seams.size
+fn gaps_to_restore(verse: Verse, reading: Reading, cut: Size?) -> List<Bool> {
+  proved require has_seam_for_each_choice(verse, reading)
+  claim result.size == verse.seams.size
 
   // No sign is put back in a line that can do without them all.
-  spec nowhere = List.filled(line.seams.size, false)
-  claim if not misread_gaps(line, reading, cut, nowhere).has(true) { not result.has(true) }
+  spec nowhere = List.filled(verse.seams.size, false)
+  claim if not misread_gaps(verse, reading, cut, nowhere).has(true) { not result.has(true) }
 
-  var is_restored = List.filled(line.seams.size, false)
-  var misread = misread_gaps(line, reading, cut, is_restored)
+  var is_restored = List.filled(verse.seams.size, false)
+  var misread = misread_gaps(verse, reading, cut, is_restored)
   if not misread.has(true) { return is_restored }
 
   for turn in Turn.all {
-    wanted = List.filled_by(line.seams.size, at => {
-      is_restored[at] or misread[at] and Int(turn_of(line, reading, at)) <= Int(turn)
+    wanted = List.filled_by(verse.seams.size, at => {
+      is_restored[at] or misread[at] and Int(turn_of(verse, reading, at)) <= Int(turn)
     })
 
     if wanted == is_restored { continue }
     is_restored = wanted
-    misread = misread_gaps(line, reading, cut, is_restored)
+    misread = misread_gaps(verse, reading, cut, is_restored)
     if not misread.has(true) { return is_restored }
   }
 
   // In a long run of vowels, each sign may only move the trouble to the next gap, and to follow it
   // there would take time in the square of the line's length.
-  line.seams.map(seam => seam.onset is not :consonant)
+  verse.seams.map(seam => seam.onset is not :consonant)
 }
 
-fn seam_signs(line: Verse, reading: Reading, cut: Size?, is_restored: [Bool]) -> List<Text> {
-  proved require has_seam_for_each_choice(line, reading) and is_restored.size == line.seams.size
-  claim result.size == line.seams.size
+fn seam_signs(verse: Verse, reading: Reading, cut: Size?, is_restored: [Bool]) -> List<Text> {
+  proved require has_seam_for_each_choice(verse, reading) and is_restored.size == verse.seams.size
+  claim result.size == verse.seams.size
 
   // Each license keeps its sign, and so does the cut. Other dots go, and words whose vowels meet
   // are spaced as they were written. Nothing else changes.
-  spec full = notation.seam_signs(line, reading, cut)
-  claim every at, seam in line.seams {
+  spec full = notation.seam_signs(verse, reading, cut)
+  claim every at, seam in verse.seams {
     if meter.force_of(reading.choices[at]) > 0 or cut == some(at) or is_restored[at] {
       result[at] == full[at]
     } else if full[at] == "·" and seam.letter > 0 {
       result[at] == ""
     } else if seam.letter == 0 and seam.onset is not :consonant {
-      result[at] == line.written.words[seam.word].space_before.text
+      result[at] == verse.written.words[seam.word].space_before.text
     } else {
       result[at] == full[at]
     }
   }
 
-  var signs = notation.seam_signs(line, reading, cut)
-  for at, seam in line.seams {
+  var signs = notation.seam_signs(verse, reading, cut)
+  for at, seam in verse.seams {
     if cut == some(at) or is_restored[at] or not is_routine(seam, reading.choices[at]) { continue }
     signs[at] = if seam.is_between_words() {
-      line.written.words[seam.word].space_before.text
+      verse.written.words[seam.word].space_before.text
     } else {
       ""
     }
@@ -104,11 +104,11 @@ fn is_routine(seam: Seam, choice: Choice) -> Bool {
 }
 
 // For each gap, whether the brief text would be said otherwise there, with those signs put back.
-fn misread_gaps(line: Verse, reading: Reading, cut: Size?, is_restored: [Bool]) -> List<Bool> {
-  proved require has_seam_for_each_choice(line, reading) and is_restored.size == line.seams.size
+fn misread_gaps(verse: Verse, reading: Reading, cut: Size?, is_restored: [Bool]) -> List<Bool> {
+  proved require has_seam_for_each_choice(verse, reading) and is_restored.size == verse.seams.size
   claim result.size == reading.choices.size
 
-  text = notation.write_with(line, seam_signs(line, reading, cut, is_restored))
+  text = notation.write_with(verse, seam_signs(verse, reading, cut, is_restored))
   said = without_licenses(text, cut is not none) catch _ { panic("a reading can be counted") }
   if said.choices.size != reading.choices.size { panic("a reading has its line's vowels") }
   List.filled_by(
@@ -118,7 +118,7 @@ fn misread_gaps(line: Verse, reading: Reading, cut: Size?, is_restored: [Bool]) 
 }
 
 fn without_licenses(text: Str, has_halves: Bool) -> Reading {
-  pasted = verse.read(text)
+  pasted = Verse.read(text)
   if not has_halves { return pasted.walled.natural_reading() }
   [cut] = cuts.permitted(pasted) else panic("a reading's || fixes its cut")
   first = halves.first_half(pasted.open, cut).walled().natural_reading()

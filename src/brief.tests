@@ -14,7 +14,7 @@ fn expect_to_paste_back(text: Str, measure: Measure) {
 
 // A full reading has a sign wherever one could matter.
 fn joins_in(full: Str) -> List<Bool> {
-  verse.read(full).walled.natural_reading().choices.map(choice => choice.is_joined)
+  Verse.read(full).walled.natural_reading().choices.map(choice => choice.is_joined)
 }
 
 fn shown(text: Str, wanted: Str) -> Text {
@@ -79,7 +79,7 @@ test "with no marks and no licenses, a brief reading is the line itself" (seed: 
     text = text.replace(mark, plain)
   }
 
-  expect shown(text, "{verse.read(text).walled.natural_reading().length()}") == text
+  expect shown(text, "{Verse.read(text).walled.natural_reading().length()}") == text
 }
 
 test "a brief reading changes only the text, has every license's sign, and pastes back" (
@@ -87,7 +87,7 @@ test "a brief reading changes only the text, has every license's sign, and paste
 ) {
   var rng = random.new(seed)
   text = phrases.generate(edit rng, 1 + rng.below(8)).text()
-  length = verse.read(text).walled.natural_reading().length() catch _ { 11 }
+  length = Verse.read(text).walled.natural_reading().length() catch _ { 11 }
   var measures: List<Measure> = [:with_beats]
   for first in 1..length + 4 {
     measures.push(:whole(first))

@@ -43,74 +43,75 @@ spec fn may_cut_before(index: Int, written: [WrittenWord]) -> Bool {
 }
 
 // The cut is just before its word, and the word before that ends the first half.
-spec fn is_in_place(cut: Cut, line: Verse) -> Bool {
-  require 1 <= cut.word < line.spelled.size
+spec fn is_in_place(cut: Cut, verse: Verse) -> Bool {
+  require 1 <= cut.word < verse.spelled.size
 
-  last_word = line.spelled[cut.word - 1]
-  cut.at == vowel_count(line.spelled[..cut.word]) - 1
-    and cut.stress == vowel_count(line.spelled[..cut.word - 1]) + last_word.stress
+  last_word = verse.spelled[cut.word - 1]
+  cut.at == vowel_count(verse.spelled[..cut.word]) - 1
+    and cut.stress == vowel_count(verse.spelled[..cut.word - 1]) + last_word.stress
     and cut.is_weak
-      == (stresses.is_unstressed(last_word) and line.written.words[cut.word].space_before.cuts == 0)
+      == (stresses.is_unstressed(last_word)
+        and verse.written.words[cut.word].space_before.cuts == 0)
 }
 
-pub fn permitted(line: Verse) -> List<Cut> {
-  proved require line.is_consistent()
-  claim if has_misplaced_cut(line.written) { fails :misplaced_cut } else { succeeds }
+pub fn permitted(verse: Verse) -> List<Cut> {
+  proved require verse.is_consistent()
+  claim if has_misplaced_cut(verse.written) { fails :misplaced_cut } else { succeeds }
   claim if succeeds {
-    halves.are_cuts_of(result, line.open) and every cut in result {
-      may_cut_before(cut.word, line.written.words) and is_in_place(cut, line)
+    halves.are_cuts_of(result, verse.open) and every cut in result {
+      may_cut_before(cut.word, verse.written.words) and is_in_place(cut, verse)
     }
   }
 
   claim if succeeds {
-    every index in 1..line.spelled.size {
-      if may_cut_before(index, line.written.words) { result.any(cut => cut.word == index) }
+    every index in 1..verse.spelled.size {
+      if may_cut_before(index, verse.written.words) { result.any(cut => cut.word == index) }
     }
   }
 
   // No cut parts what the poet has joined.
   claim if succeeds {
-    every cut in result { line.walled.gaps[cut.at] is not :marked(:join) }
+    every cut in result { verse.walled.gaps[cut.at] is not :marked(:join) }
   }
 
-  fixed = word_after_cut(line.written)
-  var cuts = List<Cut>(), vowels = line.spelled[0].vowels.size
-  for index in 1..line.spelled.size {
-    invariant vowels == vowel_count(line.spelled[..index])
-    invariant halves.are_cuts_of(cuts, line.open) and every cut in cuts {
+  fixed = word_after_cut(verse.written)
+  var cuts = List<Cut>(), vowels = verse.spelled[0].vowels.size
+  for index in 1..verse.spelled.size {
+    invariant vowels == vowel_count(verse.spelled[..index])
+    invariant halves.are_cuts_of(cuts, verse.open) and every cut in cuts {
       cut.at < vowels - 1
-        and may_cut_before(cut.word, line.written.words)
-        and is_in_place(cut, line)
+        and may_cut_before(cut.word, verse.written.words)
+        and is_in_place(cut, verse)
     }
 
     invariant every done in 1..index {
-      if may_cut_before(done, line.written.words) { cuts.any(cut => cut.word == done) }
+      if may_cut_before(done, verse.written.words) { cuts.any(cut => cut.word == done) }
     }
 
-    is_joined = line.written.words[index].space_before.mark is some(:join)
+    is_joined = verse.written.words[index].space_before.mark is some(:join)
     if not is_joined and (fixed is none or fixed == some(index)) {
-      cuts.push(cut_before(line, index, vowels - 1))
+      cuts.push(cut_before(verse, index, vowels - 1))
     }
 
-    vowels += line.spelled[index].vowels.size
+    vowels += verse.spelled[index].vowels.size
   }
 
   cuts
 }
 
 // `at` is the gap before the word at `index`.
-fn cut_before(line: Verse, index: Size, at: Size) -> Cut {
-  proved require line.is_consistent() and 1 <= index < line.spelled.size
-  proved require at == vowel_count(line.spelled[..index]) - 1
-  claim result.word == index and is_in_place(result, line) and halves.is_cut_of(result, line.open)
+fn cut_before(verse: Verse, index: Size, at: Size) -> Cut {
+  proved require verse.is_consistent() and 1 <= index < verse.spelled.size
+  proved require at == vowel_count(verse.spelled[..index]) - 1
+  claim result.word == index and is_in_place(result, verse) and halves.is_cut_of(result, verse.open)
 
-  last_word = line.spelled[index - 1]
+  last_word = verse.spelled[index - 1]
   first_vowel = at + 1 - last_word.vowels.size
-  var ending = copy line.open.gaps[max(first_vowel - 1, 0)..at]
+  var ending = copy verse.open.gaps[max(first_vowel - 1, 0)..at]
   if first_vowel > 0 and ending[0] is :free(_) {
-    ending[0] = :free(line.license_if_last(index - 1))
+    ending[0] = :free(verse.license_if_last(index - 1))
   }
 
-  is_weak = stresses.is_unstressed(last_word) and line.written.words[index].space_before.cuts == 0
+  is_weak = stresses.is_unstressed(last_word) and verse.written.words[index].space_before.cuts == 0
   Cut { word: index, at, is_weak, stress: first_vowel + last_word.stress, ending }
 }

@@ -2,9 +2,9 @@ import random
 import ./phrases { Phrase }
 
 fn words_before_cuts(text: Str) -> List<Text> {
-  line = verse.read(text)
-  permitted(line).map(cut => {
-    word = line.written.words[cut.word - 1].text
+  verse = Verse.read(text)
+  permitted(verse).map(cut => {
+    word = verse.written.words[cut.word - 1].text
     if cut.is_weak { "{word} (weak)" } else { word }
   })
 }
@@ -22,15 +22,15 @@ test "the poet's || is the only cut, and is never weak" {
 test "a line has one ||, between two words" {
   text =
     each("|| el sol", "el sol ||", "|| sol", "el || sol || sale", "el || || sol", "el || sol ||")
-  expect permitted(verse.read(text)) fails :misplaced_cut
+  expect permitted(Verse.read(text)) fails :misplaced_cut
 }
 
 fn expect_lines_of_their_own(phrase: Phrase) {
-  line = verse.read(phrase.text()) catch :nothing_to_join(_) | :two_marks(_) { return }
-  for cut in permitted(line) {
+  verse = Verse.read(phrase.text()) catch :nothing_to_join(_) | :two_marks(_) { return }
+  for cut in permitted(verse) {
     (first, second) = phrase.cut_before(cut.word)
-    expect halves.first_half(line.open, cut) == verse.read(first).open
-    expect halves.second_half(line.open, cut) == verse.read(second).open
+    expect halves.first_half(verse.open, cut) == Verse.read(first).open
+    expect halves.second_half(verse.open, cut) == Verse.read(second).open
   }
 }
 

@@ -1,12 +1,12 @@
 import random
 import ./cuts
 import ./phrases
-import ./verse
+import ./verse { Verse }
 
 // The number of words before the best cut, and the licenses that the line needs.
 fn divided(text: Str, first: Length, second: Length) -> (Size, List<meter.License>)? {
-  line = verse.read(text)
-  division = try best_division(line.open, cuts.permitted(line), Halves { first, second })
+  verse = Verse.read(text)
+  division = try best_division(verse.open, cuts.permitted(verse), Halves { first, second })
   taken = division.reading().choices.filter_map(choice => choice.license())
   (division.cut.word, taken)
 }
@@ -29,8 +29,8 @@ test "of equally forced cuts, the earliest is taken" {
 }
 
 fn counted(text: Str, first: Length, second: Length) -> (Size, Int, Int)? {
-  line = verse.read(text)
-  counts = try nearest_counts(line.open, cuts.permitted(line), Halves { first, second })
+  verse = Verse.read(text)
+  counts = try nearest_counts(verse.open, cuts.permitted(verse), Halves { first, second })
   (counts.cut.word, counts.first, counts.second)
 }
 
@@ -49,10 +49,10 @@ fn expect_tally_of(found: Tally, half: OpenLine) {
 test "the survey tallies each half as if it had been read" (seed: u64) {
   var rng = random.new(seed)
   text = phrases.generate(edit rng, 2 + rng.below(8)).text()
-  line = verse.read(text) catch :nothing_to_join(_) | :two_marks(_) { return }
-  survey = Survey(line.open)
-  for cut in cuts.permitted(line) {
-    expect_tally_of(survey.first_tally(line.open, cut), first_half(line.open, cut))
-    expect_tally_of(survey.second_tally(line.open, cut), second_half(line.open, cut))
+  verse = Verse.read(text) catch :nothing_to_join(_) | :two_marks(_) { return }
+  survey = Survey(verse.open)
+  for cut in cuts.permitted(verse) {
+    expect_tally_of(survey.first_tally(verse.open, cut), first_half(verse.open, cut))
+    expect_tally_of(survey.second_tally(verse.open, cut), second_half(verse.open, cut))
   }
 }

@@ -2,10 +2,10 @@ import ./meter
 import ./spelling
 
 fn scanned(text: Str, length: meter.Length) -> Text {
-  line = verse.read(text)
-  reading = line.walled.best_reading(length)
+  verse = Verse.read(text)
+  reading = verse.walled.best_reading(length)
   expect reading.length() == length
-  ([show(line, reading)] + licenses(line, reading)).join("; ")
+  ([show(verse, reading)] + licenses(verse, reading)).join("; ")
 }
 
 test "well-known lines scan as the textbooks have them" {
@@ -86,9 +86,9 @@ test "a reading keeps the letters and marks, and reads back as itself" (
     text += "{between.text}{vocabulary[Int(pick) % vocabulary.size]}"
   }
 
-  line = verse.read(text) catch :nothing_to_join(_) { return }
-  reading = line.walled.best_reading(max(line.walled.natural_reading().length() + change, 1))
-  shown = show(line, reading)
+  verse = Verse.read(text) catch :nothing_to_join(_) { return }
+  reading = verse.walled.best_reading(max(verse.walled.natural_reading().length() + change, 1))
+  shown = show(verse, reading)
 
   expect letters_of(shown) == letters_of(text)
   printed_signs = signs_of(shown)
@@ -98,7 +98,7 @@ test "a reading keeps the letters and marks, and reads back as itself" (
     }
   }
 
-  again = verse.read(shown)
+  again = Verse.read(shown)
   plain = again.walled.natural_reading()
   expect plain.length() == reading.length() and plain.syllables() == reading.syllables()
   expect show(again, plain) == shown

@@ -1,5 +1,5 @@
 import random
-import ./verse
+import ./verse { Verse }
 import ./words
 
 fn word(text: Str) -> SpelledWord { spelling.read(text.char_list()) else panic("no vowel") }
@@ -96,7 +96,7 @@ test "assonance takes the stressed vowel and the last one" {
 
 // Returns none if the line isn't counted.
 fn rhymes_of(line: Str) -> List<Text>? {
-  last = verse.read(line).last_word() catch _ { return none }
+  last = Verse.read(line).last_word() catch _ { return none }
   [full_sound(last, :castilian), full_sound(last, :seseo), assonance(last)]
 }
 

@@ -42,7 +42,7 @@ test "a line fits if its last word's dip can part after the stress" {
 
 test "a line that fits with a synaeresis marked also fits without the mark" {
   marked = each("ve~ía", "o~ía", "ba~hía", "cre~íais", "ve~ía más", "veí~a más", "ha ca~ído")
-  length = verse.read(marked).walled.natural_reading().length()
+  length = Verse.read(marked).walled.natural_reading().length()
   expect check(marked.replace("~", ""), length).verdict is :fits(_, _)
 }
 
@@ -114,10 +114,10 @@ fn without_punctuation(text: Str) -> Text {
 fn bare(word: Str) -> Text { without_punctuation(word).replace("·", "").replace("~", "") }
 
 fn least_force(text: Str, length: Length) -> Int {
-  verse.read(text).walled.best_reading(length).choices.sum(choice => choice.license()?.force else 0)
+  Verse.read(text).walled.best_reading(length).choices.sum(choice => choice.license()?.force else 0)
 }
 
-fn natural_length(text: Str) -> Int { verse.read(text).walled.natural_reading().length() }
+fn natural_length(text: Str) -> Int { Verse.read(text).walled.natural_reading().length() }
 
 // Cuts the text at every space, and checks the two pieces as lines. It returns what should be
 // printed, apart from the punctuation.

@@ -1,8 +1,8 @@
 import unicode
-import ./verse
+import ./verse { Verse }
 import ./words
 
-fn is_weak(text: Str) -> Bool { is_unstressed(verse.read(text).last_word()) }
+fn is_weak(text: Str) -> Bool { is_unstressed(Verse.read(text).last_word()) }
 
 const listed = """
   el la lo los las al del a ante con contra de desde en entre hacia hasta
@@ -24,7 +24,7 @@ test "a word that's spelled any other way is stressed" {
 // Each of the lines is written with its stressed vowels as capitals.
 fn expect_stresses(lines: [Str]) {
   for line in lines {
-    spelled = verse.read(unicode.lower(line)).spelled
+    spelled = Verse.read(unicode.lower(line)).spelled
     capitals = words.split(line).words.flat_map(word => {
       vowels = spelling.read(word.letters)?.vowels else panic("no vowel")
       vowels.map(vowel => not unicode.is_lower(word.letters[vowel.at]))

@@ -18,17 +18,18 @@ pub data Seam {
 
 pub fn Seam.is_between_words(self) -> Bool { @letter == 0 }
 
+// A line of the poem, as it's been read: its words, and what may happen between its vowels.
 pub data Verse {
   written: words.Words,
   spelled: List<SpelledWord>,  // one for each written word
-  open: dips.OpenLine,
-  walled: meter.Line,  // `open`, with its dips walled off
-  seams: List<Seam>,   // one for each of the line's gaps
+  open: dips.OpenLine,         // the gaps as spelling and the marks leave them
+  walled: meter.Line,          // `open`, with its dips walled off
+  seams: List<Seam>,           // one for each of the line's gaps
 } where spelled.size == written.words.size > 0
 
 pub fn Verse.last_word(self) -> SpelledWord { @spelled[@spelled.size - 1] }
 
-pub fn read(text: Str) -> Verse {
+pub fn Verse.read(text: Str) -> Verse {
   // Ordinary words are never refused, and the words that are counted are the written ones.
   claim if words.split(text) returns written and is_ordinary(written) { succeeds }
   claim if succeeds {

@@ -1,11 +1,11 @@
 import random
 import ./phrases
 
-fn natural_length(text: Str) -> Int { read(text).walled.natural_reading().length() }
+fn natural_length(text: Str) -> Int { Verse.read(text).walled.natural_reading().length() }
 
 // The gaps at which two vowels meet.
 fn meetings(text: Str) -> List<Gap> {
-  verse = read(text)
+  verse = Verse.read(text)
   var found = List<Gap>()
   for at, seam in verse.seams {
     if seam.onset is not :consonant { found.push(verse.walled.gaps[at]) }
@@ -126,7 +126,7 @@ test "a diaeresis is usual or harsh by how the diphthong begins, wherever it is 
   word = "{each("", "a", "lin", "des")}{start}{vowel}{each("ta", "ndo", "damente")}"
 
   // A word has no such place if its u is silent (guita), or is the poet's diaeresis (güata).
-  for gap in read(word).open.gaps {
+  for gap in Verse.read(word).open.gaps {
     if gap is :free(license) and license.is_diaeresis() {
       expect license == if easily_parted.has(start) { :usual_diaeresis } else { :harsh_diaeresis }
     }
@@ -136,7 +136,7 @@ test "a diaeresis is usual or harsh by how the diphthong begins, wherever it is 
 test "a license is weighed by the stresses that the line has for its beats" (seed: u64) {
   var rng = random.new(seed)
   text = phrases.generate(edit rng, 1 + rng.below(8)).text()
-  verse = read(text) catch :nothing_to_join(_) | :two_marks(_) { return }
+  verse = Verse.read(text) catch :nothing_to_join(_) | :two_marks(_) { return }
   is_stressed = stresses.in_line(verse.spelled)
   for at, gap in verse.open.gaps {
     :free(license) = gap else continue
@@ -157,7 +157,7 @@ test "a place before -mente weighs what it would in that part alone" {
   first = each("a", "e", "i", "o", "u", "í", "é")
   second = each("a", "e", "i", "o", "u", "í", "á", "ha")
   part = "{start}{first}{second}{each("", "l", "s", "ve", "tica")}"
-  expect read("{part}mente").open.gaps.starts_with(read(part).open.gaps)
+  expect Verse.read("{part}mente").open.gaps.starts_with(Verse.read(part).open.gaps)
 }
 
 test "a diaeresis is a mark, except in güe and güi" {
@@ -171,7 +171,7 @@ test "a diaeresis with no vowel beside it in its word parts it from the next wor
   expect meetings(each("mï alma", "la ïra", "casï ardo", "la hümana")) == [:marked(:split)]
   expect meetings("casa y ïra") == [:free(:unstressed_hiatus), :marked(:split)]
   expect meetings("la Müller") == []
-  expect read("mï_alma") fails Problem.two_marks("alma")
+  expect Verse.read("mï_alma") fails Problem.two_marks("alma")
 }
 
 // Words whose first vowel a mark has made a full one, and the same with a consonant to do that.
@@ -191,12 +191,13 @@ test "a glide that a mark makes a full vowel meets the words before as any vowel
   opening = phrases.generate(edit rng, 1 + rng.below(3)).text()
   for between in [" ", "_", " | ", " y ", " y_", "_y ", " | y ", " y | ", ", y y ", " o "] {
     for (parted, plain) in parted_glides {
-      expected = read("{opening}{between}{plain}") catch :nothing_to_join(_) | :two_marks(_) {
+      expected = Verse.read("{opening}{between}{plain}") catch :nothing_to_join(_) | :two_marks(_) {
         continue
       }
 
       count = expected.seams.size + 1 - expected.last_word().vowels.size
-      expect read("{opening}{between}{parted}").open.gaps[..count] == expected.open.gaps[..count]
+      expect Verse.read("{opening}{between}{parted}").open.gaps[..count]
+        == expected.open.gaps[..count]
     }
   }
 }
@@ -208,18 +209,18 @@ test "a mark never moves the stress" {
 }
 
 test "a mark that can't be obeyed is refused" {
-  expect read("el_alma") fails Problem.nothing_to_join("alma")
-  expect read("mi_casa") fails Problem.nothing_to_join("casa")
-  expect read("_alma mía") fails Problem.nothing_to_join("alma")
-  expect read("alma mía_") fails Problem.nothing_to_join("mía")
-  expect read("ca~sa") fails Problem.nothing_to_join("ca~sa")
-  expect read("qu~e") fails Problem.nothing_to_join("qu~e")
-  expect read("so·l") fails Problem.nothing_to_separate("so·l")
-  expect read("s·ol") fails Problem.nothing_to_separate("s·ol")
-  expect read("lle·gu·e") fails Problem.nothing_to_separate("lle·gu·e")
-  expect read("PORQU·'EL") fails Problem.nothing_to_separate("PORQU·'EL")
-  expect read("po~·eta") fails Problem.two_marks("po~·eta")
-  expect read("sü~ave") fails Problem.two_marks("sü~ave")
+  expect Verse.read("el_alma") fails Problem.nothing_to_join("alma")
+  expect Verse.read("mi_casa") fails Problem.nothing_to_join("casa")
+  expect Verse.read("_alma mía") fails Problem.nothing_to_join("alma")
+  expect Verse.read("alma mía_") fails Problem.nothing_to_join("mía")
+  expect Verse.read("ca~sa") fails Problem.nothing_to_join("ca~sa")
+  expect Verse.read("qu~e") fails Problem.nothing_to_join("qu~e")
+  expect Verse.read("so·l") fails Problem.nothing_to_separate("so·l")
+  expect Verse.read("s·ol") fails Problem.nothing_to_separate("s·ol")
+  expect Verse.read("lle·gu·e") fails Problem.nothing_to_separate("lle·gu·e")
+  expect Verse.read("PORQU·'EL") fails Problem.nothing_to_separate("PORQU·'EL")
+  expect Verse.read("po~·eta") fails Problem.two_marks("po~·eta")
+  expect Verse.read("sü~ave") fails Problem.two_marks("sü~ave")
 }
 
 const pieces = "a e i o u ü í h gu qu g q n s l ' qu' gu'".words().list()
@@ -238,33 +239,33 @@ test "a break in a word is accepted just if its two sides can be said apart" (se
     (before, after) = (letters[..at], letters[at..])
     marked = "{words.text_of(before)}·{words.text_of(after)}"
     if vowels_in(before) + vowels_in(after) == vowels_in(letters) {
-      expect read(marked) succeeds
+      expect Verse.read(marked) succeeds
     } else {
-      expect read(marked) fails Problem.nothing_to_separate(quoted) and quoted == marked
+      expect Verse.read(marked) fails Problem.nothing_to_separate(quoted) and quoted == marked
     }
   }
 }
 
 test "a word is only divided where the poet could put a break" (seed: u64) {
   var rng = random.new(seed)
-  line = read(generate_word(edit rng, 1 + rng.below(5)))
-  letters = line.last_word().letters
-  for seam in line.seams {
+  verse = Verse.read(generate_word(edit rng, 1 + rng.below(5)))
+  letters = verse.last_word().letters
+  for seam in verse.seams {
     expect vowels_in(letters[..seam.letter]) + vowels_in(letters[seam.letter..])
       == vowels_in(letters)
   }
 }
 
-expect read("el Sr. cura") fails Problem.no_vowel("Sr")
-expect read("|") fails Problem.no_words
+expect Verse.read("el Sr. cura") fails Problem.no_vowel("Sr")
+expect Verse.read("|") fails Problem.no_words
 
 test "the first word to write out is named as it's written, whatever marks are in it" {
-  expect read("Pío XII y el Sr. cura") fails Problem.numeral("XII")
-  expect read("el siglo XX y el XIX") fails Problem.no_vowel("XX")
-  expect read("el_alma de Pío X~II") fails Problem.numeral("X~II")
-  expect read("Pío XII y la Hdad.") fails Problem.numeral("XII")
-  expect read("la Av·da. de Pío XII") fails Problem.abbreviation("Av·da")
-  expect read("los Srs. y las Sras.") fails Problem.no_vowel("Srs")
+  expect Verse.read("Pío XII y el Sr. cura") fails Problem.numeral("XII")
+  expect Verse.read("el siglo XX y el XIX") fails Problem.no_vowel("XX")
+  expect Verse.read("el_alma de Pío X~II") fails Problem.numeral("X~II")
+  expect Verse.read("Pío XII y la Hdad.") fails Problem.numeral("XII")
+  expect Verse.read("la Av·da. de Pío XII") fails Problem.abbreviation("Av·da")
+  expect Verse.read("los Srs. y las Sras.") fails Problem.no_vowel("Srs")
 }
 
 const listed = """
@@ -283,14 +284,14 @@ test "each abbreviation is refused, in any mix of capitals, and with an s or a f
         if is_capital { unicode.upper_char(letters[at]) } else { unicode.lower_char(letters[at]) }
       }))
 
-      expect read("a {word} va") fails Problem.abbreviation(word)
-      expect read("a {word}.") fails Problem.abbreviation(word)
+      expect Verse.read("a {word} va") fails Problem.abbreviation(word)
+      expect Verse.read("a {word}.") fails Problem.abbreviation(word)
     }
   }
 }
 
 test "a word that's only like an abbreviation is counted" {
-  expect read(
+  expect Verse.read(
     each("Stabat", "esta", "drama", "laúd", "stá", "Udes", "Stass", "Sre", "Dna")
   ) succeeds
 }

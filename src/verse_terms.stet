@@ -1,4 +1,4 @@
-// The terms in which `read` claims to have read a line rightly.
+// The terms in which `Verse.read` claims to have read a line rightly.
 part of verse
 
 pub spec fn Verse.can_be_said_as(self, reading: meter.Reading) -> Bool {
