@@ -1,42 +1,43 @@
 import random
-import ./notation
 import ./phrases
+import ./readings { scanned }
 import ./verse { Verse }
 
-fn scanned(text: Str) -> Text {
+fn with_beats(text: Str) -> Text {
   verse = Verse.read(text)
   reading = StressedLine(verse).best_reading() else return "none"
-  ([notation.show(verse, reading)] + notation.licenses(verse, reading)).join("; ")
+  scanned(verse, reading)
 }
 
 test "a line needs a stress on 6, or on both 4 and 8" {
-  expect scanned("para la soledad de la mañana") == "pa·ra la so·le·dad de la ma·ña·na"
-  expect scanned("para la mar de la ciudad dormida") == "pa·ra la mar de la ciu·dad dor·mi·da"
-  expect scanned(each("para la mar de la desamparada", "para la de la soledad dormida")) == "none"
-  expect scanned("para la soledad de la Macarena") == "none"
+  expect with_beats("para la soledad de la mañana") == "pa·ra la so·le·dad de la ma·ña·na"
+  expect with_beats("para la mar de la ciudad dormida") == "pa·ra la mar de la ciu·dad dor·mi·da"
+  expect with_beats(each("para la mar de la desamparada", "para la de la soledad dormida"))
+    == "none"
+  expect with_beats("para la soledad de la Macarena") == "none"
 }
 
 test "a harsher license is taken if the mildest misses the beats, and two may go opposite ways" {
-  expect scanned("la suave mirada de una madre")
+  expect with_beats("la suave mirada de una madre")
     == "la su·a·ve mi·ra·da de‿u·na ma·dre; diaeresis: su·ave"
-  expect scanned("la suave mirada de ese poeta")
+  expect with_beats("la suave mirada de ese poeta")
     == "la su·a·ve mi·ra·da de‿e·se po~e·ta; diaeresis: su·ave; synaeresis: po~eta"
 }
 
 test "a dip parts on whichever side gives the beats" {
-  expect scanned("cuando la luz caía de la montaña")
+  expect with_beats("cuando la luz caía de la montaña")
     == "cuan·do la luz ca·í~a de la mon·ta·ña; synaeresis: caí~a"
-  expect scanned("cuando la tarde caía dormida") == "none"
-  expect scanned("cuando la tarde caía por los campos")
+  expect with_beats("cuando la tarde caía dormida") == "none"
+  expect with_beats("cuando la tarde caía por los campos")
     == "cuan·do la tar·de ca~í·a por los cam·pos; synaeresis: ca~ía"
-  expect scanned("para la mañana oh amada mía")
+  expect with_beats("para la mañana oh amada mía")
     == "pa·ra la ma·ña·na‿oh | a·ma·da mí·a; hiatus: oh | amada"
 }
 
 test "of equal readings, the one with the first license is taken" {
-  expect scanned("para la soledad, poeta, poeta")
+  expect with_beats("para la soledad, poeta, poeta")
     == "pa·ra la so·le·dad, po~e·ta, po·e·ta; synaeresis: po~eta"
-  expect scanned("caía la claridad de la mañana")
+  expect with_beats("caía la claridad de la mañana")
     == "ca~í·a la cla·ri·dad de la ma·ña·na; synaeresis: ca~ía"
 }
 
@@ -103,6 +104,6 @@ test "the search agrees with trying every reading" (seed: u64) {
 
   if verse.open.gaps.count(gap => gap is :free(_)) > 10 { return }  // too many to try
   line = StressedLine(verse)
-  expect line.best_reading().map(reading => reading.choices.map(choice => choice.is_joined))
+  expect line.best_reading().map(reading => readings.joins(reading))
     == by_trying_every_reading(line)
 }

@@ -2,6 +2,7 @@ import random
 import ./halves { Halves }
 import ./lengths { Measure }
 import ./phrases
+import ./readings { joins, natural_length }
 import ./scan { Finding }
 
 // Pasted back, the brief reading has to be read as the full one is, and with no license.
@@ -13,9 +14,7 @@ fn expect_to_paste_back(text: Str, measure: Measure) {
 }
 
 // A full reading has a sign wherever one could matter.
-fn joins_in(full: Str) -> List<Bool> {
-  Verse.read(full).walled.natural_reading().choices.map(choice => choice.is_joined)
-}
+fn joins_in(full: Str) -> List<Bool> { joins(Verse.read(full).walled.natural_reading()) }
 
 fn shown(text: Str, wanted: Str) -> Text {
   measure = (lengths.parse(wanted) else panic("not a length")).at(0)
@@ -79,7 +78,7 @@ test "with no marks and no licenses, a brief reading is the line itself" (seed: 
     text = text.replace(mark, plain)
   }
 
-  expect shown(text, "{Verse.read(text).walled.natural_reading().length()}") == text
+  expect shown(text, "{natural_length(text)}") == text
 }
 
 test "a brief reading changes only the text, has every license's sign, and pastes back" (
@@ -87,7 +86,7 @@ test "a brief reading changes only the text, has every license's sign, and paste
 ) {
   var rng = random.new(seed)
   text = phrases.generate(edit rng, 1 + rng.below(8)).text()
-  length = Verse.read(text).walled.natural_reading().length() catch _ { 11 }
+  length = natural_length(text) catch _ { 11 }
   var measures: List<Measure> = [:with_beats]
   for first in 1..length + 4 {
     measures.push(:whole(first))

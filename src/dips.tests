@@ -1,4 +1,5 @@
 import ./meter { License }
+import ./readings { sum_of_forces }
 
 // A gap, and how far the mouth opens for the vowel after it.
 data Step { gap: Gap, openness: Openness }
@@ -54,10 +55,9 @@ fn expect_no_loss(open: OpenLine) {
   ways = every_way_to_say(open, walled)
   for length in 1..walled.gaps.size + 4 {
     reading = walled.best_reading(length)
-    force = reading.choices.sum(choice => choice.license()?.force else 0)
     best = ways.min_by(((found, cost)) => ((found - length).abs(), cost))
-    expect best == some((reading.length(), force))
-    expect not has_unsayable_syllable(open, reading.choices.map(choice => choice.is_joined))
+    expect best == some((reading.length(), sum_of_forces(reading)))
+    expect not has_unsayable_syllable(open, readings.joins(reading))
   }
 }
 

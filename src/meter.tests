@@ -1,6 +1,6 @@
-fn walls(count: Size) -> List<Gap> { List.filled(count, Gap.wall) }
+import ./readings { joins, sum_of_forces }
 
-fn joins(reading: Reading) -> List<Bool> { reading.choices.map(choice => choice.is_joined) }
+fn walls(count: Size) -> List<Gap> { List.filled(count, Gap.wall) }
 
 test "the last stress adds a syllable, or takes one or two away" {
   lengths = [7, 6, 5, 4].map(stress => Line { gaps: walls(7), stress }.natural_reading().length())
@@ -83,7 +83,6 @@ type ShortLength = Int where 1 <= it <= 12
 test "agrees with trying every reading" (gaps: ShortGaps, tail: u8, length: ShortLength) {
   stress = max(gaps.size - Int(tail % 4), 0)
   reading = Line { gaps, stress }.best_reading(length)
-  force = reading.choices.sum(choice => choice.license()?.force else 0)
   best = every_reading(gaps, stress).min_by(((found, cost)) => ((found - length).abs(), cost))
-  expect best == some((reading.length(), force))
+  expect best == some((reading.length(), sum_of_forces(reading)))
 }

@@ -1,51 +1,52 @@
 import ./meter
+import ./readings { scanned }
 import ./spelling
 
-fn scanned(text: Str, length: meter.Length) -> Text {
+fn at_length(text: Str, length: meter.Length) -> Text {
   verse = Verse.read(text)
   reading = verse.walled.best_reading(length)
   expect reading.length() == length
-  ([show(verse, reading)] + licenses(verse, reading)).join("; ")
+  scanned(verse, reading)
 }
 
 test "well-known lines scan as the textbooks have them" {
-  expect scanned("No me mueve, mi Dios, para quererte", 11)
+  expect at_length("No me mueve, mi Dios, para quererte", 11)
     == "No me mue·ve, mi Dios, pa·ra que·rer·te"
-  expect scanned("Volverán las oscuras golondrinas", 11)
+  expect at_length("Volverán las oscuras golondrinas", 11)
     == "Vol·ve·rán las os·cu·ras go·lon·dri·nas"
-  expect scanned("en tierra, en humo, en polvo, en sombra, en nada.", 11)
+  expect at_length("en tierra, en humo, en polvo, en sombra, en nada.", 11)
     == "en tie·rra,‿en hu·mo,‿en pol·vo,‿en som·bra,‿en na·da."
-  expect scanned("Estos, Fabio, ¡ay dolor!, que ves ahora", 11)
+  expect at_length("Estos, Fabio, ¡ay dolor!, que ves ahora", 11)
     == "Es·tos, Fa·bio,‿¡ay do·lor!, que ves a·ho·ra"
-  expect scanned("y tan alta vida espero", 8) == "y tan al·ta vi·da‿es·pe·ro"
-  expect scanned("Era del año la estación florida", 11) == "E·ra del a·ño la‿es·ta·ción flo·ri·da"
+  expect at_length("y tan alta vida espero", 8) == "y tan al·ta vi·da‿es·pe·ro"
+  expect at_length("Era del año la estación florida", 11) == "E·ra del a·ño la‿es·ta·ción flo·ri·da"
 }
 
 test "well-known lines that need a license get the usual one" {
-  expect scanned("la del que huye el mundanal ruido", 11)
+  expect at_length("la del que huye el mundanal ruido", 11)
     == "la del que | hu·ye‿el mun·da·nal ru·i·do; hiatus: que | huye; diaeresis: ru·ido"
-  expect scanned("con su cantar suave no aprendido", 11)
+  expect at_length("con su cantar suave no aprendido", 11)
     == "con su can·tar su·a·ve no‿a·pren·di·do; diaeresis: su·ave"
-  expect scanned("En una noche oscura", 7) == "En u·na no·che‿os·cu·ra"
-  expect scanned("porque allí llego sediento", 8) == "por·que‿a·llí lle·go se·dien·to"
-  expect scanned("que habían de ver con largo apartamiento", 11)
+  expect at_length("En una noche oscura", 7) == "En u·na no·che‿os·cu·ra"
+  expect at_length("porque allí llego sediento", 8) == "por·que‿a·llí lle·go se·dien·to"
+  expect at_length("que habían de ver con largo apartamiento", 11)
     == "que‿ha·bí~an de ver con lar·go‿a·par·ta·mien·to; synaeresis: habí~an"
 }
 
 test "a mark holds where the program would have chosen otherwise" {
-  expect scanned("te adora mi alma", 6) == "te‿a·do·ra mi | al·ma; hiatus: mi | alma"
-  expect scanned("te adora mi_alma", 6) == "te | a·do·ra mi‿al·ma; hiatus: te | adora"
-  expect scanned("te | adora mi alma", 6) == "te | a·do·ra mi‿al·ma"
-  expect scanned("ahora el poeta", 5) == "a~ho·ra‿el po·e·ta; synaeresis: a~hora"
-  expect scanned("a·hora el poeta", 5) == "a·ho·ra‿el po~e·ta; synaeresis: po~eta"
+  expect at_length("te adora mi alma", 6) == "te‿a·do·ra mi | al·ma; hiatus: mi | alma"
+  expect at_length("te adora mi_alma", 6) == "te | a·do·ra mi‿al·ma; hiatus: te | adora"
+  expect at_length("te | adora mi alma", 6) == "te | a·do·ra mi‿al·ma"
+  expect at_length("ahora el poeta", 5) == "a~ho·ra‿el po·e·ta; synaeresis: a~hora"
+  expect at_length("a·hora el poeta", 5) == "a·ho·ra‿el po~e·ta; synaeresis: po~eta"
 }
 
 test "every mark is shown, even where it changes nothing" {
-  expect scanned("| sub·rayar, | ¡ci~elo! |", 5) == "| sub·ra·yar, | ¡ci~e·lo! |"
+  expect at_length("| sub·rayar, | ¡ci~elo! |", 5) == "| sub·ra·yar, | ¡ci~e·lo! |"
 }
 
-expect scanned("mi hueso", 2) == "mi‿hue·so; forced join: mi‿hueso"
-expect scanned("piedra y agua", 4) == "pie·dra | y‿a·gua"
+expect at_length("mi hueso", 2) == "mi‿hue·so; forced join: mi‿hueso"
+expect at_length("piedra y agua", 4) == "pie·dra | y‿a·gua"
 
 const vocabulary = """
   a y o e oh hoy rey mi la que el sol alma aire día veía poeta héroe aéreo suave süave hueso

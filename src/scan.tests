@@ -1,5 +1,6 @@
 import random
 import ./phrases { Phrase }
+import ./readings { natural_length, sum_of_forces }
 
 test "a line that fits comes with its reading and its licenses" {
   expect check("mi alma, Señor", 6) == Finding {
@@ -42,7 +43,7 @@ test "a line fits if its last word's dip can part after the stress" {
 
 test "a line that fits with a synaeresis marked also fits without the mark" {
   marked = each("ve~ía", "o~ía", "ba~hía", "cre~íais", "ve~ía más", "veí~a más", "ha ca~ído")
-  length = Verse.read(marked).walled.natural_reading().length()
+  length = natural_length(marked)
   expect check(marked.replace("~", ""), length).verdict is :fits(_, _)
 }
 
@@ -114,10 +115,8 @@ fn without_punctuation(text: Str) -> Text {
 fn bare(word: Str) -> Text { without_punctuation(word).replace("·", "").replace("~", "") }
 
 fn least_force(text: Str, length: Length) -> Int {
-  Verse.read(text).walled.best_reading(length).choices.sum(choice => choice.license()?.force else 0)
+  sum_of_forces(Verse.read(text).walled.best_reading(length))
 }
-
-fn natural_length(text: Str) -> Int { Verse.read(text).walled.natural_reading().length() }
 
 // Cuts the text at every space, and checks the two pieces as lines. It returns what should be
 // printed, apart from the punctuation.

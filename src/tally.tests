@@ -1,4 +1,5 @@
 import ./meter { Line }
+import ./readings { sum_of_forces }
 
 test "a tally weighs part of a line as its best reading does" (gaps: List<Gap>, from: u8, to: u8) {
   end = Int(to) % (gaps.size + 1)
@@ -10,7 +11,7 @@ test "a tally weighs part of a line as its best reading does" (gaps: List<Gap>, 
   expect tally.natural_length() == line.natural_reading().length()
   for length in 1..line.stress + 4 {
     best = line.best_reading(length)
-    force = best.choices.sum(choice => choice.license()?.force else 0)
+    force = sum_of_forces(best)
     expect tally.least_force(length) == if best.length() == length { some(force) } else { none }
   }
 }

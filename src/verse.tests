@@ -1,18 +1,6 @@
 import random
 import ./phrases
-
-fn natural_length(text: Str) -> Int { Verse.read(text).walled.natural_reading().length() }
-
-// The gaps at which two vowels meet.
-fn meetings(text: Str) -> List<Gap> {
-  verse = Verse.read(text)
-  var found = List<Gap>()
-  for at, seam in verse.seams {
-    if seam.onset is not :consonant { found.push(verse.walled.gaps[at]) }
-  }
-
-  found
-}
+import ./readings { meetings, natural_length }
 
 test "the last word's stress changes the count" {
   expect natural_length("la Virgen del Carmen") == 6
