@@ -41,24 +41,6 @@ test "of equal readings, the one with the first license is taken" {
     == "ca~í·a la cla·ri·dad de la ma·ña·na; synaeresis: ca~ía"
 }
 
-// Does some syllable close and open again, with more than diphthongs and the poet's joins in it?
-fn has_whole_dip(open: OpenLine, joins: [Bool]) -> Bool {
-  for from in 0..joins.size {
-    for to in from + 1..joins.size {
-      if not joins[from] or not joins[to] { break }
-      floor = open.openness[from + 1..to + 1]
-      is_dip = floor.all(level => level == floor[0])
-        and min(open.openness[from], open.openness[to + 1]) > floor[0]
-      gaps = open.gaps[from..to + 1]
-      if is_dip and gaps.any(gap => gap is :free(license) and license.title != "diaeresis") {
-        return true
-      }
-    }
-  }
-
-  false
-}
-
 // Tries both choices at every free gap, and returns the joins of the best reading that fits.
 fn by_trying_every_reading(line: StressedLine) -> List<Bool>? {
   gaps = line.open.gaps
@@ -87,7 +69,9 @@ fn by_trying_every_reading(line: StressedLine) -> List<Bool>? {
     }
 
     has_beats = stressed.has(6) or stressed.has(4) and stressed.has(8)
-    if syllables[line.walled.stress] == 10 and has_beats and not has_whole_dip(line.open, joins) {
+    if syllables[line.walled.stress] == 10
+        and has_beats
+        and not dips.has_unsayable_syllable(line.open, joins) {
       fitting.push((force, is_second_best, joins))
     }
   }
@@ -97,10 +81,7 @@ fn by_trying_every_reading(line: StressedLine) -> List<Bool>? {
 
 test "the search agrees with trying every reading" (seed: u64) {
   var rng = random.new(seed)
-  verse = Verse.read(phrases.generate(edit rng, 4 + rng.below(4)).text()) catch :nothing_to_join(_)
-      | :two_marks(_) {
-    return
-  }
+  verse = phrases.read_drawn(phrases.generate(edit rng, 4 + rng.below(4)).text()) else return
 
   if verse.open.gaps.count(gap => gap is :free(_)) > 10 { return }  // too many to try
   line = StressedLine(verse)

@@ -26,7 +26,7 @@ test "a line has one ||, between two words" {
 }
 
 fn expect_lines_of_their_own(phrase: Phrase) {
-  verse = Verse.read(phrase.text()) catch :nothing_to_join(_) | :two_marks(_) { return }
+  verse = phrases.read_drawn(phrase.text()) else return
   for cut in permitted(verse) {
     (first, second) = phrase.cut_before(cut.word)
     expect halves.first_half(verse.open, cut) == Verse.read(first).open

@@ -8,7 +8,7 @@ type Steps = List<Step> where it.size <= 7
 
 // Does some syllable close and open again, though it has a gap that's more than a diphthong or the
 // poet's join?
-fn has_unsayable_syllable(open: OpenLine, joins: [Bool]) -> Bool {
+pub fn has_unsayable_syllable(open: OpenLine, joins: [Bool]) -> Bool {
   for from in 0..joins.size {
     for to in from + 1..joins.size {
       floor = open.openness[from + 1..to + 1]

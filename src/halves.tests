@@ -49,7 +49,7 @@ fn expect_tally_of(found: Tally, half: OpenLine) {
 test "the survey tallies each half as if it had been read" (seed: u64) {
   var rng = random.new(seed)
   text = phrases.generate(edit rng, 2 + rng.below(8)).text()
-  verse = Verse.read(text) catch :nothing_to_join(_) | :two_marks(_) { return }
+  verse = phrases.read_drawn(text) else return
   survey = Survey(verse.open)
   for cut in cuts.permitted(verse) {
     expect_tally_of(survey.first_tally(verse.open, cut), first_half(verse.open, cut))

@@ -1,4 +1,6 @@
+import random
 import ./meter
+import ./phrases
 import ./readings { scanned }
 import ./spelling
 
@@ -48,21 +50,6 @@ test "every mark is shown, even where it changes nothing" {
 expect at_length("mi hueso", 2) == "mi‿hue·so; forced join: mi‿hueso"
 expect at_length("piedra y agua", 4) == "pie·dra | y‿a·gua"
 
-const vocabulary = """
-  a y o e oh hoy rey mi la que el sol alma aire día veía poeta héroe aéreo suave süave hueso
-  hiedra huida ahora agüero gloria Dios Europa aleluia po~eta cru·el dulcemente pa'lante ¡ay! tú,
-  """.words()
-  .list()
-
-table Between | text: Str {
-  space       | " "
-  comma       | ", "
-  hyphen      | "-"
-  join        | "_"
-  split       | " | "
-}
-
-type Phrase = List<(u8, Between)> where it.size <= 8
 type SmallChange = Int where -2 <= it <= 3
 
 fn letters_of(text: Str) -> List<Char> { text.char_list().filter(c => spelling.is_letter(c)) }
@@ -78,16 +65,12 @@ fn signs_of(text: Str) -> List<Text> {
 }
 
 test "a reading keeps the letters and marks, and reads back as itself" (
-  first: u8,
-  phrase: Phrase,
+  seed: u64,
   change: SmallChange,
 ) {
-  var text: Text = vocabulary[Int(first) % vocabulary.size]
-  for (pick, between) in phrase {
-    text += "{between.text}{vocabulary[Int(pick) % vocabulary.size]}"
-  }
-
-  verse = Verse.read(text) catch :nothing_to_join(_) { return }
+  var rng = random.new(seed)
+  text = phrases.generate(edit rng, 1 + rng.below(9)).text()
+  verse = phrases.read_drawn(text) else return
   reading = verse.walled.best_reading(max(verse.walled.natural_reading().length() + change, 1))
   shown = show(verse, reading)
 

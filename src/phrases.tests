@@ -1,11 +1,12 @@
 // Generates lines of verse, from words that are chosen for the ways in which their vowels meet.
 import random
+import ./verse { Verse }
 
 const vocabulary = """
   a y o e oh hoy rey muy mi la que de el donde sol alma aire día veía caía oí dio está poeta héroe
   aéreo suave süave hueso hiedra huida ahora gloria Dios Europa aleluia po~eta cru·el mï noche
   Virgen lágrima dulcemente eternamente fríamente íntimamente hondamente realmente
-  cuando guarda hüir hu·ida pa'qu'el ¡ay! tú,
+  cuando guarda hüir hu·ida pa'qu'el agüero pa'lante ¡ay! tú,
   """.words()
   .list()
 
@@ -33,4 +34,9 @@ pub fn Phrase.text(self) -> Text { text_of(@pieces) }
 
 pub fn Phrase.cut_before(self, word: Size) -> (Text, Text) {
   (text_of(@pieces[..word]), text_of(@pieces[word..]))
+}
+
+// Returns none if a mark was drawn where it can't be obeyed. Any other refusal fails the test.
+pub fn read_drawn(text: Str) -> Verse? {
+  Verse.read(text) catch :nothing_to_join(_) | :two_marks(_) { none }
 }

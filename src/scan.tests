@@ -151,7 +151,8 @@ test "halves agree with cutting the text everywhere, and fit again when pasted b
   var rng = random.new(seed)
   phrase = phrases.generate(edit rng, 1 + rng.below(8))
   text = phrase.text()
-  length = natural_length(text) catch :nothing_to_join(_) | :two_marks(_) { return }
+  verse = phrases.read_drawn(text) else return
+  length = verse.walled.natural_reading().length()
   for first in 1..length + 2 {
     wanted = Halves { first, second: max(length - first + rng.below(5) - 1, 1) }
     finding = check_halves(text, wanted)

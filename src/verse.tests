@@ -124,7 +124,7 @@ test "a diaeresis is usual or harsh by how the diphthong begins, wherever it is 
 test "a license is weighed by the stresses that the line has for its beats" (seed: u64) {
   var rng = random.new(seed)
   text = phrases.generate(edit rng, 1 + rng.below(8)).text()
-  verse = Verse.read(text) catch :nothing_to_join(_) | :two_marks(_) { return }
+  verse = phrases.read_drawn(text) else return
   is_stressed = stresses.in_line(verse.spelled)
   for at, gap in verse.open.gaps {
     :free(license) = gap else continue
@@ -179,9 +179,7 @@ test "a glide that a mark makes a full vowel meets the words before as any vowel
   opening = phrases.generate(edit rng, 1 + rng.below(3)).text()
   for between in [" ", "_", " | ", " y ", " y_", "_y ", " | y ", " y | ", ", y y ", " o "] {
     for (parted, plain) in parted_glides {
-      expected = Verse.read("{opening}{between}{plain}") catch :nothing_to_join(_) | :two_marks(_) {
-        continue
-      }
+      expected = phrases.read_drawn("{opening}{between}{plain}") else continue
 
       count = expected.seams.size + 1 - expected.last_word().vowels.size
       expect Verse.read("{opening}{between}{parted}").open.gaps[..count]
