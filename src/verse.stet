@@ -1,10 +1,9 @@
 // Works out what may happen at each gap between a line's vowels, from its spelling and its marks.
 part verse_terms, proofs/verse
 
-import unicode
 import ./dips
 import ./meter { Gap, License, Mark }
-import ./shorthand
+import ./refusals
 import ./spelling { Onset, SpelledWord }
 import ./stresses
 import ./words { Problem, WrittenWord }
@@ -31,17 +30,18 @@ pub fn Verse.last_word(self) -> SpelledWord { @spelled[@spelled.size - 1] }
 
 pub fn Verse.read(text: Str) -> Verse {
   // Ordinary words are never refused, and the words that are counted are the written ones.
-  claim if words.split(text) returns written and is_ordinary(written) { succeeds }
+  claim if words.split(text) returns written and refusals.is_ordinary(written) { succeeds }
   claim if succeeds {
-    result.written == words.split(text) and are_spellings_of(result.spelled, result.written.words)
+    result.written == words.split(text)
+      and refusals.are_spellings_of(result.spelled, result.written.words)
   }
 
   // A line is only counted if each of its words is said as it's spelled.
-  claim if succeeds { are_said_as_spelled(result.written.words) }
+  claim if succeeds { refusals.are_said_as_spelled(result.written.words) }
 
   // Otherwise the poet is asked to write out the first word that isn't.
-  claim if words.split(text) returns written and has_word_to_write_out(written) {
-    fails problem and names_first_to_write_out(problem, written.words)
+  claim if words.split(text) returns written and refusals.has_word_to_write_out(written) {
+    fails problem and refusals.names_first_to_write_out(problem, written.words)
   }
 
   // There's a gap between each vowel and the next, and the stress is at the last word's.
@@ -65,7 +65,7 @@ pub fn Verse.read(text: Str) -> Verse {
   }
 
   // A join at an end of the line has no gap, so it's refused and not ignored.
-  claim if succeeds { not has_join_at_an_end(result.written) }
+  claim if succeeds { not refusals.has_join_at_an_end(result.written) }
 
   // Each gap's seam is between the gap's own two vowels.
   claim if succeeds {
@@ -86,7 +86,7 @@ pub fn Verse.read(text: Str) -> Verse {
   claim if succeeds { result.is_consistent() }
 
   written = words.split(text)
-  spelled = spell(written)
+  spelled = refusals.spell(written)
   var gaps = List<Gap>(), seams = List<Seam>()
   for index in 0..spelled.size {
     invariant gaps.size == seams.size == max(vowel_count(spelled[..index]) - 1, 0)
@@ -141,7 +141,7 @@ fn add_gaps(
 
   proved require are_walled_at_consonants(gaps, seams)
   claim if succeeds { are_walled_at_consonants(gaps, seams) }
-  claim if has_no_join_or_inner_mark(written[index]) { succeeds }
+  claim if refusals.has_no_join_or_inner_mark(written[index]) { succeeds }
 
   word = written[index]
   inner = inner_marks(word, spelled[index])
@@ -172,39 +172,6 @@ fn add_gaps(
       license_inside(spelled[index], vowel)
     }))
   }
-}
-
-// Spells out each word. It refuses a line that has none, has a join at either end, or has a word
-// that isn't said as it's spelled.
-fn spell(written: words.Words) -> List<SpelledWord> {
-  claim if succeeds { result.size > 0 and are_spellings_of(result, written.words) }
-  claim if succeeds {
-    not has_join_at_an_end(written) and are_said_as_spelled(written.words)
-  }
-
-  claim if is_ordinary(written) { succeeds }
-  claim if has_word_to_write_out(written) {
-    fails problem and names_first_to_write_out(problem, written.words)
-  }
-
-  first = written.words.first() else fail Problem.no_words
-  if first.space_before.mark is some(:join) { fail Problem.nothing_to_join(first.text) }
-  if written.ending.mark is some(:join) {
-    fail Problem.nothing_to_join(written.words[written.words.size - 1].text)
-  }
-
-  has_small_letter = shorthand.has_small_letter(written.words)
-  var spelled = List<SpelledWord>()
-  for index, word in written.words {
-    invariant every done in 0..index { is_said_as_spelled(written.words[done], written.words) }
-
-    spelled_word = spelling.read(word.letters) else fail Problem.no_vowel(word.text)
-    if shorthand.is_numeral(word.letters, has_small_letter) { fail Problem.numeral(word.text) }
-    if shorthand.is_abbreviation(spelled_word.letters) { fail Problem.abbreviation(word.text) }
-    spelled.push(spelled_word)
-  }
-
-  spelled
 }
 
 // Returns the mark, if any, between each vowel of a word and the vowel before it. A diaeresis

@@ -19,12 +19,6 @@ pub spec fn Verse.is_consistent(self) -> Bool {
 // The line's vowels are numbered from 0, and the gap before the vowel n is the gap n - 1.
 pub spec fn vowel_count(spelled: [SpelledWord]) -> Int { spelled.sum(word => word.vowels.size) }
 
-spec fn are_spellings_of(spelled: [SpelledWord], written: [WrittenWord]) -> Bool {
-  spelled.size == written.size and every index, word in written {
-    spelled[index].letters == word.letters.map(c => unicode.lower_char(c))
-  }
-}
-
 spec fn is_just_before(letter: Int, spelled: SpelledWord, vowel: Int) -> Bool {
   1 <= vowel < spelled.vowels.size
     and spelled.vowels[vowel - 1].at < letter <= spelled.vowels[vowel].at
@@ -159,51 +153,4 @@ pub spec fn are_in_order(seams: [Seam], written: [WrittenWord]) -> Bool {
       and (seam.word > 0 or seam.letter > 0)
       and every earlier in 0..at { comes_before(seams[earlier], seam.word, seam.letter) }
   }
-}
-
-spec fn has_join_at_an_end(written: words.Words) -> Bool {
-  written.words.first()?.space_before.mark is some(:join) or written.ending.mark is some(:join)
-}
-
-spec fn is_said_as_spelled(word: WrittenWord, line: [WrittenWord]) -> Bool {
-  small = word.letters.map(c => unicode.lower_char(c))
-  not spelling.has_no_vowel(small)
-    and not shorthand.stands_for_number(word.letters, line)
-    and not shorthand.stands_for_longer_word(small)
-}
-
-spec fn are_said_as_spelled(line: [WrittenWord]) -> Bool {
-  every word in line { is_said_as_spelled(word, line) }
-}
-
-// A join at an end of the line is reported first.
-spec fn has_word_to_write_out(written: words.Words) -> Bool {
-  not are_said_as_spelled(written.words) and not has_join_at_an_end(written)
-}
-
-// The problem quotes the word as it's written, and says what kind it is.
-spec fn names_word(problem: Problem, word: WrittenWord, line: [WrittenWord]) -> Bool {
-  small = word.letters.map(c => unicode.lower_char(c))
-  if spelling.has_no_vowel(small) { return problem == :no_vowel(word.text) }
-  shorthand.stands_for_number(word.letters, line) and problem == :numeral(word.text)
-    or shorthand.stands_for_longer_word(small) and problem == :abbreviation(word.text)
-}
-
-spec fn names_first_to_write_out(problem: Problem, line: [WrittenWord]) -> Bool {
-  any index, word in line {
-    names_word(problem, word, line)
-      and every before in 0..index { is_said_as_spelled(line[before], line) }
-  }
-}
-
-// There are words, each is said as it's spelled, and the only marks are pauses and diaereses.
-spec fn is_ordinary(written: words.Words) -> Bool {
-  written.words.size > 0
-    and written.ending.mark is not some(:join)
-    and are_said_as_spelled(written.words)
-    and every word in written.words { has_no_join_or_inner_mark(word) }
-}
-
-spec fn has_no_join_or_inner_mark(word: WrittenWord) -> Bool {
-  word.space_before.mark is not some(:join) and word.marks.is_empty()
 }
