@@ -1,7 +1,8 @@
 // Works out what may happen at each gap between a line's vowels, from its spelling and its marks.
-part verse_terms, proofs/verse
+part verse_terms
 
 import ./dips
+import ./marks
 import ./meter { Gap, License, Mark }
 import ./refusals
 import ./spelling { Onset, SpelledWord }
@@ -144,11 +145,11 @@ fn add_gaps(
   claim if refusals.has_no_join_or_inner_mark(written[index]) { succeeds }
 
   word = written[index]
-  inner = inner_marks(word, spelled[index])
+  inner = marks.inside(word, spelled[index])
   if index > 0 {
     onset = onset_across(written, spelled, index)
     is_last = index == spelled.size - 1
-    mark = mark_across(written, spelled, index)
+    mark = marks.across(written, spelled, index)
     if word.space_before.mark is some(:join) and mark is some(:split) {
       fail Problem.two_marks(word.text)
     }
@@ -172,66 +173,6 @@ fn add_gaps(
       license_inside(spelled[index], vowel)
     }))
   }
-}
-
-// Returns the mark, if any, between each vowel of a word and the vowel before it. A diaeresis
-// separates its vowel from those on both sides.
-fn inner_marks(word: WrittenWord, spelled: SpelledWord) -> List<words.InnerMark?> {
-  claim if succeeds {
-    result.size == spelled.vowels.size and has_place_for_each_mark(word, spelled)
-  }
-
-  claim if succeeds {
-    every vowel in 1..result.size { is_mark_before(result[vowel], word, spelled, vowel) }
-  }
-
-  claim if succeeds { keeps_silent_us(word, spelled) }
-  claim if word.marks.is_empty() { succeeds }
-
-  var found: List<words.InnerMark?> = List.filled(spelled.vowels.size, none)
-  for index, inner in word.marks {
-    invariant has_just(found, word.marks[..index], spelled)
-
-    vowel = spelled.vowels.partition_point(each => each.at < inner.before_letter)
-    if vowel == 0 or vowel == spelled.vowels.size {
-      fail match inner.mark {
-        :join => Problem.nothing_to_join(word.text)
-        :split => Problem.nothing_to_separate(word.text)
-      }
-    }
-
-    if inner.mark is :split and spelled.is_beside_silent_u(inner.before_letter) {
-      fail Problem.nothing_to_separate(word.text)
-    }
-
-    if found[vowel] is not none { fail Problem.two_marks(word.text) }
-    found[vowel] = inner
-  }
-
-  for vowel in 1..spelled.vowels.size {
-    invariant every done in 1..vowel { is_mark_before(found[done], word, spelled, done) }
-
-    if not spelled.has_diaeresis(vowel - 1) and not spelled.has_diaeresis(vowel) { continue }
-    if found[vowel]?.mark is some(:join) { fail Problem.two_marks(word.text) }
-    if found[vowel] is none {
-      found[vowel] = words.InnerMark { before_letter: spelled.syllable_start(vowel), mark: :split }
-    }
-  }
-
-  found
-}
-
-// Returns the mark, if any, between the word at `index` and the word before it. A diaeresis that
-// has nothing to part inside its word is a break there: mï alma.
-fn mark_across(written: [WrittenWord], spelled: [SpelledWord], index: Size) -> Mark? {
-  require 1 <= index < spelled.size == written.size
-
-  left = spelled[index - 1]
-  if left.has_lone_diaeresis(left.vowels.size - 1) or spelled[index].has_lone_diaeresis(0) {
-    return :split
-  }
-
-  written[index].space_before.mark
 }
 
 // Fails if the poet joins two vowels that have a consonant between them. Most gaps have one, so
@@ -283,7 +224,7 @@ fn onset_across(written: [WrittenWord], spelled: [SpelledWord], index: Size) -> 
   leans_on_next = spelled[index].letters == ['y']
     and spelled.get(index + 1) is some(next)
     and first_onset(written[index + 1], next) is :hiatus
-    and mark_across(written, spelled, index + 1) is not some(:split)
+    and marks.across(written, spelled, index + 1) is not some(:split)
   if leans_on_next { :glide } else { :hiatus }
 }
 

@@ -19,57 +19,6 @@ pub spec fn Verse.is_consistent(self) -> Bool {
 // The line's vowels are numbered from 0, and the gap before the vowel n is the gap n - 1.
 pub spec fn vowel_count(spelled: [SpelledWord]) -> Int { spelled.sum(word => word.vowels.size) }
 
-spec fn is_just_before(letter: Int, spelled: SpelledWord, vowel: Int) -> Bool {
-  1 <= vowel < spelled.vowels.size
-    and spelled.vowels[vowel - 1].at < letter <= spelled.vowels[vowel].at
-}
-
-// Did the poet put this mark between the word at `index` and the word before it? A diaeresis that
-// has nothing to part inside its word is a break there.
-spec fn is_marked_across(
-  written: [WrittenWord],
-  spelled: [SpelledWord],
-  index: Int,
-  mark: Mark,
-) -> Bool {
-  require 1 <= index < spelled.size == written.size
-
-  left = spelled[index - 1]
-  has_diaeresis =
-    left.has_lone_diaeresis(left.vowels.size - 1) or spelled[index].has_lone_diaeresis(0)
-  written[index].space_before.mark == some(mark) or mark is :split and has_diaeresis
-}
-
-// Did the poet put this mark between the word's vowel and the one before it?
-spec fn is_marked(word: WrittenWord, spelled: SpelledWord, vowel: Int, mark: Mark) -> Bool {
-  require 1 <= vowel < spelled.vowels.size
-
-  if mark is :split and (spelled.has_diaeresis(vowel - 1) or spelled.has_diaeresis(vowel)) {
-    return true
-  }
-
-  any inner in word.marks {
-    inner.mark == mark and is_just_before(inner.before_letter, spelled, vowel)
-  }
-}
-
-spec fn has_place_for_each_mark(word: WrittenWord, spelled: SpelledWord) -> Bool {
-  every inner in word.marks {
-    any vowel in 1..spelled.vowels.size { is_just_before(inner.before_letter, spelled, vowel) }
-  }
-}
-
-// No break takes a silent u from its g or q, or from the letter that makes it silent.
-spec fn keeps_silent_us(word: WrittenWord, spelled: SpelledWord) -> Bool {
-  every inner in word.marks {
-    inner.mark is :join or every at in 0..spelled.letters.size {
-      if spelling.is_silent_u(spelled.letters, at) {
-        inner.before_letter != at and inner.before_letter != at + 1
-      }
-    }
-  }
-}
-
 // The gap has a mark just if the poet put that mark before the vowel.
 spec fn is_gap_before(
   gap: Gap,
@@ -82,11 +31,11 @@ spec fn is_gap_before(
 
   if vowel == 0 {
     index > 0
-      and (gap is :marked(:join)) == is_marked_across(written, spelled, index, :join)
-      and (gap is :marked(:split)) == is_marked_across(written, spelled, index, :split)
+      and (gap is :marked(:join)) == marks.is_marked_across(written, spelled, index, :join)
+      and (gap is :marked(:split)) == marks.is_marked_across(written, spelled, index, :split)
   } else {
-    (gap is :marked(:join)) == is_marked(written[index], spelled[index], vowel, :join)
-      and (gap is :marked(:split)) == is_marked(written[index], spelled[index], vowel, :split)
+    (gap is :marked(:join)) == marks.is_marked(written[index], spelled[index], vowel, :join)
+      and (gap is :marked(:split)) == marks.is_marked(written[index], spelled[index], vowel, :split)
   }
 }
 
@@ -102,8 +51,8 @@ spec fn has_marks_of(
 
   0 <= first
     and first + spelled[index].vowels.size <= gaps.size + 1
-    and has_place_for_each_mark(written[index], spelled[index])
-    and keeps_silent_us(written[index], spelled[index])
+    and marks.has_place_for_each_mark(written[index], spelled[index])
+    and marks.keeps_silent_us(written[index], spelled[index])
     and every vowel in 0..spelled[index].vowels.size {
       first + vowel == 0 or is_gap_before(gaps[first + vowel - 1], written, spelled, index, vowel)
     }
@@ -130,7 +79,7 @@ spec fn is_seam_before(seam: Seam, spelled: [SpelledWord], index: Int, vowel: In
     and if vowel == 0 {
       seam.letter == 0
     } else {
-      is_just_before(seam.letter, spelled[index], vowel)
+      marks.is_just_before(seam.letter, spelled[index], vowel)
     }
 }
 
@@ -153,4 +102,11 @@ pub spec fn are_in_order(seams: [Seam], written: [WrittenWord]) -> Bool {
       and (seam.word > 0 or seam.letter > 0)
       and every earlier in 0..at { comes_before(seams[earlier], seam.word, seam.letter) }
   }
+}
+
+proof fn one_level_for_each_vowel(spelled: [SpelledWord]) {
+  claim spelled.flat_map(word => word.vowels.map(vowel => vowel.sound.openness)).size
+    == vowel_count(spelled)
+
+  if spelled.size > 0 { one_level_for_each_vowel(spelled[..spelled.size - 1]) }
 }
