@@ -4,6 +4,7 @@ part verse_terms
 import ./dips
 import ./marks
 import ./meter { Gap, License, Mark }
+import ./onsets
 import ./refusals
 import ./spelling { Onset, SpelledWord }
 import ./stresses
@@ -147,7 +148,7 @@ fn add_gaps(
   word = written[index]
   inner = marks.inside(word, spelled[index])
   if index > 0 {
-    onset = onset_across(written, spelled, index)
+    onset = onsets.across(written, spelled, index)
     is_last = index == spelled.size - 1
     mark = marks.across(written, spelled, index)
     if word.space_before.mark is some(:join) and mark is some(:split) {
@@ -194,40 +195,6 @@ fn gap_for(mark: Mark?, onset: Onset, place: Str, license: fn() -> License) -> G
   }
 }
 
-// How a word begins, with its marks. A glide that the poet separates from the next vowel is a full
-// vowel again: hüir, hu·ir.
-fn first_onset(word: WrittenWord, spelled: SpelledWord) -> Onset {
-  claim (result is :consonant) == (spelled.vowels[0].onset is :consonant)
-
-  onset = spelled.vowels[0].onset
-  if onset is not :glide { return onset }
-  is_parted = spelled.has_diaeresis(0)
-    or spelled.has_diaeresis(1)
-    or word.marks.any(inner => inner.mark is :split and inner.before_letter == spelled.vowels[1].at)
-  if is_parted { :hiatus } else { :glide }
-}
-
-// How the word at `index` begins after the word before it.
-fn onset_across(written: [WrittenWord], spelled: [SpelledWord], index: Size) -> Onset {
-  require 1 <= index < spelled.size == written.size
-
-  left = spelled[index - 1]
-  onset = first_onset(written[index], spelled[index])
-  if not left.ends_in_vowel() or onset is :consonant { return :consonant }
-  if onset is :glide { return :glide }
-
-  // A y between two vowels is said as a consonant: "muy alto", "tú y él".
-  if left.letters.last() is some('y') and left.vowels.last()?.onset is some(:diphthong) {
-    return :glide
-  }
-
-  leans_on_next = spelled[index].letters == ['y']
-    and spelled.get(index + 1) is some(next)
-    and first_onset(written[index + 1], next) is :hiatus
-    and marks.across(written, spelled, index + 1) is not some(:split)
-  if leans_on_next { :glide } else { :hiatus }
-}
-
 // The license that would keep two words apart. A line's last word is always stressed.
 fn license_across(
   left: SpelledWord,
@@ -247,7 +214,7 @@ pub fn Verse.license_if_last(self, index: Size) -> License {
   require 1 <= index < @spelled.size
 
   written = @written.words[..index + 1]
-  if onset_across(written, @spelled[..index + 1], index) is :glide { return :glide_join }
+  if onsets.across(written, @spelled[..index + 1], index) is :glide { return :glide_join }
   license_across(@spelled[index - 1], written[index].space_before, @spelled[index], true)
 }
 

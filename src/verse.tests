@@ -29,14 +29,6 @@ test "a closed vowel between more open ones can't join both" {
   expect meetings("la hiedra") == [:wall, :free(:harsh_diaeresis)]
 }
 
-test "a y between vowels is a consonant, even beside a closed one" {
-  expect natural_length(each("muy alto", "soy uno", "tú y ella", "mí y algo")) == 3
-  expect natural_length("soy un fue, y un será, y un es cansado") == 11
-  expect natural_length("En el hoy y mañana y ayer, junto") == 11
-  expect natural_length(each("agua y hielo", "agua y sombra")) == 4
-  expect natural_length("muy_alto") == 2
-}
-
 test "the poet's marks move that wall, or remove it" {
   expect meetings("blanca_y azul") == [:marked(:join), :wall]
   expect meetings("blanca y | azul") == [:free(:unstressed_hiatus), :marked(:split)]
@@ -146,30 +138,4 @@ test "a place before -mente weighs what it would in that part alone" {
   second = each("a", "e", "i", "o", "u", "í", "á", "ha")
   part = "{start}{first}{second}{each("", "l", "s", "ve", "tica")}"
   expect Verse.read("{part}mente").open.gaps.starts_with(Verse.read(part).open.gaps)
-}
-
-// Words whose first vowel a mark has made a full one, and the same with a consonant to do that.
-const parted_glides = [
-  ("hüir", "hundir"),
-  ("hu·ir", "hundir"),
-  ("huïr", "hundir"),
-  ("HÜ·IDA", "hundida"),
-  ("hu·í·a", "hundía"),
-  ("hu·eso", "humero"),
-  ("hïelo", "hilero"),
-  ("hi·ato", "hilado"),
-]
-
-test "a glide that a mark makes a full vowel meets the words before as any vowel does" (seed: u64) {
-  var rng = random.new(seed)
-  opening = phrases.generate(edit rng, 1 + rng.below(3)).text()
-  for between in [" ", "_", " | ", " y ", " y_", "_y ", " | y ", " y | ", ", y y ", " o "] {
-    for (parted, plain) in parted_glides {
-      expected = phrases.read_drawn("{opening}{between}{plain}") else continue
-
-      count = expected.seams.size + 1 - expected.last_word().vowels.size
-      expect Verse.read("{opening}{between}{parted}").open.gaps[..count]
-        == expected.open.gaps[..count]
-    }
-  }
 }
