@@ -1,5 +1,6 @@
 // Finds the places where a line may be cut into halves.
 import ./halves { Cut }
+import ./licenses
 import ./stresses
 import ./verse { Verse, vowel_count }
 import ./words { Problem, WrittenWord, Words }
@@ -109,7 +110,9 @@ fn cut_before(verse: Verse, index: Size, at: Size) -> Cut {
   first_vowel = at + 1 - last_word.vowels.size
   var ending = copy verse.open.gaps[max(first_vowel - 1, 0)..at]
   if first_vowel > 0 and ending[0] is :free(_) {
-    ending[0] = :free(verse.license_if_last(index - 1))
+    // The last word's license is the one that it would have if the line ended here.
+    (written, spelled) = (verse.written.words[..index], verse.spelled[..index])
+    ending[0] = :free(licenses.across(written, spelled, index - 1))
   }
 
   is_weak = stresses.is_unstressed(last_word) and verse.written.words[index].space_before.cuts == 0

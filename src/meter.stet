@@ -5,7 +5,7 @@ part proofs/meter, proofs/least_force
 pub type Mark = join | split
 
 // The ways to depart from ordinary speech. The greater a license's force, the more it strains the
-// line. A reading's forces add up.
+// line. A reading's forces add up. The module `licenses` says which one each place needs.
 pub table License           | joins: Bool | force: Force | title: Str {
   hiatus_before_last_stress | false       | 1            | "hiatus"
   hiatus_at_punctuation     | false       | 2            | "hiatus"

@@ -156,7 +156,7 @@ spec fn are_notes_for(notes: [Text], taken: [meter.License]) -> Bool {
 }
 
 // Names each license that the reading takes, as in "hiatus: mi | alma".
-pub fn licenses(verse: Verse, reading: Reading) -> List<Text> {
+pub fn license_notes(verse: Verse, reading: Reading) -> List<Text> {
   proved require has_seam_for_each_choice(verse, reading)
 
   spec taken = reading.choices.filter_map(choice => choice.license())

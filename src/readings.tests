@@ -25,5 +25,5 @@ pub fn joins(reading: Reading) -> List<Bool> { reading.choices.map(choice => cho
 
 // The full reading, and then the names of its licenses.
 pub fn scanned(verse: Verse, reading: Reading) -> Text {
-  ([notation.show(verse, reading)] + notation.licenses(verse, reading)).join("; ")
+  ([notation.show(verse, reading)] + notation.license_notes(verse, reading)).join("; ")
 }

@@ -84,7 +84,7 @@ fn fitting(verse: Verse, reading: Reading, style: Style) -> Finding {
   Finding {
     verdict: :fits(reading.length(), reading.syllables()),
     text: show(verse, reading, style),
-    notes: notation.licenses(verse, reading),
+    notes: notation.license_notes(verse, reading),
     last_word: verse.last_word(),
   }
 }
@@ -122,7 +122,7 @@ fn check(text: Str, length: Length, style: Style = :full) -> Finding {
   claim if Verse.read(text) returns verse and result.verdict is :fits(_, syllables) {
     spec best = verse.walled.best_reading(length)
     result.text == show(verse, best, style)
-      and result.notes == notation.licenses(verse, best)
+      and result.notes == notation.license_notes(verse, best)
       and syllables == best.syllables()
       and is_least_forced(best, verse)
   }
@@ -175,7 +175,7 @@ fn check_halves(text: Str, wanted: Halves, style: Style = :full) -> Finding {
       and best.fits(verse.open, wanted)
       and obeys_marks(best.reading(), verse)
       and result.text == show(verse, best.reading(), style, best.cut.at)
-      and result.notes == notation.licenses(verse, best.reading())
+      and result.notes == notation.license_notes(verse, best.reading())
       and every other: Division {
         if permitted.has(other.cut) and other.fits(verse.open, wanted) { best.is_as_good_as(other) }
       }
@@ -189,7 +189,7 @@ fn check_halves(text: Str, wanted: Halves, style: Style = :full) -> Finding {
     return Finding {
       verdict: :fits_in_halves(wanted),
       text: show(verse, reading, style, division.cut.at),
-      notes: notation.licenses(verse, reading),
+      notes: notation.license_notes(verse, reading),
       last_word: verse.last_word(),
     }
   }

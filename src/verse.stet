@@ -1,7 +1,9 @@
-// Works out what may happen at each gap between a line's vowels, from its spelling and its marks.
+// Works out what may happen at each gap between a line's vowels. It puts together what other
+// modules decide: refusals, marks, onsets, licenses and dips.
 part verse_terms
 
 import ./dips
+import ./licenses
 import ./marks
 import ./meter { Gap, License, Mark }
 import ./onsets
@@ -149,16 +151,13 @@ fn add_gaps(
   inner = marks.inside(word, spelled[index])
   if index > 0 {
     onset = onsets.across(written, spelled, index)
-    is_last = index == spelled.size - 1
     mark = marks.across(written, spelled, index)
     if word.space_before.mark is some(:join) and mark is some(:split) {
       fail Problem.two_marks(word.text)
     }
 
     seams.push(Seam { word: index, letter: 0, onset })
-    gaps.push(gap_for(mark, onset, word.text, () => {
-      license_across(spelled[index - 1], word.space_before, spelled[index], is_last)
-    }))
+    gaps.push(gap_for(mark, onset, word.text, () => licenses.across(written, spelled, index)))
   }
 
   stem = stresses.stressed_stem(spelled[index])
@@ -169,9 +168,7 @@ fn add_gaps(
     letter = inner[vowel]?.before_letter else spelled[index].syllable_start(vowel)
     seams.push(Seam { word: index, letter, onset })
     gaps.push(gap_for(inner[vowel]?.mark, onset, word.text, () => {
-      // A place before -mente weighs what it would in that part alone.
-      if stem is some(part) and vowel < part.vowels.size { return license_inside(part, vowel) }
-      license_inside(spelled[index], vowel)
+      licenses.inside(spelled[index], stem, vowel)
     }))
   }
 }
@@ -188,53 +185,5 @@ fn gap_for(mark: Mark?, onset: Onset, place: Str, license: fn() -> License) -> G
 
   if mark is some(:join) and onset is :consonant { fail Problem.nothing_to_join(place) }
   if mark is some(given) { return :marked(given) }
-  match onset {
-    :consonant => :wall
-    :glide => :free(:glide_join)
-    :hiatus | :diphthong => :free(license())
-  }
-}
-
-// The license that would keep two words apart. A line's last word is always stressed.
-fn license_across(
-  left: SpelledWord,
-  space: words.Space,
-  right: SpelledWord,
-  is_last: Bool,
-) -> License {
-  if is_last and right.stress == 0 { return :hiatus_before_last_stress }
-  if space.has_punctuation() { return :hiatus_at_punctuation }
-  if stresses.is_stressed(right, 0) { return :hiatus_before_stress }
-  if stresses.is_stressed(left, left.vowels.size - 1) { return :hiatus_after_stress }
-  :unstressed_hiatus
-}
-
-// The license at the free gap before the word at `index`, if the line ended with that word.
-pub fn Verse.license_if_last(self, index: Size) -> License {
-  require 1 <= index < @spelled.size
-
-  written = @written.words[..index + 1]
-  if onsets.across(written, @spelled[..index + 1], index) is :glide { return :glide_join }
-  license_across(@spelled[index - 1], written[index].space_before, @spelled[index], true)
-}
-
-// The license that would reverse what spelling does between a vowel and the one before it.
-fn license_inside(word: SpelledWord, vowel: Size) -> License {
-  require 1 <= vowel < word.vowels.size
-
-  first = word.vowels[vowel - 1].sound
-  second = word.vowels[vowel].sound
-  if word.vowels[vowel].onset is :diphthong {
-    // Nobody says cu·an·do or gu·ar·da.
-    letter_before = word.letters.get(word.vowels[vowel - 1].at - 1)
-    if first is :u and letter_before is some('c' | 'g' | 'q') { return :harsh_diaeresis }
-
-    // Poets often write su·a·ve and glo·ri·o·so, but hardly ever ci·e·lo, a·i·re or Di·os.
-    is_usual = word.stress == vowel and second is not :e and not word.has_one_syllable()
-    return if is_usual { :usual_diaeresis } else { :harsh_diaeresis }
-  }
-
-  if word.stress != vowel and word.stress != vowel - 1 { return :unstressed_synaeresis }
-  stressed = if word.stress == vowel { second } else { first }
-  if stressed.is_closed() { :harsh_synaeresis } else { :stressed_synaeresis }
+  if onset is :consonant { :wall } else { :free(license()) }
 }
