@@ -3,7 +3,7 @@
 import ./meter { License }
 import ./onsets
 import ./spelling { SpelledWord }
-import ./stresses
+import ./stresses { Stresses }
 import ./words { WrittenWord }
 
 // The license between the word at `index` and the word before it, in a line of just these words.
@@ -12,27 +12,27 @@ pub fn across(written: [WrittenWord], spelled: [SpelledWord], index: Size) -> Li
 
   if onsets.across(written, spelled, index) is :glide { return :glide_join }
 
-  (left, right) = (spelled[index - 1], spelled[index])
-  if index == spelled.size - 1 and right.stress == 0 { return :hiatus_before_last_stress }
+  right = stresses.of(spelled, index)
+  if right.has_last_of_line(0) { return :hiatus_before_last_stress }
   if written[index].space_before.has_punctuation() { return :hiatus_at_punctuation }
-  if stresses.is_stressed(right, 0) { return :hiatus_before_stress }
-  if stresses.is_stressed(left, left.vowels.size - 1) { return :hiatus_after_stress }
+  if right.has(0) { return :hiatus_before_stress }
+
+  last_vowel = spelled[index - 1].vowels.size - 1
+  if stresses.of(spelled, index - 1).has(last_vowel) { return :hiatus_after_stress }
   :unstressed_hiatus
 }
 
-// The license between one of a word's vowels and the one before it. `stem` is its stressed stem.
-pub fn inside(word: SpelledWord, stem: SpelledWord?, vowel: Size) -> License {
+// The license between one of a word's vowels and the one before it.
+pub fn inside(word: SpelledWord, stressed: Stresses, vowel: Size) -> License {
   require 1 <= vowel < word.vowels.size
-
-  // A place before -mente weighs what it would in that part alone.
-  if stem is some(part) and vowel < part.vowels.size { return inside(part, none, vowel) }
 
   onset = word.vowels[vowel].onset
   if onset is :glide { return :glide_join }
-  if onset is :diphthong { diaeresis(word, vowel) } else { synaeresis(word, vowel) }
+  if onset is :diphthong { return diaeresis(word, stressed, vowel) }
+  synaeresis(word, stressed, vowel)
 }
 
-fn diaeresis(word: SpelledWord, vowel: Size) -> License {
+fn diaeresis(word: SpelledWord, stressed: Stresses, vowel: Size) -> License {
   require 1 <= vowel < word.vowels.size
 
   // Nobody says cu·an·do or gu·ar·da.
@@ -40,14 +40,17 @@ fn diaeresis(word: SpelledWord, vowel: Size) -> License {
   letter_before = word.letters.get(first.at - 1)
   if first.sound is :u and letter_before is some('c' | 'g' | 'q') { return :harsh_diaeresis }
 
-  // Poets often write su·a·ve and glo·ri·o·so, but hardly ever ci·e·lo, a·i·re or Di·os.
-  is_usual = word.stress == vowel and second.sound is not :e and not word.has_one_syllable()
-  if is_usual { :usual_diaeresis } else { :harsh_diaeresis }
+  // Poets often write su·a·ve and glo·ri·o·so, but hardly ever ci·e·lo, a·i·re or Di·os. The part
+  // before -mente is judged as a word of its own.
+  if second.sound is :e or not stressed.has(vowel) { return :harsh_diaeresis }
+  has_one_syllable = stressed.stem?.has_one_syllable() else word.has_one_syllable()
+  if has_one_syllable { :harsh_diaeresis } else { :usual_diaeresis }
 }
 
-fn synaeresis(word: SpelledWord, vowel: Size) -> License {
+fn synaeresis(word: SpelledWord, stressed: Stresses, vowel: Size) -> License {
   require 1 <= vowel < word.vowels.size
 
-  if word.stress != vowel and word.stress != vowel - 1 { return :unstressed_synaeresis }
-  if word.vowels[word.stress].sound.is_closed() { :harsh_synaeresis } else { :stressed_synaeresis }
+  sides = [vowel - 1, vowel]
+  side = sides.first_where(at => stressed.has(at)) else return :unstressed_synaeresis
+  if word.vowels[side].sound.is_closed() { :harsh_synaeresis } else { :stressed_synaeresis }
 }

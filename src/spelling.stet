@@ -222,12 +222,16 @@ fn find_stress(letters: [Char], vowels: [Vowel]) -> Size {
   syllables[syllables.size - from_end]
 }
 
+pub fn before_mente(letters: [Char]) -> [Char]? { letters.strip_suffix(['m', 'e', 'n', 't', 'e']) }
+
 // An adverb keeps its adjective's accent, but ends on the stress of "mente": únicamente. An accent
 // on the vowel before that ending is a verb's, as in aclámente and cólmente, unless the adjective
 // ends like común or cortés.
+//
+// This only chooses the last stress of a word that has an accent. Whether there's an earlier one
+// too is for `stresses.stressed_stem`, which needn't know what kind of word it is.
 fn is_adverb(letters: [Char], vowels_after_accent: Int) -> Bool {
-  if letters.last_items(5) != ['m', 'e', 'n', 't', 'e'] { return false }
-  stem = letters[..letters.size - 5]
+  stem = before_mente(letters) else return false
   vowels_after_accent > 2 or stem.last() is some('n') or stem.last_items(2) == ['é', 's']
 }
 

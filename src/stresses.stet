@@ -14,32 +14,49 @@ const unstressed_words = Set.of(
 // Even these are stressed at the end of a line or a half.
 pub fn is_unstressed(word: SpelledWord) -> Bool { unstressed_words.has(word.letters) }
 
-// Returns the part before -mente as a word of its own, if it has a stress. Its vowels are the whole
-// word's first ones.
-pub fn stressed_stem(word: SpelledWord) -> SpelledWord? {
-  stem = try spelling.read(try word.letters.strip_suffix(['m', 'e', 'n', 't', 'e']))
+// The stresses that a word has where it stands in a line. Licenses and beats both go by these.
+pub type Stresses {
+  word: read SpelledWord,
+  ends_line: Bool,
+  pub readonly stem: SpelledWord?,  // the part before -mente, if that has a stress of its own
+}
+
+// `line` is the words of a line, or of a half.
+pub fn of(line: [SpelledWord], index: Size) -> Stresses {
+  require index < line.size
+
+  word = line[index]
+  Stresses { word, ends_line: index == line.size - 1, stem: stressed_stem(word) }
+}
+
+pub fn Stresses.has(self, vowel: Size) -> Bool {
+  if vowel == @word.stress {
+    @ends_line or not is_unstressed(@word)
+  } else {
+    @stem?.stress == vowel
+  }
+}
+
+pub fn Stresses.has_last_of_line(self, vowel: Size) -> Bool { @ends_line and vowel == @word.stress }
+
+// Returns the part before -mente as a word of its own. Its vowels are the whole word's first ones.
+//
+// Unlike `spelling.is_adverb`, it takes any word with that ending. Spelling can't tell clemente
+// from vilmente, and in a verb such as cólmente the part's stress is the word's own anyway.
+fn stressed_stem(word: SpelledWord) -> SpelledWord? {
+  stem = try spelling.read(try spelling.before_mente(word.letters))
   if is_unstressed(stem) { none } else { stem }
 }
 
-// Is the vowel stressed, if its word isn't the line's last?
-pub fn is_stressed(word: SpelledWord, vowel: Size) -> Bool {
-  if vowel == word.stress { not is_unstressed(word) } else { stressed_stem(word)?.stress == vowel }
-}
-
-// The same for all the word's vowels, with the stem read only once.
-fn in_word(word: SpelledWord, is_last: Bool) -> List<Bool> {
-  has_stress = is_last or not is_unstressed(word)
-  second = stressed_stem(word)?.stress
-  List.filled_by(word.vowels.size, vowel => {
-    has_stress and vowel == word.stress or second == some(vowel)
-  })
-}
-
 // For each of a line's vowels, whether it's stressed.
-pub fn in_line(words: [SpelledWord]) -> List<Bool> {
-  claim result.size == words.sum(word => word.vowels.size)
+pub fn in_line(line: [SpelledWord]) -> List<Bool> {
+  claim result.size == line.sum(word => word.vowels.size)
 
   var found = List<Bool>()
-  for index, word in words { found.append(in_word(word, index == words.size - 1)) }
+  for index, word in line {
+    stresses = of(line, index)
+    for vowel in 0..word.vowels.size { found.push(stresses.has(vowel)) }
+  }
+
   found
 }

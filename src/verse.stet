@@ -91,7 +91,12 @@ pub fn Verse.read(text: Str) -> Verse {
 
   written = words.split(text)
   spelled = refusals.spell(written)
+  openness = spelled.flat_map(word => word.vowels.map(vowel => vowel.sound.openness))
+  proof one_level_for_each_vowel(spelled)
+
   var gaps = List<Gap>(), seams = List<Seam>()
+  gaps.reserve(openness.size)
+  seams.reserve(openness.size)
   for index in 0..spelled.size {
     invariant gaps.size == seams.size == max(vowel_count(spelled[..index]) - 1, 0)
     invariant vowel_count(spelled[..index]) >= index
@@ -111,8 +116,6 @@ pub fn Verse.read(text: Str) -> Verse {
 
   last_word = spelled[spelled.size - 1]
   stress = gaps.size - (last_word.vowels.size - 1 - last_word.stress)
-  openness = spelled.flat_map(word => word.vowels.map(vowel => vowel.sound.openness))
-  proof one_level_for_each_vowel(spelled)
   open = dips.OpenLine { gaps, stress, openness }
   walled = open.walled()
   Verse { written, spelled, open, walled, seams }
@@ -160,7 +163,7 @@ fn add_gaps(
     gaps.push(gap_for(mark, onset, word.text, () => licenses.across(written, spelled, index)))
   }
 
-  stem = stresses.stressed_stem(spelled[index])
+  stressed = stresses.of(spelled, index)
   for vowel in 1..spelled[index].vowels.size {
     invariant gaps.size == seams.size == (old gaps).size + vowel - Int(index == 0)
 
@@ -168,7 +171,7 @@ fn add_gaps(
     letter = inner[vowel]?.before_letter else spelled[index].syllable_start(vowel)
     seams.push(Seam { word: index, letter, onset })
     gaps.push(gap_for(inner[vowel]?.mark, onset, word.text, () => {
-      licenses.inside(spelled[index], stem, vowel)
+      licenses.inside(spelled[index], stressed, vowel)
     }))
   }
 }
