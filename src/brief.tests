@@ -7,8 +7,8 @@ import ./scan { Finding }
 
 // Pasted back, the brief reading has to be read as the full one is, and with no license.
 fn expect_to_paste_back(text: Str, measure: Measure) {
-  (full, short) = (scan.check_for(text, measure, :full), scan.check_for(text, measure, :brief))
-  again = scan.check_for(short.text, measure, :full)
+  (full, short) = (scan.check(text, measure, :full), scan.check(text, measure, :brief))
+  again = scan.check(short.text, measure, :full)
   expect again.verdict == full.verdict and again.notes.is_empty()
   expect joins_in(again.text) == joins_in(full.text)
 }
@@ -19,7 +19,7 @@ fn joins_in(full: Str) -> List<Bool> { joins(Verse.read(full).walled.natural_rea
 fn shown(text: Str, wanted: Str) -> Text {
   measure = (lengths.parse(wanted) else panic("not a length")).at(0)
   expect_to_paste_back(text, measure)
-  scan.check_for(text, measure, :brief).text
+  scan.check(text, measure, :brief).text
 }
 
 test "a mark stays if the line would be read another way without it, or wouldn't fit" {
@@ -94,7 +94,7 @@ test "a brief reading changes only the text, has every license's sign, and paste
   }
 
   for measure in measures {
-    (full, short) = (scan.check_for(text, measure, :full), scan.check_for(text, measure, :brief))
+    (full, short) = (scan.check(text, measure, :full), scan.check(text, measure, :brief))
     if full.verdict is not :fits(_, _) | :fits_in_halves(_) {
       expect short == full
       continue

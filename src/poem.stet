@@ -83,7 +83,7 @@ spec fn has_rhymes(lines: [CheckedLine], accent: Accent) -> Bool {
 // The finding is that of the text which the line's number names.
 spec fn is_checked(line: CheckedLine, texts: [Str], style: Style) -> Bool {
   1 <= line.number <= texts.size
-    and line.finding == scan.check_for(texts[line.number - 1], line.measure, style)
+    and line.finding == scan.check(texts[line.number - 1], line.measure, style)
 }
 
 // They're the lines of verse among the first `count` texts, each once and in order.
@@ -128,11 +128,7 @@ pub fn check(text: Str, wanted: Lengths, accent: Accent, style: Style) -> Poem {
     is_in_stanza = true
     edit stanza = stanzas[stanzas.size - 1]
     measure = wanted.at(stanza.size)
-    checked = CheckedLine {
-      number: index + 1,
-      measure,
-      finding: scan.check_for(line, measure, style),
-    }
+    checked = CheckedLine { number: index + 1, measure, finding: scan.check(line, measure, style) }
 
     spec added = checked
     stanza.push(checked)

@@ -1,5 +1,5 @@
 // Checks one line against the length that it should have.
-import ./beats
+import ./beats { StressedLine }
 import ./brief
 import ./cuts
 import ./dips
@@ -44,18 +44,50 @@ spec fn obeys_marks(reading: Reading, verse: Verse) -> Bool {
   }
 }
 
-pub fn check_for(text: Str, measure: Measure, style: Style) -> Finding {
-  match measure {
-    :whole(length) => check(text, length, style)
-    :halves(wanted) => check_halves(text, wanted, style)
-    :with_beats => check_beats(text, style)
+pub fn check(text: Str, measure: Measure, style: Style) -> Finding {
+  // A line that doesn't fit is never rewritten.
+  claim if result.verdict is not :fits(_, _) | :fits_in_halves(_) { result.text == text }
+
+  // The reasons not to count it are the whole line's, and then a misplaced || if it has halves.
+  claim if Verse.read(text) fails problem { result == uncounted(text, problem) }
+  claim if Verse.read(text) returns verse {
+    if measure is :halves(_) and cuts.has_misplaced_cut(verse.written) {
+      result == uncounted(text, :misplaced_cut)
+    } else {
+      result.verdict is not :unreadable and result.last_word == some(verse.last_word())
+    }
+  }
+
+  // A line that isn't counted has no word to rhyme by.
+  claim if result.verdict is :unreadable { result.last_word is none }
+
+  // The verdict is the one that was judged, and the text and the licenses are those of its reading.
+  claim if Verse.read(text) returns verse and judge(verse, measure) returns outcome {
+    match outcome {
+      :fit(verdict, reading, cut) => result.verdict == verdict
+        and result.text == show(verse, reading, style, cut)
+        and result.notes == notation.license_notes(verse, reading)
+      :miss(verdict, note) => result.verdict == verdict and result.notes == [note]
+    }
+  }
+
+  verse = Verse.read(text) catch problem { return uncounted(text, problem) }
+  outcome = judge(verse, measure) catch problem { return uncounted(text, problem) }
+  last_word = verse.last_word()
+  match take outcome {
+    :fit(verdict, reading, cut) => Finding {
+      verdict,
+      text: show(verse, reading, style, cut),
+      notes: notation.license_notes(verse, reading),
+      last_word,
+    }
+    :miss(verdict, note) => Finding { verdict, text, notes: [note], last_word }
   }
 }
 
 // The style changes nothing but the text of a line that fits.
 pub proof fn style_only_changes_readings(text: Str, measure: Measure) {
-  claim if check_for(text, measure, :full) returns full
-      and check_for(text, measure, :brief) returns short {
+  claim if check(text, measure, :full) returns full and check(text, measure, :brief) returns short {
     short.verdict == full.verdict
       and short.notes == full.notes
       and short.last_word == full.last_word
@@ -67,7 +99,7 @@ fn uncounted(text: Str, problem: Problem) -> Finding {
   Finding { verdict: :unreadable, text, notes: ["can't be counted: {problem.message()}"] }
 }
 
-fn show(verse: Verse, reading: Reading, style: Style, cut: Size? = none) -> Text {
+fn show(verse: Verse, reading: Reading, style: Style, cut: Size?) -> Text {
   proved require notation.has_seam_for_each_choice(verse, reading)
   claim if style is :full { result == notation.show(verse, reading, cut) }
   claim if style is :brief { result == brief.show(verse, reading, cut) }
@@ -78,120 +110,118 @@ fn show(verse: Verse, reading: Reading, style: Style, cut: Size? = none) -> Text
   }
 }
 
-fn fitting(verse: Verse, reading: Reading, style: Style) -> Finding {
-  proved require verse.is_consistent() and reading.choices.size == verse.seams.size
+// What a line was judged to be, before it's written out.
+type Outcome = fit(Verdict, Reading, cut: Size?) | miss(Verdict, note: Text)
 
-  Finding {
-    verdict: :fits(reading.length(), reading.syllables()),
-    text: show(verse, reading, style),
-    notes: notation.license_notes(verse, reading),
-    last_word: verse.last_word(),
-  }
+// It's consistent, and its walls are those that lose no reading.
+spec fn is_as_read(verse: Verse) -> Bool {
+  verse.is_consistent() and verse.walled == verse.open.walled()
 }
 
-fn check(text: Str, length: Length, style: Style = :full) -> Finding {
-  // A line that doesn't fit is never rewritten.
-  claim if result.verdict is not :fits(_, _) { result.text == text }
+fn judge(verse: Verse, measure: Measure) -> Outcome {
+  proved require is_as_read(verse)
+  claim match measure {
+    :whole(length) => succeeds and result == judge_length(verse, length)
+    :halves(wanted) => if cuts.has_misplaced_cut(verse.written) {
+      fails :misplaced_cut
+    } else {
+      succeeds and result == judge_halves(verse, wanted)
+    }
+    :with_beats => succeeds and result == judge_beats(verse)
+  }
 
-  // A line goes uncounted only if it can't be read, and otherwise it rhymes by its own last word.
-  claim (result.verdict is :unreadable) == (Verse.read(text) fails _)
-  claim if result.verdict is :unreadable { result.last_word is none }
-  claim if Verse.read(text) returns verse { result.last_word == some(verse.last_word()) }
-
-  // The verdict is true of every way to say the line, wherever its dips are parted.
-  claim if Verse.read(text) returns verse {
-    match result.verdict {
-      :fits(found, _) => found == length and verse.walled.best_reading(length).length() == length
-      :too_short(most) => most < length and every other: Reading {
-        if verse.can_be_said_as(other) { other.length() <= most }
-      }
-      :too_long(least) => least > length and every other: Reading {
-        if verse.can_be_said_as(other) { other.length() >= least }
-      }
-      else => false
+  // Just the lines that fit have a reading.
+  claim if succeeds {
+    match result {
+      :fit(verdict, _, _) => verdict is :fits(_, _) | :fits_in_halves(_)
+      :miss(verdict, _) => verdict is :too_short(_) | :too_long(_) | :no_cut_fits | :off_beat
     }
   }
 
-  // "At most" and "at least" name a length that the line can really have.
-  claim if Verse.read(text) returns verse
-      and result.verdict is :too_short(nearest) | :too_long(nearest) {
-    verse.walled.best_reading(length).length() == nearest
+  match measure {
+    :whole(length) => judge_length(verse, length)
+    :halves(wanted) => judge_halves(verse, wanted)
+    :with_beats => judge_beats(verse)
   }
+}
 
-  // The text, the licenses and the count are all those of one reading, and none is less forced.
-  claim if Verse.read(text) returns verse and result.verdict is :fits(_, syllables) {
-    spec best = verse.walled.best_reading(length)
-    result.text == show(verse, best, style)
-      and result.notes == notation.license_notes(verse, best)
+fn fit_with(take reading: Reading) -> Outcome {
+  :fit(:fits(reading.length(), reading.syllables()), reading, none)
+}
+
+// `nearest` is as near as any reading comes to the length.
+fn miss_with(verse: Verse, length: Length, nearest: Int) -> Outcome {
+  natural = verse.walled.natural_reading().length()
+  if nearest < length {
+    note = "too short for {length}: it counts {natural}, and at most {nearest} if forced"
+    :miss(:too_short(nearest), note)
+  } else {
+    note = "too long for {length}: it counts {natural}, and at least {nearest} if forced"
+    :miss(:too_long(nearest), note)
+  }
+}
+
+fn judge_length(verse: Verse, length: Length) -> Outcome {
+  proved require is_as_read(verse)
+
+  // The verdict is true of every way to say the line, wherever its dips are parted. "At most" and
+  // "at least" name a length that the line can really have.
+  spec best = verse.walled.best_reading(length)
+  claim match result {
+    :fit(:fits(found, syllables), reading, none) => reading == best
+      and found == length == best.length()
       and syllables == best.syllables()
       and is_least_forced(best, verse)
+    :miss(:too_short(most), _) => best.length() == most < length and every other: Reading {
+      if verse.can_be_said_as(other) { other.length() <= most }
+    }
+    :miss(:too_long(least), _) => best.length() == least > length and every other: Reading {
+      if verse.can_be_said_as(other) { other.length() >= least }
+    }
+    else => false
   }
 
-  verse = Verse.read(text) catch problem { return uncounted(text, problem) }
   reading = verse.walled.best_reading(length)
   found = reading.length()
-  if found == length { return fitting(verse, reading, style) }
-
-  natural = verse.walled.natural_reading().length()
-  if found < length {
-    note = "too short for {length}: it counts {natural}, and at most {found} if forced"
-    Finding { verdict: :too_short(found), text, notes: [note], last_word: verse.last_word() }
-  } else {
-    note = "too long for {length}: it counts {natural}, and at least {found} if forced"
-    Finding { verdict: :too_long(found), text, notes: [note], last_word: verse.last_word() }
-  }
+  if found == length { fit_with(reading) } else { miss_with(verse, length, found) }
 }
 
-fn check_halves(text: Str, wanted: Halves, style: Style = :full) -> Finding {
-  // A line that doesn't fit is never rewritten.
-  claim if result.verdict is not :fits_in_halves(_) { result.text == text }
-
-  // The reasons not to count it are the whole line's, and then a misplaced ||.
-  claim if Verse.read(text) fails problem { result == uncounted(text, problem) }
-  claim if Verse.read(text) returns verse {
-    if cuts.has_misplaced_cut(verse.written) {
-      result == uncounted(text, :misplaced_cut)
-    } else {
-      (result.verdict == :fits_in_halves(wanted) or result.verdict is :no_cut_fits)
-        and result.last_word == some(verse.last_word())
-    }
+fn judge_halves(verse: Verse, wanted: Halves) -> Outcome {
+  proved require verse.is_consistent()
+  claim if cuts.has_misplaced_cut(verse.written) {
+    fails :misplaced_cut
+  } else {
+    succeeds
+      and (result is :fit(:fits_in_halves(found), _, _) and found == wanted
+        or result is :miss(:no_cut_fits, _))
   }
 
   // It's said not to fit only if no way to say its halves does, at any permitted cut.
-  claim if Verse.read(text) returns verse
-      and cuts.permitted(verse) returns permitted
-      and result.verdict is :no_cut_fits {
+  claim if succeeds and cuts.permitted(verse) returns permitted and result is :miss(_, _) {
     every other: Division {
       not (permitted.has(other.cut) and other.fits(verse.open, wanted))
     }
   }
 
-  // The text and the licenses are those of one division, and no other is better.
-  claim if Verse.read(text) returns verse
+  // The reading and the cut are those of one division, and no other is better.
+  claim if succeeds
       and cuts.permitted(verse) returns permitted
-      and result.verdict is :fits_in_halves(_) {
+      and result is :fit(_, reading, cut) {
     halves.best_division(verse.open, permitted, wanted) is some(best)
       and permitted.has(best.cut)
       and best.fits(verse.open, wanted)
-      and obeys_marks(best.reading(), verse)
-      and result.text == show(verse, best.reading(), style, best.cut.at)
-      and result.notes == notation.license_notes(verse, best.reading())
+      and reading == best.reading()
+      and cut == some(best.cut.at)
+      and obeys_marks(reading, verse)
       and every other: Division {
         if permitted.has(other.cut) and other.fits(verse.open, wanted) { best.is_as_good_as(other) }
       }
   }
 
-  verse = Verse.read(text) catch problem { return uncounted(text, problem) }
-  permitted = cuts.permitted(verse) catch problem { return uncounted(text, problem) }
+  permitted = cuts.permitted(verse)
   if halves.best_division(verse.open, permitted, wanted) is some(division) {
     proof halves.keeps_marks(division, verse.open, wanted)
-    reading = division.reading()
-    return Finding {
-      verdict: :fits_in_halves(wanted),
-      text: show(verse, reading, style, division.cut.at),
-      notes: notation.license_notes(verse, reading),
-      last_word: verse.last_word(),
-    }
+    return :fit(:fits_in_halves(wanted), division.reading(), division.cut.at)
   }
 
   reason = if halves.nearest_counts(verse.open, permitted, wanted) is some(counts) {
@@ -201,56 +231,51 @@ fn check_halves(text: Str, wanted: Halves, style: Style = :full) -> Finding {
     "it has no place for a cut"
   }
 
-  note = "not {wanted}: {reason}"
-  Finding { verdict: :no_cut_fits, text, notes: [note], last_word: verse.last_word() }
+  :miss(:no_cut_fits, "not {wanted}: {reason}")
 }
 
-fn check_beats(text: Str, style: Style = :full) -> Finding {
-  // A line that can't be read, or can't have 11, gets the answer that it would without beats.
-  claim if Verse.read(text) fails problem { result == uncounted(text, problem) }
-  claim if Verse.read(text) returns verse {
-    if verse.walled.best_reading(11).length() != 11 {
-      result == check(text, 11, style)
-    } else {
-      result.verdict is :fits(11, _) | :off_beat and result.last_word == some(verse.last_word())
-    }
+fn judge_beats(verse: Verse) -> Outcome {
+  proved require is_as_read(verse)
+
+  // A line that can't have 11 gets the answer that it would without beats.
+  claim if verse.walled.best_reading(11).length() != 11 {
+    result == judge_length(verse, 11)
+  } else {
+    result is :fit(:fits(11, _), _, none) | :miss(:off_beat, _)
   }
 
-  // It's off the beat only if no way to say it fits, and then it isn't rewritten.
-  claim if Verse.read(text) returns verse and result.verdict is not :fits(_, _) {
-    result.text == text
-      and every other: Reading { not beats.StressedLine(verse).is_fitted_by(other) }
+  // It misses only if no way to say it fits.
+  claim if result is :miss(_, _) {
+    every other: Reading { not StressedLine(verse).is_fitted_by(other) }
   }
 
-  // The text, the licenses and the count are all those of one reading, and none is less forced.
-  claim if Verse.read(text) returns verse and result.verdict is :fits(_, _) {
-    beats.StressedLine(verse).best_reading() is some(best)
-      and result == fitting(verse, best, style)
+  // The count is that of the reading, and none is less forced.
+  claim if result is :fit(verdict, best, _) {
+    StressedLine(verse).best_reading() == some(best)
+      and verdict == :fits(best.length(), best.syllables())
       and verse.can_be_said_as(best)
       and obeys_marks(best, verse)
-      and beats.StressedLine(verse).is_fitted_by(best)
+      and StressedLine(verse).is_fitted_by(best)
       and every other: Reading {
-        if beats.StressedLine(verse).is_fitted_by(other) {
+        if StressedLine(verse).is_fitted_by(other) {
           meter.total_force(best.choices) <= meter.total_force(other.choices)
         }
       }
   }
 
-  verse = Verse.read(text) catch problem { return uncounted(text, problem) }
   plain = verse.walled.best_reading(beats.length)
-  with_stresses = beats.StressedLine(verse)
+  line = StressedLine(verse)
 
   // The walls lose no length, so a line that can have the beats has 11 without them.
   prove every other: Reading {
-    if with_stresses.is_fitted_by(other) { plain.length() == beats.length }
+    if line.is_fitted_by(other) { plain.length() == beats.length }
   } by {
-    prove if with_stresses.is_fitted_by(other) { dips.is_matched(other, verse.walled) }
+    prove if line.is_fitted_by(other) { dips.is_matched(other, verse.walled) }
   }
 
-  if plain.length() != beats.length { return check(text, beats.length, style) }
-  if with_stresses.best_reading() is some(reading) { return fitting(verse, reading, style) }
+  if plain.length() != beats.length { return miss_with(verse, beats.length, plain.length()) }
+  if line.best_reading() is some(reading) { return fit_with(reading) }
 
-  stressed = with_stresses.stressed_syllables(plain).map(syllable => "{syllable}").join(" ")
-  note = "off beat: it's stressed on {stressed}, and needs 6, or 4 and 8"
-  Finding { verdict: :off_beat, text, notes: [note], last_word: verse.last_word() }
+  stressed = line.stressed_syllables(plain).map(syllable => "{syllable}").join(" ")
+  :miss(:off_beat, "off beat: it's stressed on {stressed}, and needs 6, or 4 and 8")
 }

@@ -2,8 +2,14 @@ import random
 import ./phrases { Phrase }
 import ./readings { natural_length, sum_of_forces }
 
+fn check_whole(text: Str, length: Length) -> Finding { check(text, :whole(length), :full) }
+
+fn check_halves(text: Str, wanted: Halves) -> Finding { check(text, :halves(wanted), :full) }
+
+fn check_beats(text: Str) -> Finding { check(text, :with_beats, :full) }
+
 test "a line that fits comes with its reading and its licenses" {
-  expect check("mi alma, Señor", 6) == Finding {
+  expect check_whole("mi alma, Señor", 6) == Finding {
     verdict: :fits(6, 5),
     text: "mi | al·ma, Se·ñor",
     notes: ["hiatus: mi | alma"],
@@ -12,14 +18,14 @@ test "a line that fits comes with its reading and its licenses" {
 }
 
 test "a line that doesn't fit is left as it was written, with how near it can come" {
-  expect check("  mi alma,  Señor ", 8) == Finding {
+  expect check_whole("  mi alma,  Señor ", 8) == Finding {
     verdict: :too_short(6),
     text: "  mi alma,  Señor ",
     notes: ["too short for 8: it counts 5, and at most 6 if forced"],
     last_word: spelling.read("Señor".char_list()),
   }
 
-  expect check("el poeta | ama", 4) == Finding {
+  expect check_whole("el poeta | ama", 4) == Finding {
     verdict: :too_long(5),
     text: "el poeta | ama",
     notes: ["too long for 4: it counts 6, and at least 5 if forced"],
@@ -28,38 +34,38 @@ test "a line that doesn't fit is left as it was written, with how near it can co
 }
 
 test "a line that would only fit against its marks doesn't fit" {
-  expect check("mi alma", 3).verdict == :fits(3, 3)
-  expect check("mi_alma", 3).verdict == :too_short(2)
-  expect check("mi|alma", 2).verdict == :too_long(3)
-  expect check("süave", 2).verdict == :too_long(3)
+  expect check_whole("mi alma", 3).verdict == :fits(3, 3)
+  expect check_whole("mi_alma", 3).verdict == :too_short(2)
+  expect check_whole("mi|alma", 2).verdict == :too_long(3)
+  expect check_whole("süave", 2).verdict == :too_long(3)
 }
 
 test "a line fits if its last word's dip can part after the stress" {
-  finding = check("cuando la tarde ya caía", 8)
+  finding = check_whole("cuando la tarde ya caía", 8)
   expect finding.verdict == :fits(8, 8)
   expect finding.text == "cuan·do la tar·de ya ca~í·a" and finding.notes == ["synaeresis: ca~ía"]
-  expect check("cuando la tarde ya caía", 7).verdict == :too_long(8)
+  expect check_whole("cuando la tarde ya caía", 7).verdict == :too_long(8)
 }
 
 test "a line that fits with a synaeresis marked also fits without the mark" {
   marked = each("ve~ía", "o~ía", "ba~hía", "cre~íais", "ve~ía más", "veí~a más", "ha ca~ído")
   length = natural_length(marked)
-  expect check(marked.replace("~", ""), length).verdict is :fits(_, _)
+  expect check_whole(marked.replace("~", ""), length).verdict is :fits(_, _)
 }
 
 test "a dip leaves its milder join free" {
-  expect check("caí y amé", 4).notes == ["synaeresis: ca~í"]
+  expect check_whole("caí y amé", 4).notes == ["synaeresis: ca~í"]
 }
 
 test "the u of qu' is never a syllable" {
-  expect check("qu'el alma", 4).verdict == :too_short(3)
-  expect check("porqu'un día", 4).notes == []
-  expect check("pa'qu'el alma", 4).text == "pa'·qu'el al·ma"
-  expect check("est'alma", 3).text == "es·t'al·ma"
+  expect check_whole("qu'el alma", 4).verdict == :too_short(3)
+  expect check_whole("porqu'un día", 4).notes == []
+  expect check_whole("pa'qu'el alma", 4).text == "pa'·qu'el al·ma"
+  expect check_whole("est'alma", 3).text == "es·t'al·ma"
 }
 
 test "a line that can't be counted says why" {
-  expect check("el_alma", 3) == Finding {
+  expect check_whole("el_alma", 3) == Finding {
     verdict: :unreadable,
     text: "el_alma",
     notes: ["can't be counted: the join at \"alma\" isn't between two vowels"],
@@ -71,7 +77,7 @@ const pieces = "aeiouyíüïhgqnsl _|~·,'7\u{301}".char_list()
 test "any jumble gets a verdict" (picks: List<u8>, length: Length) {
   var text = ""
   for pick in picks { text.push_char(pieces[Int(pick) % pieces.size]) }
-  finding = check(text, length)
+  finding = check_whole(text, length)
   expect finding.verdict is :fits(_, _) or finding.notes.size == 1
 }
 
@@ -88,11 +94,11 @@ test "a weak cut is named in its place among the licenses" {
 test "any other reason not to count a line comes before a misplaced ||" {
   rest = each("7", "Sr.", "XII", "el_alma", "so·l", "alma_", "mi _|| alma")
   expect check_halves("|| sol || {rest}", Halves { first: 2, second: 2 })
-    == check("|| sol || {rest}", 4)
+    == check_whole("|| sol || {rest}", 4)
 }
 
 test "without halves, || is a plain break wherever it is" {
-  expect check("|| mi || alma || arde ||", 5) == check("| mi | alma | arde |", 5)
+  expect check_whole("|| mi || alma || arde ||", 5) == check_whole("| mi | alma | arde |", 5)
 }
 
 test "a line that fits at no cut is left as it was written" {
@@ -130,7 +136,7 @@ fn by_trying_every_cut(phrase: Phrase, wanted: Halves) -> List<Text> {
     miss = (counts.0 - wanted.first).abs() + (counts.1 - wanted.second).abs()
     misses.push((miss, "it counts {counts.0}+{counts.1}, cut after \"{before}\""))
 
-    (left, right) = (check(first, wanted.first), check(second, wanted.second))
+    (left, right) = (check_whole(first, wanted.first), check_whole(second, wanted.second))
     if left.verdict is not :fits(_, _) or right.verdict is not :fits(_, _) { continue }
     var force = least_force(first, wanted.first) + least_force(second, wanted.second)
     var printed = [without_punctuation("{left.text} || {right.text}")] + left.notes
@@ -182,7 +188,7 @@ test "beats only change the answer for a line that can have 11, and survive past
   var rng = random.new(seed)
   for word_count in 3..9 {
     text = phrases.generate(edit rng, word_count).text()
-    (plain, finding) = (check(text, 11), check_beats(text))
+    (plain, finding) = (check_whole(text, 11), check_beats(text))
     if plain.verdict is not :fits(_, _) {
       expect finding == plain
     } else if finding.verdict is :fits(_, _) {
