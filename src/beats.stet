@@ -79,9 +79,16 @@ type Syllable = Int where 1 <= it <= last_syllable
 data State { syllable: Syllable, beats: Beats, mouth: Mouth }
 
 const start = State { syllable: 1, beats: :lacking, mouth: :open }
-const state_count = last_syllable * 3 * 3
 
-fn State.number(self) -> Int { (@syllable - 1) * 9 + Int(@beats) * 3 + Int(@mouth) }
+// The search keeps an array with a place for each state. A state's number has its syllable, its
+// beats and its mouth for digits.
+const beats_count = Beats.all.size
+const mouth_count = Mouth.all.size
+const state_count = last_syllable * beats_count * mouth_count
+
+fn State.number(self) -> Int {
+  ((@syllable - 1) * beats_count + Int(@beats)) * mouth_count + Int(@mouth)
+}
 
 fn numbered(number: Int) -> State {
   require 0 <= number < state_count
@@ -90,7 +97,11 @@ fn numbered(number: Int) -> State {
     if state.number() == number { result == state }
   }
 
-  State { syllable: number / 9 + 1, beats: Beats.all[number / 3 % 3], mouth: Mouth.all[number % 3] }
+  State {
+    syllable: number / (mouth_count * beats_count) + 1,
+    beats: Beats.all[number / mouth_count % beats_count],
+    mouth: Mouth.all[number % mouth_count],
+  }
 }
 
 fn State.fits(self) -> Bool { @syllable == last_syllable and @beats is :enough }

@@ -16,13 +16,20 @@ pub fn show(verse: Verse, reading: Reading, cut: Size?) -> Text {
   notation.write_with(verse, seam_signs(verse, reading, cut, gaps_to_restore(verse, reading, cut)))
 }
 
-// Signs come back in turns, since losing one may be why the gap beside it is misread.
-type Turn =
+type SignKind =
   | before_glide  // a break before a glide that a license makes a full vowel: verte y | hu·ida
   | poets_mark
   | other
 
-fn turn_of(verse: Verse, reading: Reading, at: Size) -> Turn {
+// Signs come back in turns, since losing one may be why the gap beside it is misread. Each turn
+// puts back these kinds, wherever the line is still misread.
+const turns: List<List<SignKind>> = [
+  [:before_glide],
+  [:before_glide, :poets_mark],
+  [:before_glide, :poets_mark, :other],
+]
+
+fn kind_of_sign(verse: Verse, reading: Reading, at: Size) -> SignKind {
   require at < verse.seams.size == reading.choices.size
 
   choice = reading.choices[at]
@@ -49,9 +56,9 @@ fn gaps_to_restore(verse: Verse, reading: Reading, cut: Size?) -> List<Bool> {
   var misread = misread_gaps(verse, reading, cut, is_restored)
   if not misread.has(true) { return is_restored }
 
-  for turn in Turn.all {
+  for turn in turns {
     wanted = List.filled_by(verse.seams.size, at => {
-      is_restored[at] or misread[at] and Int(turn_of(verse, reading, at)) <= Int(turn)
+      is_restored[at] or misread[at] and turn.has(kind_of_sign(verse, reading, at))
     })
 
     if wanted == is_restored { continue }

@@ -2,7 +2,7 @@
 // side of its y. This module chooses the side, and puts a wall there.
 part proofs/dips, proofs/mouth, proofs/parts
 
-import ./meter { Choice, Gap, Line, Reading }
+import ./meter { Choice, Gap, Line, Reading, greatest_force }
 
 // A line whose dips have no walls yet, and how far the mouth opens for each of its vowels.
 pub data OpenLine { gaps: List<Gap>, stress: Size, openness: List<Int> }
@@ -141,16 +141,29 @@ pub fn OpenLine.mouth_after(self, mouth: Mouth, at: Size, is_joined: Bool) -> Mo
   if after > before { :open } else { :closed }
 }
 
-// How well a gap suits a dip's wall, or 0 if the dip can't part there. The best place takes away
-// the join that the line needs least: one after the last stress, which couldn't shorten it, or else
-// the most forced. Failing those, the dip parts between words.
+// The ranks of the places for a dip's wall, from worst to best. A wall takes a join away from the
+// line, so the best place is the one whose join the line needs least.
+const cannot_part = 0    // the poet's join, or a diphthong before the last stress
+const between_words = 1  // ordinary speech joins here, so a wall makes the line longer
+
+// Where the vowels are apart anyway, the wall only rules out a license, and a more forced one is
+// less of a loss. Those places take a rank for each force.
+const most_forced_join = between_words + greatest_force
+
+// A wall after the last stress can't change the length. Between vowels that are apart anyway, it
+// doesn't even change how the line is said.
+const joined_after_stress = most_forced_join + 1
+const apart_after_stress = joined_after_stress + 1
+const parted_already = apart_after_stress + 1  // the dip needs no wall
+
 fn suitability(gap: Gap, is_after_stress: Bool) -> Int {
   match gap {
-    :wall | :marked(:split) => meter.greatest_force + 4
-    :marked(:join) => 0
-    :free(license) if is_after_stress => meter.greatest_force + if license.joins { 3 } else { 2 }
-    :free(license) if license.joins => license.force + 1
-    :free(license) => if license.is_diaeresis() { 0 } else { 1 }
+    :wall | :marked(:split) => parted_already
+    :marked(:join) => cannot_part
+    :free(license) if is_after_stress and license.joins => apart_after_stress
+    :free(_) if is_after_stress => joined_after_stress
+    :free(license) if license.joins => between_words + license.force
+    :free(license) => if license.is_diaeresis() { cannot_part } else { between_words }
   }
 }
 
@@ -165,7 +178,7 @@ fn place_for_wall(open: OpenLine, dip: Dip) -> Size? {
 
   claim if result is none and must_part(dip, open.gaps) { is_closed(dip, open.gaps) }
 
-  var best: Size? = none, best_score = 0
+  var best: Size? = none, best_score = cannot_part
   for at in dip.fall..dip.rise + 1 {
     invariant every earlier in dip.fall..at { score_at(earlier, open) <= best_score }
     invariant if best is some(place) {

@@ -70,6 +70,17 @@ pub fn Reading.syllables(self) -> Int {
   splits(@choices) + 1
 }
 
+// As verse, a line always has its first syllable and one after its last stress. Each split before
+// that stress adds another.
+const shortest_length = 2
+
+pub fn length_with(counted_splits: Size) -> Int { shortest_length + counted_splits }
+
+fn splits_for(length: Length) -> Int { length - shortest_length }
+
+// The same rule for the claims, which is kept apart so that one slip can't change both.
+pub spec fn splits_before_stress(length: Int) -> Int { length - 2 }
+
 // The length of the line as verse, which always runs to one syllable after the last stress.
 pub fn Reading.length(self) -> Int {
   spec after_stress = @choices[@stress..].count(choice => not choice.is_joined)
@@ -77,7 +88,7 @@ pub fn Reading.length(self) -> Int {
   claim if after_stress == 1 { result == @syllables() }
   claim if after_stress == 2 { result == @syllables() - 1 }
 
-  splits(@choices[..@stress]) + 2
+  length_with(splits(@choices[..@stress]))
 }
 
 pub spec fn is_allowed(choice: Choice) -> Bool {
@@ -149,18 +160,18 @@ pub fn Line.best_reading(self, length: Length) -> Reading {
   }
 
   // Its force can be told from how many gaps there are of each kind.
-  claim least_force(@gaps[..@stress], length - 2)
+  claim least_force(@gaps[..@stress], splits_before_stress(length))
     == if result.length() == length { some(total_force(result.choices)) } else { none }
 
   // A license after the last stress wouldn't change the length.
-  counted = choose(@gaps[..@stress], length - 2)
+  counted = choose(@gaps[..@stress], splits_for(length))
   spec chosen = counted
   best = Reading { choices: counted + natural_choices(@gaps[@stress..]), stress: @stress }
   prove best.choices[..@stress] == chosen
   prove total_force(best.choices) == total_force(chosen)
   prove every other: Reading {
     if is_reading_of(other, self) {
-      is_no_better(other.choices[..@stress], chosen, length - 2)
+      is_no_better(other.choices[..@stress], chosen, splits_before_stress(length))
         and total_force(other.choices[..@stress]) <= total_force(other.choices)
     }
   }

@@ -264,19 +264,26 @@ pub fn SpelledWord.syllable_start(self, vowel: Size) -> Size {
   claim @vowels[vowel - 1].at < result <= @vowels[vowel].at
 
   from = @vowels[vowel - 1].at + 1
-  var at = @vowels[vowel].at
-  if at == from { return at }
+  var end = @vowels[vowel].at
+  if end == from { return end }
 
   // Consonants before an apostrophe divide as if the vowel were in its place: es·t'al·ma.
-  if @letters[from..at].find_where(letter => is_apostrophe(letter)) is some(count) and count > 0 {
-    if @letters[from + count..at].all(letter => is_silent(letter)) { at = from + count }
+  if @letters[from..end].find_where(letter => is_apostrophe(letter)) is some(count) and count > 0 {
+    if @letters[from + count..end].all(letter => is_silent(letter)) { end = from + count }
   }
 
-  // A silent u keeps the apostrophe that stands for its e: pa'·qu'el.
-  if is_silent_u(@letters, at - 2) { return at - 3 }
+  start_of_cluster(@letters, end - 1)
+}
 
-  is_pair = is_silent_u(@letters, at - 1) or are_inseparable(@letters[at - 2], @letters[at - 1])
-  if is_pair { at - 2 } else { at - 1 }
+// The letter at `last` begins a syllable, along with any before it that can't be parted from it.
+// Returns where they start.
+fn start_of_cluster(letters: [Char], last: Size) -> Size {
+  require 1 <= last < letters.size
+
+  // A silent u stays with its g or q, and keeps an apostrophe that stands for its e: pa'·qu'el.
+  u = if is_apostrophe(letters[last]) { last - 1 } else { last }
+  if is_silent_u(letters, u) { return u - 1 }
+  if are_inseparable(letters[last - 1], letters[last]) { last - 1 } else { last }
 }
 
 // Would a break before that letter stand just before or just after a silent u?

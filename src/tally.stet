@@ -79,21 +79,21 @@ pub fn Tally.add_between(edit self, totals: Totals, from: Size, to: Size) {
 }
 
 pub fn Tally.natural_length(self) -> Int {
-  claim result == meter.natural_splits(@gaps) + 2
+  claim meter.splits_before_stress(result) == meter.natural_splits(@gaps)
 
-  @splits + 2
+  meter.length_with(@splits)
 }
 
 // Returns the total force of the best reading of that length, if there is one.
 pub fn Tally.least_force(self, length: Length) -> Size? {
-  claim result == meter.least_force(@gaps, length - 2)
+  claim result == meter.least_force(@gaps, meter.splits_before_stress(length))
 
   must_join = @natural_length() > length
   var needed = (length - @natural_length()).abs(), total = 0
   for force in 1..greatest_force + 1 {
     // No round adds more than the greatest force for each gap, so the total can't overflow.
     invariant needed >= 0 and 0 <= total <= (force - 1) * greatest_force * Size.max_items()
-    invariant meter.least_force(@gaps, length - 2)
+    invariant meter.least_force(@gaps, meter.splits_before_stress(length))
       == if meter.mildest_from(force, @gaps, must_join, needed) is some(rest) {
         some(total + rest)
       } else {

@@ -72,7 +72,7 @@ proof fn weigh_half(half: OpenLine, length: Length) {
   spec best = half.walled().best_reading(length)
   claim every gaps: List<Gap> {
     if are_counted_gaps(gaps, half) {
-      meter.least_force(gaps, length - 2)
+      meter.least_force(gaps, meter.splits_before_stress(length))
         == if is_way_to_count(best, half, length) {
           some(meter.total_force(best.choices))
         } else {
