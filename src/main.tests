@@ -13,6 +13,18 @@ fn with_tool(scene: fn()) {
   scenarios.run(main, autostart: false, files: [("saeta", saeta)], scene)
 }
 
+// Gives the tool the poem on standard input.
+pub fn run_on(arguments: Str, poem: [u8]) -> CommandResult {
+  var outcome = CommandResult {}
+  with_tool(() => { outcome = run_command(arguments, input: poem) })
+  outcome
+}
+
+// `report` is all that's printed, but for its last line end.
+pub fn expect_report(arguments: Str, poem: Str, report: Str, exit_code: Int = 0) {
+  expect run_on(arguments, poem) == CommandResult { exit_code, stdout: "{report}\n" }
+}
+
 test "a poem that fits, from a file or from standard input" with scenarios {
   stdout = """
     line  count      rhyme  reading
@@ -32,8 +44,8 @@ test "a poem that fits, from a file or from standard input" with scenarios {
 }
 
 test "lines that don't fit are shown as written, and the others are still counted" with scenarios {
-  input = "Virgen purísima\nreza por mi alma\n\nMadre  mía\nMadre de los Dolores\nlos 7 dolores\n"
-  stdout = """
+  poem = "Virgen purísima\nreza por mi alma\n\nMadre  mía\nMadre de los Dolores\nlos 7 dolores\n"
+  report = """
     line  count      rhyme  reading
        1  5 (6-1)    -      Vir·gen pu·rí·si·ma
        2  5          -      re·za por mi‿al·ma
@@ -48,22 +60,19 @@ test "lines that don't fit are shown as written, and the others are still counte
     Rhyme: -- --?
     Assonance: a- a-?
     Lines that fit: 2 of 5
-
     """
-  with_tool(() => {
-    expect run_command("-n 5", input: input) == CommandResult { exit_code: 1, stdout }
-  })
+  expect_report("-n 5", poem, report, exit_code: 1)
 }
 
 test "a line with a Roman numeral isn't counted, and the others are" with scenarios {
-  input = """
+  poem = """
     viva el Papa Pío XII
     que bendijo su corona
     desde el siglo XVI
     es del barrio la patrona
     en el año MCMLIV
     """
-  stdout = """
+  report = """
     line  count      rhyme  reading
        1  UNCOUNTED  ?      viva el Papa Pío XII
                               can't be counted: "XII" is a Roman numeral, so write it in words
@@ -76,22 +85,19 @@ test "a line with a Roman numeral isn't counted, and the others are" with scenar
 
     Rhyme: ?a?a?
     Lines that fit: 2 of 5
-
     """
-  with_tool(() => {
-    expect run_command("-n 8", input: input) == CommandResult { exit_code: 1, stdout }
-  })
+  expect_report("-n 8", poem, report, exit_code: 1)
 }
 
 test "MI and DI are words, and so is VI in a line of capitals" with scenarios {
-  input = """
+  poem = """
     YO TE VI PASAR, SEÑOR
     la bendijo Pablo VI
     Vi tu cara de dolor
     MI Señor, DI que me quieres
     MIL veces rezaba el CID
     """
-  stdout = """
+  report = """
     line  count      rhyme  reading
        1  8 (7+1)    a      YO TE VI PA·SAR, SE·ÑOR
        2  UNCOUNTED  ?      la bendijo Pablo VI
@@ -102,22 +108,19 @@ test "MI and DI are words, and so is VI in a line of capitals" with scenarios {
 
     Rhyme: a?a--
     Lines that fit: 4 of 5
-
     """
-  with_tool(() => {
-    expect run_command("-n 8", input: input) == CommandResult { exit_code: 1, stdout }
-  })
+  expect_report("-n 8", poem, report, exit_code: 1)
 }
 
 test "a numeral keeps its place in the list of lengths, and a title may have one" with scenarios {
-  input = """
+  poem = """
     # Siglo XVII, Ntra. Sra.
     I
     la Macarena
     va llorando de noche
     con tanta pena
     """
-  stdout = """
+  report = """
     line  count      rhyme  reading
        2  UNCOUNTED  ?      I
                               can't be counted: "I" is a Roman numeral, so write it in words
@@ -127,22 +130,19 @@ test "a numeral keeps its place in the list of lengths, and a title may have one
 
     Rhyme: ?a-a
     Lines that fit: 3 of 4
-
     """
-  with_tool(() => {
-    expect run_command("-n 7,5", input: input) == CommandResult { exit_code: 1, stdout }
-  })
+  expect_report("-n 7,5", poem, report, exit_code: 1)
 }
 
 test "a line with an abbreviation isn't counted, in capitals or with an s added" with scenarios {
-  input = """
+  poem = """
     Ntra. Sra. del Carmen
     Nuestra Señora del Carmen
     el STMO Cristo vive
     los hnos. van delante
     Stabat Mater cantaban
     """
-  stdout = """
+  report = """
     line  count      rhyme  reading
        1  UNCOUNTED  ?      Ntra. Sra. del Carmen
                               can't be counted: "Ntra" is an abbreviation, so write it in full
@@ -156,21 +156,18 @@ test "a line with an abbreviation isn't counted, in capitals or with an s added"
 
     Rhyme: ?-??-
     Lines that fit: 1 of 5
-
     """
-  with_tool(() => {
-    expect run_command("-n 8", input: input) == CommandResult { exit_code: 1, stdout }
-  })
+  expect_report("-n 8", poem, report, exit_code: 1)
 }
 
 test "of several words to write out, the first is named" with scenarios {
-  input = """
+  poem = """
     Sr. de Sta. Marina
     Sta. Cruz del siglo XX
     en el siglo XX, etc.
     Alfonso XI·I y la Hdad.
     """
-  stdout = """
+  report = """
     line  count      rhyme  reading
        1  UNCOUNTED  ?      Sr. de Sta. Marina
                               can't be counted: "Sr" has no vowel, so write it in full
@@ -183,11 +180,8 @@ test "of several words to write out, the first is named" with scenarios {
 
     Rhyme: ????
     Lines that fit: 0 of 4
-
     """
-  with_tool(() => {
-    expect run_command("-n 8", input: input) == CommandResult { exit_code: 1, stdout }
-  })
+  expect_report("-n 8", poem, report, exit_code: 1)
 }
 
 const sonnet = """
@@ -224,55 +218,44 @@ const ballad = """
   """
 
 test "a sonnet needs no license, and its rhymes carry across stanzas" with scenarios {
-  with_tool(() => {
-    output = run_command("-n 11", input: sonnet).stdout
-    expect output.ends_with("\nRhyme: ABBA ABBA CDC CDC\nLines that fit: 14 of 14\n")
-    expect not output.contains("hiatus") and not output.contains("aeresis")
-  })
+  output = run_on("-n 11", sonnet).stdout
+  expect output.ends_with("\nRhyme: ABBA ABBA CDC CDC\nLines that fit: 14 of 14\n")
+  expect not output.contains("hiatus") and not output.contains("aeresis")
 }
 
 test "a ballad's assonance is shown beside its full rhymes" with scenarios {
-  with_tool(() => {
-    output = run_command("-n 8", input: ballad).stdout
-    expect output.contains("cuan·do | ha·ce la ca·lor,\n")
-    expect output.ends_with(
-      "\nRhyme: -a-a-a-a--\nAssonance: abcbcbabab\nLines that fit: 10 of 10\n"
-    )
-  })
+  output = run_on("-n 8", ballad).stdout
+  expect output.contains("cuan·do | ha·ce la ca·lor,\n")
+  expect output.ends_with("\nRhyme: -a-a-a-a--\nAssonance: abcbcbabab\nLines that fit: 10 of 10\n")
 }
 
 test "a lira has lines of two lengths, and the long ones get capitals" with scenarios {
-  input = """
+  poem = """
     ¡Qué descansada vida
     la del que huye el mundanal rüido,
     y sigue la escondida
     senda por donde han ido
     los pocos sabios que en el mundo han sido!
     """
-  with_tool(() => {
-    output = run_command("-n 7,11,7,7,11", input: input).stdout
-    expect output.contains("   1  7          a      ¡Qué des·can·sa·da vi·da\n")
-    expect output.contains("   2  11         B      la del que | hu·ye‿el mun·da·nal rü·i·do,\n")
-    expect output.ends_with("\nRhyme: aBabB\nLines that fit: 5 of 5\n")
-  })
+  output = run_on("-n 7,11,7,7,11", poem).stdout
+  expect output.contains("   1  7          a      ¡Qué des·can·sa·da vi·da\n")
+  expect output.contains("   2  11         B      la del que | hu·ye‿el mun·da·nal rü·i·do,\n")
+  expect output.ends_with("\nRhyme: aBabB\nLines that fit: 5 of 5\n")
 }
 
 test "cruz rhymes fully with Jesús only with --seseo" with scenarios {
-  with_tool(() => {
-    expect run_command("-n 3", input: "la cruz\nJesús").stdout
-      .contains("Rhyme: --\nAssonance: aa\n")
-    expect run_command("-n 3 --seseo", input: "la cruz\nJesús").stdout.contains("Rhyme: aa\nLines")
-  })
+  expect run_on("-n 3", "la cruz\nJesús").stdout.contains("Rhyme: --\nAssonance: aa\n")
+  expect run_on("-n 3 --seseo", "la cruz\nJesús").stdout.contains("Rhyme: aa\nLines")
 }
 
 test "with --seseo, fasces rhymes with haces, and Piscis with crisis" with scenarios {
-  input = """
+  poem = """
     lleva el romano sus fasces
     y tú, Señor, nada haces
     nació en el signo de Piscis
     en un tiempo de gran crisis
     """
-  stdout = """
+  report = """
     line  count      rhyme  reading
        1  8          a      lle·va‿el ro·ma·no sus fas·ces
        2  8          a      y tú, Se·ñor, na·da | ha·ces
@@ -282,19 +265,16 @@ test "with --seseo, fasces rhymes with haces, and Piscis with crisis" with scena
 
     Rhyme: aabb
     Lines that fit: 4 of 4
-
     """
-  with_tool(() => {
-    expect run_command("-n 8 --seseo", input: input) == CommandResult { stdout }
-  })
+  expect_report("-n 8 --seseo", poem, report)
 }
 
 test "without --seseo, fasces is only assonant with haces" with scenarios {
-  input = """
+  poem = """
     lleva el romano sus fasces
     y tú, Señor, nada haces
     """
-  stdout = """
+  report = """
     line  count      rhyme  reading
        1  8          -      lle·va‿el ro·ma·no sus fas·ces
        2  8          -      y tú, Se·ñor, na·da | ha·ces
@@ -303,15 +283,12 @@ test "without --seseo, fasces is only assonant with haces" with scenarios {
     Rhyme: --
     Assonance: aa
     Lines that fit: 2 of 2
-
     """
-  with_tool(() => {
-    expect run_command("-n 8", input: input) == CommandResult { stdout }
-  })
+  expect_report("-n 8", poem, report)
 }
 
 test "an alexandrine is cut in two, and each half has its own ending" with scenarios {
-  input = """
+  poem = """
     La princesa está triste... ¿Qué tendrá la princesa?
     Los suspiros se escapan de su boca de fresa,
     que ha perdido la risa, que ha perdido el color.
@@ -320,7 +297,7 @@ test "an alexandrine is cut in two, and each half has its own ending" with scena
     Virgen del Gran Dolor, Madre del Redentor
     Y cuando llegue el día del último viaje,
     """
-  stdout = """
+  report = """
     line  count      rhyme  reading
        1  7+7        A      La prin·ce·sa‿es·tá tris·te... || ¿Qué ten·drá la prin·ce·sa?
        2  7+7        A      Los sus·pi·ros se‿es·ca·pan || de su bo·ca de fre·sa,
@@ -334,15 +311,12 @@ test "an alexandrine is cut in two, and each half has its own ending" with scena
 
     Rhyme: AAB--B-
     Lines that fit: 7 of 7
-
     """
-  with_tool(() => {
-    expect run_command("-n 7+7", input: input) == CommandResult { stdout }
-  })
+  expect_report("-n 7+7", poem, report)
 }
 
 test "a cut may be weak, and the poet's marks fix it or rule it out" with scenarios {
-  input = """
+  poem = """
     y un huerto claro donde madura el limonero;
     y un huerto claro donde || madura el limonero;
     quien habla solo espera hablar a Dios un día;
@@ -350,7 +324,7 @@ test "a cut may be weak, and the poet's marks fix it or rule it out" with scenar
     La princesa || está triste... ¿Qué tendrá la princesa?
     mi | alma te saluda, | Señora de Sevilla
     """
-  stdout = """
+  report = """
     line  count      rhyme  reading
        1  7+7        A      y‿un huer·to cla·ro don·de || ma·du·ra‿el li·mo·ne·ro;
                               weak cut: donde || madura
@@ -365,22 +339,19 @@ test "a cut may be weak, and the poet's marks fix it or rule it out" with scenar
     Rhyme: AABB--
     Assonance: AABB-B
     Lines that fit: 4 of 6
-
     """
-  with_tool(() => {
-    expect run_command("-n 7+7", input: input) == CommandResult { exit_code: 1, stdout }
-  })
+  expect_report("-n 7+7", poem, report, exit_code: 1)
 }
 
 test "a line with no cut that fits, or with a misplaced ||, says so" with scenarios {
-  input = """
+  poem = """
     Los suspiros se escapan de su boquita de fresa,
     Macarena
     La princesa || no ríe, || la princesa no siente;
     la princesa persigue por el cielo de Oriente ||
     la bendijo en su trono nuestro Papa Pío XII
     """
-  stdout = """
+  report = """
     line  count      rhyme  reading
        1  NO FIT     -      Los suspiros se escapan de su boquita de fresa,
                               not 7+7: it counts 7+8, cut after "escapan"
@@ -396,15 +367,12 @@ test "a line with no cut that fits, or with a misplaced ||, says so" with scenar
     Rhyme: --???
     Assonance: AA???
     Lines that fit: 0 of 5
-
     """
-  with_tool(() => {
-    expect run_command("-n 7+7", input: input) == CommandResult { exit_code: 1, stdout }
-  })
+  expect_report("-n 7+7", poem, report, exit_code: 1)
 }
 
 test "halves and whole lengths mix in a list, and capitals go by the total" with scenarios {
-  input = """
+  poem = """
     Bajo tu manto me recogieron
     todos se fueron
     yo te bajara con mi cantar
@@ -413,7 +381,7 @@ test "halves and whole lengths mix in a list, and capitals go by the total" with
     Virgen purísima, flor de Sevilla
     mi || alma brilla
     """
-  stdout = """
+  report = """
     line  count      rhyme  reading
        1  5+5        A      Ba·jo tu man·to || me re·co·gie·ron
        2  5          a      to·dos se fue·ron
@@ -425,15 +393,12 @@ test "halves and whole lengths mix in a list, and capitals go by the total" with
 
     Rhyme: AaBb Cc
     Lines that fit: 6 of 6
-
     """
-  with_tool(() => {
-    expect run_command("-n 5+5,5", input: input) == CommandResult { stdout }
-  })
+  expect_report("-n 5+5,5", poem, report)
 }
 
 test "with --rhythm, a line of 11 without its beats is off beat" with scenarios {
-  input = """
+  poem = """
     No me mueve, mi Dios, para quererte
     pasas las noches del invierno oscuras
     que en la madrugada sale a la calle
@@ -442,7 +407,7 @@ test "with --rhythm, a line of 11 without its beats is off beat" with scenarios 
     y que eternamente te cantaremos
     Madre de Dios
     """
-  stdout = """
+  report = """
     line  count      rhyme  reading
        1  11         -      No me mue·ve, mi Dios, pa·ra que·rer·te
        2  11         -      pa·sas las no·ches del in·vier·no‿os·cu·ras
@@ -459,22 +424,19 @@ test "with --rhythm, a line of 11 without its beats is off beat" with scenarios 
     Rhyme: -------
     Assonance: ----AA-
     Lines that fit: 3 of 7
-
     """
-  with_tool(() => {
-    expect run_command("-n 11 --rhythm", input: input) == CommandResult { exit_code: 1, stdout }
-  })
+  expect_report("-n 11 --rhythm", poem, report, exit_code: 1)
 }
 
 test "with --rhythm, licenses are chosen for the beats, within the poet's marks" with scenarios {
-  input = """
+  poem = """
     la suave mirada de una madre
     la suave mirada de | una madre
     la suave mirada de ese poeta
     tu alma llora sola en este huerto
     tu_alma llora sola en este huerto
     """
-  stdout = """
+  report = """
     line  count      rhyme  reading
        1  11         A      la su·a·ve mi·ra·da de‿u·na ma·dre
                               diaeresis: su·ave
@@ -490,20 +452,17 @@ test "with --rhythm, licenses are chosen for the beats, within the poet's marks"
 
     Rhyme: AA-BB
     Lines that fit: 3 of 5
-
     """
-  with_tool(() => {
-    expect run_command("-n 11 --rhythm", input: input) == CommandResult { exit_code: 1, stdout }
-  })
+  expect_report("-n 11 --rhythm", poem, report, exit_code: 1)
 }
 
 test "--rhythm leaves other lengths and halves alone" with scenarios {
-  input = """
+  poem = """
     En una noche oscura,
     con ansias, en amores inflamada,
     La princesa no ríe, la princesa no siente;
     """
-  stdout = """
+  report = """
     line  count      rhyme  reading
        1  7          -      En u·na no·che‿os·cu·ra,
        2  11         -      con an·sias, en a·mo·res in·fla·ma·da,
@@ -511,22 +470,19 @@ test "--rhythm leaves other lengths and halves alone" with scenarios {
 
     Rhyme: ---
     Lines that fit: 3 of 3
-
     """
-  with_tool(() => {
-    expect run_command("-n 7,11,7+7 --rhythm", input: input) == CommandResult { stdout }
-  })
+  expect_report("-n 7,11,7+7 --rhythm", poem, report)
 }
 
 test "with --brief, a reading is ordinary text, with a sign at its license" with scenarios {
-  input = """
+  poem = """
     # A la Virgen
     Madre de la Soledad,
     mi alma te espera en vela;
     tu mirada me consuela
     y me llena de piedad.
     """
-  stdout = """
+  report = """
     line  count      rhyme  reading
        2  8 (7+1)    a      Madre de la Soledad,
        3  8          b      mi | alma te espera en vela;
@@ -536,21 +492,18 @@ test "with --brief, a reading is ordinary text, with a sign at its license" with
 
     Rhyme: abba
     Lines that fit: 4 of 4
-
     """
-  with_tool(() => {
-    expect run_command("-n 8 --brief", input: input) == CommandResult { stdout }
-  })
+  expect_report("-n 8 --brief", poem, report)
 }
 
 test "--brief shows a diaeresis, but no parting that needs no license" with scenarios {
-  input = """
+  poem = """
     Triana cruza su puente,
     el poeta llora al verte,
     se me estremece hasta el hueso
     blanca o azul tu bandera
     """
-  stdout = """
+  report = """
     line  count      rhyme  reading
        1  8          -      Tri·ana cruza su puente,
                               diaeresis: Tri·ana
@@ -561,20 +514,17 @@ test "--brief shows a diaeresis, but no parting that needs no license" with scen
     Rhyme: ----
     Assonance: aa--
     Lines that fit: 4 of 4
-
     """
-  with_tool(() => {
-    expect run_command("-n 8 --brief", input: input) == CommandResult { stdout }
-  })
+  expect_report("-n 8 --brief", poem, report)
 }
 
 test "--brief spaces and punctuates joined words as it does any others" with scenarios {
-  input = """
+  poem = """
     ¡Cuántas veces el ángel me decía:
     «Alma,   asómate ahora a la ventana,
     verás con cuánto amor llamar porfía»!
     """
-  stdout = """
+  report = """
     line  count      rhyme  reading
        1  11         A      ¡Cuántas veces el ángel me decía:
        2  11         -      «Alma, asómate ahora a la ventana,
@@ -582,20 +532,17 @@ test "--brief spaces and punctuates joined words as it does any others" with sce
 
     Rhyme: A-A
     Lines that fit: 3 of 3
-
     """
-  with_tool(() => {
-    expect run_command("-n 11 --brief", input: input) == CommandResult { stdout }
-  })
+  expect_report("-n 11 --brief", poem, report)
 }
 
 test "--brief keeps the cut between halves" with scenarios {
-  input = """
+  poem = """
     La princesa está pálida en su silla de oro,
     y un huerto claro donde madura el limonero;
     Los suspiros se escapan de su boquita de fresa,
     """
-  stdout = """
+  report = """
     line  count      rhyme  reading
        1  7+7        -      La princesa está pálida || en su silla de | oro,
                               hiatus: de | oro
@@ -606,20 +553,17 @@ test "--brief keeps the cut between halves" with scenarios {
 
     Rhyme: ---
     Lines that fit: 2 of 3
-
     """
-  with_tool(() => {
-    expect run_command("-n 7+7 --brief", input: input) == CommandResult { exit_code: 1, stdout }
-  })
+  expect_report("-n 7+7 --brief", poem, report, exit_code: 1)
 }
 
 test "--brief shows the licenses that --rhythm chose" with scenarios {
-  input = """
+  poem = """
     pasas las noches del invierno oscuras
     la suave mirada de ese poeta
     que en la madrugada sale a la calle
     """
-  stdout = """
+  report = """
     line  count      rhyme  reading
        1  11         -      pasas las noches del invierno oscuras
        2  11         -      la su·ave mirada de ese po~eta
@@ -630,23 +574,19 @@ test "--brief shows the licenses that --rhythm chose" with scenarios {
 
     Rhyme: ---
     Lines that fit: 2 of 3
-
     """
-  with_tool(() => {
-    expect run_command("-n 11 --rhythm --brief", input: input)
-      == CommandResult { exit_code: 1, stdout }
-  })
+  expect_report("-n 11 --rhythm --brief", poem, report, exit_code: 1)
 }
 
 test "--brief leaves the rhymes, and the lines that don't fit, as they are" with scenarios {
-  input = """
+  poem = """
     va cargando con su cruz
     mi Padre y Señor Jesús
     que_echa flores
     con su·ave y eterna piedad de madre
     desde el siglo XVI
     """
-  stdout = """
+  report = """
     line  count      rhyme  reading
        1  8 (7+1)    a      va cargando con su cruz
        2  8 (7+1)    a      mi Padre y Señor Jesús
@@ -659,37 +599,30 @@ test "--brief leaves the rhymes, and the lines that don't fit, as they are" with
 
     Rhyme: aa--?
     Lines that fit: 2 of 5
-
     """
-  with_tool(() => {
-    expect run_command("-n 8 --seseo --brief", input: input)
-      == CommandResult { exit_code: 1, stdout }
-  })
+  expect_report("-n 8 --seseo --brief", poem, report, exit_code: 1)
 }
 
 test "--brief shows a forced join" with scenarios {
-  input = "me duele mi hueso\n"
-  stdout = """
+  poem = "me duele mi hueso\n"
+  report = """
     line  count      rhyme  reading
        1  5          -      me duele mi‿hueso
                               forced join: mi‿hueso
 
     Rhyme: -
     Lines that fit: 1 of 1
-
     """
-  with_tool(() => {
-    expect run_command("-n 5 --brief", input: input) == CommandResult { stdout }
-  })
+  expect_report("-n 5 --brief", poem, report)
 }
 
 test "a synaeresis before -mente weighs what it would without that ending" with scenarios {
-  input = """
+  poem = """
     el poeta miró fríamente el mar
     el poeta miró fría nieve y mar
     miró fríamente la luz del altar
     """
-  stdout = """
+  report = """
     line  count      rhyme  reading
        1  11 (10+1)  A      el po~eta miró fríamente el mar
                               synaeresis: po~eta
@@ -700,21 +633,18 @@ test "a synaeresis before -mente weighs what it would without that ending" with 
 
     Rhyme: AAA
     Lines that fit: 3 of 3
-
     """
-  with_tool(() => {
-    expect run_command("-n 11 --brief", input: input) == CommandResult { stdout }
-  })
+  expect_report("-n 11 --brief", poem, report)
 }
 
 test "a hiatus or a diaeresis is milder at the stress before -mente" with scenarios {
-  input = """
+  poem = """
     te amaba íntimamente
     yo te amaba hondamente
     te amaba suavemente
     te amaba eternamente
     """
-  stdout = """
+  report = """
     line  count      rhyme  reading
        1  8          a      te amaba | íntimamente
                               hiatus: amaba | íntimamente
@@ -727,19 +657,16 @@ test "a hiatus or a diaeresis is milder at the stress before -mente" with scenar
 
     Rhyme: aaaa
     Lines that fit: 4 of 4
-
     """
-  with_tool(() => {
-    expect run_command("-n 8 --brief", input: input) == CommandResult { stdout }
-  })
+  expect_report("-n 8 --brief", poem, report)
 }
 
 test "--rhythm weighs a word in -mente in the same way" with scenarios {
-  input = """
+  poem = """
     el poeta miró fríamente el mar
     y te cantará eternamente el pueblo
     """
-  stdout = """
+  report = """
     line  count      rhyme  reading
        1  11 (10+1)  -      el po~eta miró fríamente el mar
                               synaeresis: po~eta
@@ -747,23 +674,20 @@ test "--rhythm weighs a word in -mente in the same way" with scenarios {
 
     Rhyme: --
     Lines that fit: 2 of 2
-
     """
-  with_tool(() => {
-    expect run_command("-n 11 --rhythm --brief", input: input) == CommandResult { stdout }
-  })
+  expect_report("-n 11 --rhythm --brief", poem, report)
 }
 
 test "cuando and guarda are only parted if nothing milder fits, or the poet says so"
     with scenarios {
-  input = """
+  poem = """
     cuando te espera el pueblo
     guarda tu hermoso manto
     Triana te espera en vela
     cuando llegue la noche
     cu·ando te espera el pueblo
     """
-  stdout = """
+  report = """
     line  count      rhyme  reading
        1  8          a      cuando te | espera el pueblo
                               hiatus: te | espera
@@ -777,21 +701,18 @@ test "cuando and guarda are only parted if nothing milder fits, or the poet says
 
     Rhyme: a---a
     Lines that fit: 5 of 5
-
     """
-  with_tool(() => {
-    expect run_command("-n 8 --brief", input: input) == CommandResult { stdout }
-  })
+  expect_report("-n 8 --brief", poem, report)
 }
 
 test "a y before hüir or hu·ir is a glide, but not before huir" with scenarios {
-  input = """
+  poem = """
     ya no puedo verte y hüir
     no puedo verte y hüir
     no puedo verte y hu·ir
     ya no puedo verte y huir
     """
-  stdout = """
+  report = """
     line  count      rhyme  reading
        1  8 (7+1)    a      ya no pue·do ver·te‿y‿hü·ir
                               forced join: verte‿y
@@ -801,20 +722,17 @@ test "a y before hüir or hu·ir is a glide, but not before huir" with scenarios
 
     Rhyme: aaaa
     Lines that fit: 4 of 4
-
     """
-  with_tool(() => {
-    expect run_command("-n 8", input: input) == CommandResult { stdout }
-  })
+  expect_report("-n 8", poem, report)
 }
 
 test "aleluïa rhymes with tuya, as aleluia does" with scenarios {
-  input = """
+  poem = """
     cantemos el aleluïa
     que toda la gloria es tuya
     cantemos el aleluia
     """
-  stdout = """
+  report = """
     line  count      rhyme  reading
        1  8 (9-1)    a      can·te·mos el a·le·lu·ï·a
        2  8          a      que to·da la glo·ria‿es tu·ya
@@ -822,23 +740,20 @@ test "aleluïa rhymes with tuya, as aleluia does" with scenarios {
 
     Rhyme: aaa
     Lines that fit: 3 of 3
-
     """
-  with_tool(() => {
-    expect run_command("-n 8", input: input) == CommandResult { stdout }
-  })
+  expect_report("-n 8", poem, report)
 }
 
 test "a break beside the silent u of gu or qu isn't counted, but others among consonants are"
     with scenarios {
-  input = """
+  poem = """
     cuando llegu·e la mañana
     aq·uí te espera Triana
     cuando lle·gue la mañana
     ruega por nos·otros, Madre
     te canto con vergü·enza
     """
-  stdout = """
+  report = """
     line  count      rhyme  reading
        1  UNCOUNTED  ?      cuando llegu·e la mañana
                               can't be counted: the separation in "llegu·e" isn't between two syllables
@@ -850,18 +765,13 @@ test "a break beside the silent u of gu or qu isn't counted, but others among co
 
     Rhyme: ??---
     Lines that fit: 3 of 5
-
     """
-  with_tool(() => {
-    expect run_command("-n 8", input: input) == CommandResult { exit_code: 1, stdout }
-  })
+  expect_report("-n 8", poem, report, exit_code: 1)
 }
 
 test "a poem can't send commands to the terminal" with scenarios {
-  with_tool(() => {
-    output = run_command("-n 8", input: "sol\t\u{1b}[2J").stdout
-    expect output.contains("sol\t\u{fffd}[2J") and not output.contains("\u{1b}")
-  })
+  output = run_on("-n 8", "sol\t\u{1b}[2J").stdout
+  expect output.contains("sol\t\u{fffd}[2J") and not output.contains("\u{1b}")
 }
 
 fn refusal(message: Str) -> CommandResult {
@@ -885,18 +795,14 @@ test "the length is required, and is at least 1" with scenarios {
 }
 
 test "a length has at most two halves, each from 1 up" with scenarios {
-  with_tool(() => {
-    refused = run_command("-n {each("7+7+7", "7+", "+7", "7+0")}", input: "La princesa no ríe\n")
-    expect refused.exit_code == 2 and refused.stdout == "" and refused.stderr.contains("--length")
-  })
+  refused = run_on("-n {each("7+7+7", "7+", "+7", "7+0")}", "La princesa no ríe\n")
+  expect refused.exit_code == 2 and refused.stdout == "" and refused.stderr.contains("--length")
 }
 
 test "halves of the greatest length don't overflow" with scenarios {
-  with_tool(() => {
-    most = Int.max_value()
-    outcome = run_command("-n {most}+{most}", input: "el sol\nun sol\n")
-    expect outcome.exit_code == 1 and outcome.stdout.contains("\nRhyme: AA\n")
-  })
+  most = Int.max_value()
+  outcome = run_on("-n {most}+{most}", "el sol\nun sol\n")
+  expect outcome.exit_code == 1 and outcome.stdout.contains("\nRhyme: AA\n")
 }
 
 test "a reader that goes away ends the tool with 141" with scenarios {
@@ -943,7 +849,7 @@ fn pattern_for(stanzas: Stanzas, sound_of: fn(Sample) -> Text) -> Text {
 test "the report's letters, total and exit code agree with a plain model" (stanzas: Stanzas)
     with scenarios {
   samples = stanzas.flat_map(stanza => stanza)
-  input = stanzas.map(stanza => stanza.map(sample => "{sample.text}\n").join("")).join("\n")
+  poem = stanzas.map(stanza => stanza.map(sample => "{sample.text}\n").join("")).join("\n")
   rhymes = pattern_for(stanzas, sample => sample.full)
   assonances = pattern_for(stanzas, sample => sample.vowels)
   fitting = samples.count(sample => sample.fits)
@@ -951,12 +857,10 @@ test "the report's letters, total and exit code agree with a plain model" (stanz
   if assonances != rhymes { summary.add("Assonance: {assonances}\n") }
   summary.add("Lines that fit: {fitting} of {samples.size}\n")
 
-  with_tool(() => {
-    outcome = run_command("-n 2", input: input)
-    expect outcome.stdout.ends_with(summary)
-    expect outcome.exit_code == if fitting == samples.size { 0 } else { 1 }
+  outcome = run_on("-n 2", poem)
+  expect outcome.stdout.ends_with(summary)
+  expect outcome.exit_code == if fitting == samples.size { 0 } else { 1 }
 
-    rows = outcome.stdout.lines().filter(row => row.first_bytes(4).trim().to_int() is not none)
-    expect rows.map(row => row[17..22].trim()).join("") == rhymes.replace(" ", "")
-  })
+  rows = outcome.stdout.lines().filter(row => row.first_bytes(4).trim().to_int() is not none)
+  expect rows.map(row => row[17..22].trim()).join("") == rhymes.replace(" ", "")
 }
