@@ -56,7 +56,8 @@ fn refusal(message: Str) -> CommandResult {
 test "input that isn't a poem is refused" with scenarios {
   with_tool(() => {
     expect run_command("-n 8 x") == refusal("\"x\": no such file or folder")
-    expect run_command("-n 8", input: "# Título\n\n") == refusal("there are no lines of verse")
+    expect run_command("-n 8", input: each("# Título\n\n", "# Salve\n\n* * *\n"))
+      == refusal("there are no lines of verse")
     expect run_command("-n 8", input: ['d', 0xed, 'a'])
       == refusal("the poem has to be saved as UTF-8 text")
   })

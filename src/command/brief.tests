@@ -143,3 +143,26 @@ test "--brief leaves the rhymes, and the lines that don't fit, as they are" with
     """
   expect_report("-n 8 --seseo --brief", poem, report, exit_code: 1)
 }
+
+test "--brief keeps just those of the poet's marks that the line needs" with scenarios {
+  poem = """
+    la hiedra del muro
+    la_hiedra del muro
+    | el po~eta, | ¡ci~elo! |
+    y sub·rayar
+    y mi_alma canta
+    """
+  report = """
+    line  count      rhyme  reading
+       1  TOO LONG   a      la hiedra del muro
+                              too long for 5: it counts 6, and at least 6 if forced
+       2  5          a      la‿hiedra del muro
+       3  5          -      | el po~eta, | ¡ci~elo! |
+       4  5 (4+1)    -      y subrayar
+       5  5          -      y mi alma canta
+
+    Rhyme: aa---
+    Lines that fit: 4 of 5
+    """
+  expect_report("-n 5 --brief", poem, report, exit_code: 1)
+}

@@ -90,3 +90,33 @@ test "cuando and guarda are only parted if nothing milder fits, or the poet says
     """
   expect_report("-n 8 --brief", poem, report)
 }
+
+test "a glide, a dip and a second -mente get their licenses, and capitals need their accents"
+    with scenarios {
+  poem = """
+    no puedo verte y huida
+    mi alma es blanca y alta
+    te amaba vehementemente
+    ERES LA LUZ DE MI DIA
+    ERES LA LUZ DE MI DÍA
+    Y DE MIS PASOS LA GUÍA
+    """
+  report = """
+    line  count      rhyme  reading
+       1  8          -      no puedo verte y | hu·ida
+                              diaeresis: hu·ida
+       2  8          -      mi | alma es blanca | y | alta
+                              hiatus: mi | alma
+                              hiatus: y | alta
+       3  8          -      te amaba ve~hementemente
+                              synaeresis: ve~hementemente
+       4  8 (7+1)    -      ERES LA LUZ DE MI DIA
+       5  8          a      ERES LA LUZ DE MI DÍA
+       6  8          a      Y DE MIS PASOS LA GUÍA
+
+    Rhyme: ----aa
+    Assonance: a---aa
+    Lines that fit: 6 of 6
+    """
+  expect_report("-n 8 --brief", poem, report)
+}

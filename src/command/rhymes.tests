@@ -61,6 +61,34 @@ test "a lira has lines of two lengths, and the long ones get capitals" with scen
   expect output.ends_with("\nRhyme: aBabB\nLines that fit: 5 of 5\n")
 }
 
+test "b rhymes with v, j with a soft g, and ll with y, in a poem whose lines end in CR LF"
+    with scenarios {
+  poem = """
+    sólo tu pueblo lo sabe
+    cuando te saluda el ave
+
+    la mano que borda y teje
+    es la que más nos protege
+    vas pasando por mi calle
+    aunque la banda no ensaye
+    """
+  report = """
+    line  count      rhyme  reading
+       1  8          a      sólo tu pueblo lo sabe
+       2  8          a      cuando te saluda el ave
+
+       4  8          b      la mano que borda y teje
+       5  8          b      es la que más nos protege
+       6  8          c      vas pasando por mi calle
+       7  8          c      aunque la banda no ensaye
+
+    Rhyme: aa bbcc
+    Assonance: aa bbaa
+    Lines that fit: 6 of 6
+    """
+  expect_report("-n 8 --brief", poem.replace("\n", "\r\n") + "\r\n", report)
+}
+
 test "aleluïa rhymes with tuya, as aleluia does" with scenarios {
   poem = """
     cantemos el aleluïa
