@@ -1,29 +1,50 @@
 # verso, a Spanish verse counter
 
-Counts the syllables in each line of a Spanish poem. It finds the least forced way to read the line
-at the length you ask for, obeys the poet's marks, and prints that reading and the rhyme pattern.
+verso is for an editor who has to check the meter of Spanish poems. Neighboring vowels may be said
+together or apart, so a line can often be counted in several ways. verso finds the least forced way
+to read each line at the length that you ask for, and obeys any marks that the poet has put in it.
+It prints that reading and the poem's rhyme pattern. It never rewrites a line that doesn't fit.
 
-## Running it
+## Checking a poem
 
-Build it with `stet release -o out/verso`. Then give it a UTF-8 file, or a poem on standard input:
+Build the program with `stet release -o out/verso`. Then give it the number of syllables that a line
+should have, and the poem. You can name a UTF-8 file, as in `out/verso -n 8 poem.txt`, or send the
+poem to standard input:
 
-    $ out/verso -n 8 <<END
-    # A la Virgen
-    Madre de la Soledad,
-    mi alma te espera en vela;
-    tu mirada me consuela
-    con süave_y eterna piedad.
-    END
-    line  count      rhyme  reading
-       2  8 (7+1)    a      Ma·dre de la So·le·dad,
-       3  8          b      mi | al·ma te‿es·pe·ra‿en ve·la;
-                              hiatus: mi | alma
-       4  8          b      tu mi·ra·da me con·sue·la
-       5  TOO LONG   a      con süave_y eterna piedad.
-                              too long for 8: it counts 10, and at least 10 if forced
+```sh
+out/verso -n 8 <<'END'
+# A la Virgen
+Madre de la Soledad,
+mi alma te espera en vela;
+tu mirada me consuela
+con süave_y eterna piedad.
+END
+```
 
-    Rhyme: abba
-    Lines that fit: 3 of 4
+```text
+line  count      rhyme  reading
+   2  8 (7+1)    a      Ma·dre de la So·le·dad,
+   3  8          b      mi | al·ma te‿es·pe·ra‿en ve·la;
+                          hiatus: mi | alma
+   4  8          b      tu mi·ra·da me con·sue·la
+   5  TOO LONG   a      con süave_y eterna piedad.
+                          too long for 8: it counts 10, and at least 10 if forced
+
+Rhyme: abba
+Lines that fit: 3 of 4
+```
+
+- Blank lines part the stanzas. A line that begins with `#`, such as a title, isn't counted.
+- The last word's stress changes the count, so `8 (7+1)` means seven syllables, plus one for ending
+  on the stress.
+- A *license* is a departure from ordinary speech, and each one that a reading needs is named under
+  it. A *hiatus* parts two words, a *diaeresis* parts a diphthong, and a *synaeresis* joins two
+  syllables of a word. A *forced join* runs a vowel into a glide, as in *mi‿hueso*. Some licenses
+  weigh more than others, and the least forced reading is the one whose licenses weigh least.
+- In a pattern, `-` is a line with no rhyme, and `?` is one that couldn't be counted. The
+  assonance, which is the rhyme of vowels alone, is printed too if it differs from the full rhyme.
+
+These are the options:
 
 - `-n 8` asks for eight syllables in every line. A list, such as `-n 7,5` for a seguidilla or
   `-n 7,11,7,7,11` for a lira, goes round within each stanza.
@@ -32,16 +53,10 @@ Build it with `stet release -o out/verso`. Then give it a UTF-8 file, or a poem 
 - `--rhythm` also checks the beats of each line that should have 11.
 - `--seseo` lets z and a soft c rhyme with s, as in *cruz* and *Jesús*, or *fasces* and *haces*.
 - `--brief` prints each reading as ordinary text, with signs at its licenses.
-- Blank lines part the stanzas. A line that begins with `#`, such as a title, isn't counted.
-- `8 (7+1)` is seven syllables, plus one for ending on the stress.
-- Each license that a reading needs is named under it: a *hiatus* parts two words, a *diaeresis*
-  parts a diphthong, and a *synaeresis* joins two syllables of a word.
-- In a pattern, `-` is a line with no rhyme, and `?` is one that couldn't be counted. The
-  assonance (rhyme of vowels alone) is printed if it differs from the full rhyme.
 
-It exits with 0 if every line fits, 1 if any doesn't or can't be counted, 2 for a wrong option or
-input that can't be used, and 3 if the report couldn't be written. If a pipe's reader goes away, as
-after `| head`, it stops quietly with 141.
+The program exits with 0 if every line fits, and with 1 if any doesn't or can't be counted. It exits
+with 2 for a wrong option or input that can't be used, and with 3 if the report couldn't be written.
+If a pipe's reader goes away, as after `| head`, it stops quietly with 141.
 
 ## The poet's marks
 
@@ -50,46 +65,72 @@ after `| head`, it stops quietly with 141.
 | Between words | `mi_alma` or `mi‿alma`   | `mi \| alma`, which is a pause    |
 | Inside a word | `po~eta`                 | `su·ave`, or a diaeresis: `süave` |
 
-`_` and `|` always end a word, so don't use them inside one. `~`, `·` and an apostrophe don't, so
-`mi·Dios` and `pa'ti` are each stressed as one word. Punctuation alone doesn't stop a join. A
-reading is printed in these same marks, so it can be pasted back into the poem to fix it for good.
+Punctuation alone doesn't stop a join. A reading is printed in these same marks, so it can be pasted
+back into the poem to fix it for good.
 
-A `·` can't stand beside the silent u of gu or qu, so a line with `llegu·e` or `aq·uí` isn't
-counted.
+If a mark can't be obeyed, the line is UNCOUNTED, and a note says why. A `·` can't stand beside the
+silent u of gu or qu, as in `llegu·e` or `aq·uí`. A diaeresis stands only on i or u, so write
+`po·eta` and not `poëta`.
 
-A diaeresis never moves the stress, and stands only on i or u. So write `oír` and `po·eta`, not
-`oïr` and `poëta`.
-
-## Halves and beats
+## Halves
 
 With halves, a line is cut between two words, never at a join, and each half is read as a line of
 its own, with its own ending. The reading shows the cut as `||`. A cut after an unstressed word is a
 license, a *weak cut*, and weighs more than any other. Write `||` yourself to fix the cut, once and
 between two words. Without halves, it's a plain break. If no cut fits, the count reads NO FIT.
 
-    line  count      rhyme  reading
-       1  7+7        -      y‿un huer·to cla·ro don·de || ma·du·ra‿el li·mo·ne·ro;
-                              weak cut: donde || madura
-       2  NO FIT     -      Los suspiros se escapan de su boquita de fresa,
-                              not 7+7: it counts 7+8, cut after "escapan"
+```sh
+out/verso -n 7+7 <<'END'
+y un huerto claro donde madura el limonero;
+Los suspiros se escapan de su boquita de fresa,
+END
+```
+
+```text
+line  count      rhyme  reading
+   1  7+7        -      y‿un huer·to cla·ro don·de || ma·du·ra‿el li·mo·ne·ro;
+                          weak cut: donde || madura
+   2  NO FIT     -      Los suspiros se escapan de su boquita de fresa,
+                          not 7+7: it counts 7+8, cut after "escapan"
+
+Rhyme: --
+Lines that fit: 1 of 2
+```
+
+## Beats
 
 With `--rhythm`, a line of 11 has to be stressed on syllable 6, or on both 4 and 8, and licenses are
 chosen to put the stresses there. If none can, the count reads OFF BEAT. Other lengths, and halves,
 aren't checked for beats.
 
-       1  OFF BEAT   -      que en la madrugada sale a la calle
-                              off beat: it's stressed on 5 7 10, and needs 6, or 4 and 8
+```sh
+out/verso -n 11 --rhythm <<'END'
+la suave mirada de una madre
+que en la madrugada sale a la calle
+END
+```
 
-These words are unstressed, ignoring capitals, `·` and `~`, unless they end a line or a half:
+```text
+line  count      rhyme  reading
+   1  11         -      la su·a·ve mi·ra·da de‿u·na ma·dre
+                          diaeresis: su·ave
+   2  OFF BEAT   -      que en la madrugada sale a la calle
+                          off beat: it's stressed on 5 7 10, and needs 6, or 4 and 8
+
+Rhyme: --
+Assonance: AA
+Lines that fit: 1 of 2
+```
+
+Every word is stressed except for these, in which capitals, `·` and `~` make no difference. Even
+these are stressed at the end of a line or a half.
 
     el la lo los las al del a ante con contra de desde en entre hacia hasta
     para por sin sobre tras me te se le les nos os mi mis tu tus su sus y e o u
     ni que si pero sino mas pues aunque porque como cuando donde quien tan
 
-Spelling alone decides. So the verbs *para* and *como* and the nouns *sobre* and *sino* are taken as
-unstressed, and *bajo* and *nuestro* always as stressed. A word in -mente also has the stress of the
-part before, even if it's no adverb (*clemente*). Licenses are weighed by these same stresses, with
-or without `--rhythm`.
+A word in -mente also has the stress of the part before that ending. Licenses are weighed by these
+same stresses, with or without `--rhythm`.
 
 ## Brief readings
 
@@ -98,8 +139,23 @@ signs where vowels join or part between words with no license. Each license keep
 (`mi | alma`, `Tri·ana`, `po~eta`, `mi‿hueso`), and a line in halves keeps its `||`. The same reading
 is chosen, and the rest of the report is the same. It works with any lengths and any other option.
 
-    without:  mi | al·ma te‿es·pe·ra‿en ve·la;
-    with:     mi | alma te espera en vela;
+```sh
+out/verso -n 8 --brief <<'END'
+mi alma te espera en vela;
+Triana cruza su puente,
+END
+```
+
+```text
+line  count      rhyme  reading
+   1  8          -      mi | alma te espera en vela;
+                          hiatus: mi | alma
+   2  8          -      Tri·ana cruza su puente,
+                          diaeresis: Tri·ana
+
+Rhyme: --
+Lines that fit: 2 of 2
+```
 
 A brief reading can still be pasted back, so it keeps a sign that it would be misread without, even
 if that's no license. That's usually a mark of the poet's, as in `la‿hiedra del muro`, and now and
@@ -119,88 +175,54 @@ abbreviation, and the note under it says what to write out.
       Ntro Ntra Sra Sres Srta Sto Sta Stmo Stma Smo Sma Hdad Hno Hna Dña Dra
       Avda Pza Ud Rvdo Rvdmo Excmo Excma Ilmo Ilma Fco etc
 
-So numerals in small letters (*xvi*), VI in a line of capitals, and abbreviations that aren't listed
-(*pág.*) are still read as they're spelled, with no warning.
+## Limits
 
-## What's proved, and what's tested
+verso goes by spelling alone, and gives no warning in any of these cases.
 
-What's called proved here holds for every poem and length. The numbers are those of the rules in
-NOTES.md.
+- **Capitals need their accents.** `DIA` and `MARIA` are read as they're spelled, so they don't get
+  the count or the rhyme of `DÍA` and `MARÍA`.
+- **A numeral or an abbreviation that isn't recognized is read as it's spelled.** That goes for a
+  numeral in small letters (*xvi*), for VI in a line of capitals, and for an abbreviation that isn't
+  listed above (*pág.*, *Vda.*, *Pbro.*).
+- **A sign in the wrong place can move a line's last stress,** and so change its count and its
+  rhyme. `_` and `|` always end a word, so `dí|a` is two words. `~`, `·` and an apostrophe don't, so
+  `mi·Dios` and `pa'ti` are each stressed as one. Neither a diaeresis nor a final apostrophe stands
+  for an accent, so write `oír` and `Soledá`, and not `oïr` and `Soleda'`.
+- **A word's meaning doesn't affect its stresses.** The verbs *para* and *como* and the nouns
+  *sobre* and *sino* are taken as unstressed, and *bajo* and *nuestro* always as stressed. A word in
+  -mente gets a second stress even if it's no adverb (*clemente*, *alimente*).
+- **A brief reading may keep a sign that it doesn't need.** At `-n 5`, `la_hu·ida mía` is printed as
+  `la‿hu·ida mía`, though `la hu·ida mía` is read in the same way.
 
-**Every rule below depends on these steps, which are only tested:**
+## What's proved, and what's only tested
 
-- Reading the input: the options, splitting the text into lines, dropping invisible characters,
-  composing accents, and telling verse from titles and ornaments.
-- Choosing what a line is checked for: parting the stanzas, going round the list of lengths, and
-  sending the line to the check for its length, its halves or its beats.
-- Spanish spelling: which characters are letters, marks or punctuation, which can be inside a word,
-  which letters are vowels or silent, how open each vowel is, which vowels make a diphthong, and
-  whether a word ends in a vowel. A slip here could give a wrong count despite the proofs.
-- Writing the report: its layout, the wording of the notes, the words that they quote, and the exit
-  code.
+The proofs hold for every poem, but they take the program's knowledge of Spanish as given. That is
+only tested, so a slip in it could still give a wrong answer. It covers what kind each character is,
+which vowels make a diphthong, where consonants divide, which vowels are stressed, which diaeresis
+is a mark, which license a place needs and what that weighs, and how a word's ending sounds.
 
-**These are proved:**
+Given that, these things are proved:
 
-1. **Marks.** Each mark inside or between words is obeyed just where it was written, or else the
-   line isn't counted. No other place is treated as marked. A line with a `·` beside a silent u is
-   never counted. Only tested: which u is silent, which ü is a diaeresis, which diaeresis is a break
-   between words, and that a join, or a `·` inside a word, is only refused when it can't be obeyed.
-2. **The ending.** A line gains one if its last word is stressed on the line's last syllable, and
-   loses one if on the third from last. A word is stressed on its written accent, or else on its
-   last or second from last syllable, as its ending requires. Only tested: the list of those
-   endings, which vowel of a diphthong takes the stress, and whether an accented word in -mente is
-   an adverb.
-3. **A line that fits** has exactly the length that was asked for, and no reading of that length is
-   less forced. Its text, its count and the names of its licenses all come from that one reading.
-   Only tested: which license a place needs, and the order of the licenses' weights.
-4. **A line that doesn't fit** isn't rewritten, and is called too short or too long only if every
-   reading is. A reading may join or part any two vowels that have no consonant or mark between
-   them. The one limit is that a vowel between two more open ones, like the í of *caía*, has to part
-   from one or the other, unless only diphthongs and the poet's joins hold them together. A line of
-   just words, blanks and punctuation is always counted, unless rule 7 applies. Only tested: the
-   numbers in the note under the line.
-5. **A printed reading** has all the line's letters in order, and never joins vowels across a
-   consonant. Without `--brief`, the sign for each join or break stands between its own two vowels.
-   Only tested: where a run of consonants divides, and the spaces, punctuation and pauses that are
-   printed between words.
-6. **Rhyme.** Anywhere in the poem, two lines get the same letter, small or capital, if and only if
-   the same sounds were found at their ends. The same goes for assonance. Only tested: finding those
-   sounds, and so whether two words really rhyme. So are the order of the letters, the capitals, and
-   the `-` for a line with no rhyme.
-7. **Words to write out.** A line with a Roman numeral, a listed abbreviation or a word with no
-   vowel gets no count and no rhyme letter. The numerals are exactly those described above. Only
-   tested: which abbreviations are on the list, and that the note names the first such word.
+- Each join or break that the poet marks is obeyed just where it stands, or else the line isn't
+  counted.
+- A line with a Roman numeral, a listed abbreviation or a word with no vowel gets no count and no
+  rhyme letter. Any other line of just words and punctuation is counted.
+- A line gains one if it's stressed on its last syllable, and loses one if on its third from last.
+- A line that's said to fit has the length, the halves or the beats that it should, and no other
+  reading that has them is less forced. Its text and its licenses come from that one reading.
+- A line is said not to fit only if no reading that obeys its marks does, and it isn't rewritten.
+  Here a reading may join any vowels that meet, except that one between two more open ones, like the
+  í of *caía*, can't join both unless only diphthongs and the poet's joins hold them together.
+- A printed reading has all the line's letters in order, and never joins vowels across a consonant.
+- Two lines get the same rhyme letter if and only if the same sounds were found at their ends.
+- `--brief` changes nothing but the text of a line that fits, and keeps each license's sign.
+- Each line of verse is checked once, in order, and is counted in the totals.
 
-Rules 1, 3 and 4 are proved for halves and beats too:
+These are only tested: reading the options, finding the lines, the stanzas and each `||`, going
+round the list of lengths, and which abbreviations are listed. So are the report's layout, its notes
+and the exit code, and that a half's vowels meet as they would in a line of their own, that a mark
+never changes a word's rhyme, and that a reading can be pasted back. The tests use classic poems and
+generated lines, and compare the searches with trying every way to say or cut a line.
 
-- **Halves.** A line fits if and only if its halves can have their lengths at some permitted cut.
-  The reading that's printed obeys the marks and is the least forced, with the earliest cut if
-  there's a tie. The permitted cuts, and the lines that are refused for their `||`, are just those
-  described above. Only tested: finding `||` in the text, which words are unstressed, that a half's
-  vowels meet as they would in a line of their own, and the counts under NO FIT.
-- **Beats.** A line fits if and only if some reading that obeys the marks has 11 and the beats, and
-  no such reading is less forced than the one that's printed. A line that can't have 11 gets the
-  answer that it would without `--rhythm`. Only tested: which vowels are stressed, which of two
-  equal readings is printed, and the stresses that are listed under OFF BEAT.
-
-These are proved as well:
-
-- **`--brief`** (rule 9) changes nothing but the text of a line that fits, and the same reading is
-  chosen. Each license and the cut keep their signs. The other dots, and the other signs where
-  vowels meet between words, are left out unless the program finds that the line would be misread.
-  It checks that on every call, by reading the brief text back. Only tested: that check, and that
-  the signs it puts back are enough. They may be more than the line needs. If a brief text ever
-  couldn't be read back, the program would stop with an error.
-- **No line of verse is skipped.** Each is checked once, in order, and both totals under the report
-  count those lines.
-- **No index or sum in the program's own code can crash it.** That leaves out the libraries, and
-  running out of memory.
-
-**These are only tested:** that a printed reading, full or brief, can be pasted back (rule 8), that
-having halves, beats and `--brief` changes no answer when they aren't asked for,
-and that a mark never changes a word's rhyme (rule 10). Speeds were measured by hand.
-
-The tests use classic poems, compare the searches with trying every way to say or cut a line,
-compare the report's letters with a plain model, and read generated lines' printed readings back in.
-
-NOTES.md has the finer rules, and REVIEWS.md has what reviews have found.
+`stet prove --thorough` checks the proofs, and `stet test --thorough --scripts` runs the tests.
+NOTES.md has the rules that must always hold, and the finer ones that this page leaves out.
