@@ -269,8 +269,6 @@ fn judge_beats(verse: Verse) -> Outcome {
   // The walls lose no length, so a line that can have the beats has 11 without them.
   prove every other: Reading {
     if line.is_fitted_by(other) { plain.length() == beats.length }
-  } by {
-    prove if line.is_fitted_by(other) { dips.is_matched(other, verse.walled) }
   }
 
   if plain.length() != beats.length { return miss_with(verse, beats.length, plain.length()) }

@@ -41,10 +41,15 @@ proof fn walls_of_first_half(
     dips.walled_gap(at, half) == dips.walled_gap(at - anew_from, end)
   }
 
-  // The half has the line's walls, then none in a dip that the cut breaks, and then its ending's.
   if found is some(dip) { dips.dips_are_apart(open, dip) }
+
+  // The half begins with the line's own walls.
   dips.same_walls(half, open, 0, 0, walled_until)
+
+  // It has none in a dip that the cut breaks.
   if found is some(dip) and dip.rise >= cut.at { dips.broken_dip(half, open, 0, dip) }
+
+  // The rest are those of its ending.
   dips.same_walls(end, half, anew_from, 0, cut.at - anew_from)
 }
 
