@@ -1,6 +1,7 @@
 // Finds the places where a line may be cut into halves.
 import ./halves { Cut }
 import ./licenses
+import ./onsets
 import ./stresses
 import ./verse { Verse, vowel_count }
 import ./words { Problem, WrittenWord, Words }
@@ -112,7 +113,8 @@ fn cut_before(verse: Verse, index: Size, at: Size) -> Cut {
   if first_vowel > 0 and ending[0] is :free(_) {
     // The last word's license is the one that it would have if the line ended here.
     (written, spelled) = (verse.written.words[..index], verse.spelled[..index])
-    ending[0] = :free(licenses.across(written, spelled, index - 1))
+    onset = onsets.across(written, spelled, index - 1)
+    ending[0] = :free(licenses.across(written, spelled, index - 1, onset))
   }
 
   is_weak = stresses.is_unstressed(last_word) and verse.written.words[index].space_before.cuts == 0

@@ -1,16 +1,20 @@
 // Chooses the license that would reverse ordinary speech at each place where two vowels meet. What
 // each license weighs is in meter's table.
 import ./meter { License }
-import ./onsets
-import ./spelling { SpelledWord }
+import ./spelling { Onset, SpelledWord }
 import ./stresses { Stresses }
 import ./words { WrittenWord }
 
 // The license between the word at `index` and the word before it, in a line of just these words.
-pub fn across(written: [WrittenWord], spelled: [SpelledWord], index: Size) -> License {
+pub fn across(
+  written: [WrittenWord],
+  spelled: [SpelledWord],
+  index: Size,
+  onset: Onset,
+) -> License {
   require 1 <= index < spelled.size == written.size
 
-  if onsets.across(written, spelled, index) is :glide { return :glide_join }
+  if onset is :glide { return :glide_join }
 
   right = stresses.of(spelled, index)
   if right.has_last_of_line(0) { return :hiatus_before_last_stress }

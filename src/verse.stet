@@ -91,9 +91,7 @@ pub fn Verse.read(text: Str) -> Verse {
 
   written = words.split(text)
   spelled = refusals.spell(written)
-  openness = spelled.flat_map(word => word.vowels.map(vowel => vowel.sound.openness))
-  proof one_level_for_each_vowel(spelled)
-
+  openness = openness_of(spelled)
   var gaps = List<Gap>(), seams = List<Seam>()
   gaps.reserve(openness.size)
   seams.reserve(openness.size)
@@ -119,6 +117,27 @@ pub fn Verse.read(text: Str) -> Verse {
   open = dips.OpenLine { gaps, stress, openness }
   walled = open.walled()
   Verse { written, spelled, open, walled, seams }
+}
+
+// How far the mouth opens for each of the line's vowels.
+fn openness_of(spelled: [SpelledWord]) -> List<Int> {
+  claim result == spelled.flat_map(word => word.vowels.map(vowel => vowel.sound.openness))
+  claim result.size == vowel_count(spelled)
+
+  var levels = List<Int>()
+  for index, word in spelled {
+    invariant levels
+      == spelled[..index].flat_map(done => done.vowels.map(vowel => vowel.sound.openness))
+
+    spec before = levels
+    for at, vowel in word.vowels {
+      invariant levels == before + word.vowels[..at].map(done => done.sound.openness)
+
+      levels.push(vowel.sound.openness)
+    }
+  }
+
+  levels
 }
 
 // Adds the gap before each vowel of the word at `index`. The line's first vowel has none.
@@ -160,7 +179,9 @@ fn add_gaps(
     }
 
     seams.push(Seam { word: index, letter: 0, onset })
-    gaps.push(gap_for(mark, onset, word.text, () => licenses.across(written, spelled, index)))
+    gaps.push(gap_for(mark, onset, word.text, () => {
+      licenses.across(written, spelled, index, onset)
+    }))
   }
 
   stressed = stresses.of(spelled, index)

@@ -103,10 +103,3 @@ pub spec fn are_in_order(seams: [Seam], written: [WrittenWord]) -> Bool {
       and every earlier in 0..at { comes_before(seams[earlier], seam.word, seam.letter) }
   }
 }
-
-proof fn one_level_for_each_vowel(spelled: [SpelledWord]) {
-  claim spelled.flat_map(word => word.vowels.map(vowel => vowel.sound.openness)).size
-    == vowel_count(spelled)
-
-  if spelled.size > 0 { one_level_for_each_vowel(spelled[..spelled.size - 1]) }
-}
