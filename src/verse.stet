@@ -102,12 +102,9 @@ pub fn Verse.read(text: Str) -> Verse {
       has_marks_of(gaps, vowel_count(spelled[..done]), written.words, spelled, done)
     }
 
-    invariant are_in_order(seams, written.words) and every seam in seams { seam.word < index }
     invariant every done in 0..index {
       has_seams_of(seams, vowel_count(spelled[..done]), spelled, done)
     }
-
-    invariant are_walled_at_consonants(gaps, seams)
 
     add_gaps(edit gaps, edit seams, written.words, spelled, index)
   }
@@ -125,10 +122,7 @@ fn openness_of(spelled: [SpelledWord]) -> List<Int> {
   claim result.size == vowel_count(spelled)
 
   var levels = List<Int>()
-  for index, word in spelled {
-    invariant levels
-      == spelled[..index].flat_map(done => done.vowels.map(vowel => vowel.sound.openness))
-
+  for word in spelled {
     spec before = levels
     for at, vowel in word.vowels {
       invariant levels == before + word.vowels[..at].map(done => done.sound.openness)

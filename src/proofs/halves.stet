@@ -41,6 +41,7 @@ proof fn walls_of_first_half(
     dips.walled_gap(at, half) == dips.walled_gap(at - anew_from, end)
   }
 
+  // No other dip overlaps that one, so the half can be taken in three pieces.
   if found is some(dip) { dips.dips_are_apart(open, dip) }
 
   // The half begins with the line's own walls.
